@@ -12,11 +12,21 @@ pub data Margin {
 
 pub type Spreads = Int where 1 <= it <= 100
 
-// Where a worker stands in its group.
-pub type Position = usual | below | above
+// Where a worker stands in its group. In a group that has split, it's odd if it fits neither camp.
+pub table Position | is_odd: Bool {
+  usual            | false
+  low_camp         | false
+  high_camp        | false
+  below            | true
+  between          | true
+  above            | true
+}
 
-// The levels that are no further than `tolerance` from the median.
-pub data Norm { median: Level, tolerance: Int }
+// The median of the whole group, or the medians of its two camps.
+pub type Center = one(median: Level) | two(low: Level, high: Level)
+
+// A level is normal if it's no further than `tolerance` from a median.
+pub data Norm { center: Center, tolerance: Int }
 
 // Of two middle levels this is the lower, so it's always a level that some worker has.
 fn median_of(sorted: [Level]) -> Level {
@@ -35,15 +45,66 @@ fn spread_of(sorted: [Level]) -> Level {
   sorted.map(level => distance(level, median)).sorted()[sorted.size / 2]
 }
 
+fn tolerance_of(sorted: [Level], margin: Margin) -> Int {
+  require sorted.size > 0
+
+  max(margin.spreads * spread_of(sorted), margin.noise)
+}
+
+// Fewer workers than this are outliers, and not a camp.
+fn smallest_camp(group_size: Size) -> Size { max(3, group_size.ceil_div(4)) }
+
+// Returns the index just after the widest gap that leaves at least `least` levels on each side.
+fn widest_gap(sorted: [Level], least: Size) -> Size {
+  require 0 < least <= sorted.size - least
+
+  var widest = least
+  for at in least..=sorted.size - least {
+    if sorted[at] - sorted[at - 1] > sorted[widest] - sorted[widest - 1] { widest = at }
+  }
+
+  widest
+}
+
+// Returns none unless the levels form two camps, with clear space between them.
+fn split_norm(sorted: [Level], margin: Margin) -> Norm? {
+  least = smallest_camp(sorted.size)
+  if sorted.size < 2 * least { return none }
+
+  at = widest_gap(sorted, least)
+  low = median_of(sorted[..at])
+  high = median_of(sorted[at..])
+  tolerance = max(tolerance_of(sorted[..at], margin), tolerance_of(sorted[at..], margin))
+  if high - low <= tolerance or 2 * (sorted[at] - sorted[at - 1]) <= tolerance { return none }
+
+  norm = Norm { center: :two(low, high), tolerance }
+  in_low_camp = sorted.count(level => norm.position(level) is :low_camp)
+  in_high_camp = sorted.count(level => norm.position(level) is :high_camp)
+  if in_low_camp < least or in_high_camp < least { none } else { norm }
+}
+
 pub fn Norm.of(levels: [Level], margin: Margin) -> Norm {
   require levels.size > 0
 
   sorted = levels.sorted()
-  tolerance = max(margin.spreads * spread_of(sorted), margin.noise)
-  Norm { median: median_of(sorted), tolerance }
+  split_norm(sorted, margin)
+    else Norm { center: :one(median_of(sorted)), tolerance: tolerance_of(sorted, margin) }
 }
 
 pub fn Norm.position(self, level: Level) -> Position {
-  if distance(level, @median) <= @tolerance { return :usual }
-  if level < @median { :below } else { :above }
+  match @center {
+    :one(median) => {
+      if distance(level, median) <= @tolerance { return :usual }
+      if level < median { :below } else { :above }
+    }
+    :two(low, high) => {
+      from_low = distance(level, low)
+      from_high = distance(level, high)
+      if min(from_low, from_high) <= @tolerance {
+        return if from_low <= from_high { :low_camp } else { :high_camp }
+      }
+
+      if level < low { :below } else if level > high { :above } else { :between }
+    }
+  }
 }

@@ -1,9 +1,12 @@
 const plain = Margin { spreads: 5, noise: 0 }
 
 table Position.sign(self) -> Str {
-  :usual => "."
-  :below => "-"
-  :above => "+"
+  :usual     => "."
+  :low_camp  => "L"
+  :high_camp => "H"
+  :below     => "-"
+  :between   => "?"
+  :above     => "+"
 }
 
 // One character for each level's position.
@@ -33,4 +36,33 @@ test "a difference within the noise isn't odd, however even the group is" {
 
 test "one wild level doesn't hide another odd one" {
   expect picture([100, 101, 99, 100, 150, 1 << 56]) == "....++"
+}
+
+test "two camps aren't outliers, whether or not they're the same size" {
+  expect picture([10, 90, 11, 91, 12, 92]) == "LHLHLH"
+  expect picture([10, 11, 12, 10, 11, 12, 10, 11, 12, 90, 91, 92]) == "LLLLLLLLLHHH"
+  expect Norm.of([10, 90, 11, 91, 12, 92], plain).center == :two(11, 91)
+}
+
+test "two workers, or less than a quarter of the group, are outliers and not a camp" {
+  expect picture([10, 11, 12, 10, 90, 91]) == "....++"
+  expect picture([10, 11, 12, 10, 11, 12, 10, 11, 12, 10, 90, 91, 92]) == "..........+++"
+}
+
+test "a worker that fits neither camp is odd" {
+  expect picture([20, 21, 22, 90, 91, 92, 50]) == "LLLHHH?"
+  expect picture([20, 21, 22, 90, 91, 92, 0, 400]) == "LLLHHH-+"
+}
+
+test "a healthy worker at the edge doesn't make a camp with two outliers" {
+  expect picture([10, 10, 11, 11, 12, 16, 90, 90]) == "......++"
+}
+
+test "a busy camp isn't held to the evenness of an idle one" {
+  expect picture([0, 0, 0, 0, 0, 0, 480, 500, 530]) == "LLLLLLHHH"
+}
+
+test "an even slope isn't two camps, and nor is a step within the noise" {
+  expect picture([10, 20, 30, 40, 50, 60, 70, 80]) == "........"
+  expect picture([7, 7, 7, 9, 9, 9], Margin { ..plain, noise: 2 }) == "......"
 }
