@@ -1,5 +1,6 @@
 // What is normal for a group, in one measurement and one window. The group sets its own limits: a
 // worker is odd if it's much further from the median than most of the others are.
+part norm_laws
 
 // One worker's value of a measurement. The limit is Linux's whole address space, in bytes.
 pub type Level = Int where 0 <= it <= 1 << 56
@@ -54,16 +55,37 @@ fn tolerance_of(sorted: [Level], margin: Margin) -> Int {
 // Fewer workers than this are outliers, and not a camp.
 fn smallest_camp(group_size: Size) -> Size { max(3, group_size.ceil_div(4)) }
 
+spec fn is_first_widest(sorted: [Level], from: Int, to: Int, at: Int) -> Bool {
+  0 < from <= at < to <= sorted.size
+    and every i in from..to { sorted[i] - sorted[i - 1] <= sorted[at] - sorted[at - 1] }
+    and every i in from..at { sorted[i] - sorted[i - 1] < sorted[at] - sorted[at - 1] }
+}
+
 // Returns the index just after the widest gap that leaves at least `least` levels on each side.
 fn widest_gap(sorted: [Level], least: Size) -> Size {
   require 0 < least <= sorted.size - least
 
+  claim is_first_widest(sorted, least, sorted.size - least + 1, result)
+
   var widest = least
-  for at in least..=sorted.size - least {
+  for at in least + 1..sorted.size - least + 1 {
+    invariant is_first_widest(sorted, least, at, widest)
+
     if sorted[at] - sorted[at - 1] > sorted[widest] - sorted[widest - 1] { widest = at }
   }
 
   widest
+}
+
+// The norm of a group whose high camp begins at this index. The wider camp sets the tolerance, so
+// that a busy camp isn't held to the evenness of an idle one.
+fn camps_at(sorted: [Level], at: Size, margin: Margin) -> Norm {
+  require 0 < at < sorted.size
+
+  Norm {
+    center: :two(median_of(sorted[..at]), median_of(sorted[at..])),
+    tolerance: max(tolerance_of(sorted[..at], margin), tolerance_of(sorted[at..], margin)),
+  }
 }
 
 // Returns none unless the levels form two camps, with clear space between them.
@@ -72,15 +94,12 @@ fn split_norm(sorted: [Level], margin: Margin) -> Norm? {
   if sorted.size < 2 * least { return none }
 
   at = widest_gap(sorted, least)
-  low = median_of(sorted[..at])
-  high = median_of(sorted[at..])
-  tolerance = max(tolerance_of(sorted[..at], margin), tolerance_of(sorted[at..], margin))
-  if high - low <= tolerance or 2 * (sorted[at] - sorted[at - 1]) <= tolerance { return none }
-
-  norm = Norm { center: :two(low, high), tolerance }
-  in_low_camp = sorted.count(level => norm.position(level) is :low_camp)
-  in_high_camp = sorted.count(level => norm.position(level) is :high_camp)
-  if in_low_camp < least or in_high_camp < least { none } else { norm }
+  norm = camps_at(sorted, at, margin)
+  is_split = median_of(sorted[at..]) - median_of(sorted[..at]) > norm.tolerance
+    and 2 * (sorted[at] - sorted[at - 1]) > norm.tolerance
+    and sorted.count(level => norm.position(level) == :low_camp) >= least
+    and sorted.count(level => norm.position(level) == :high_camp) >= least
+  if is_split { norm } else { none }
 }
 
 pub fn Norm.of(levels: [Level], margin: Margin) -> Norm {

@@ -66,3 +66,14 @@ test "an even slope isn't two camps, and nor is a step within the noise" {
   expect picture([10, 20, 30, 40, 50, 60, 70, 80]) == "........"
   expect picture([7, 7, 7, 9, 9, 9], Margin { ..plain, noise: 2 }) == "......"
 }
+
+test "multiplying every level moves nobody, noise aside" (first: u8, rest: List<u8>, times: u16) {
+  levels = ([first] + rest).map(level => Level(level))
+  expect picture(levels.map(level => Level(level * (Int(times) + 1)))) == picture(levels)
+}
+
+test "a worker far from all the others is odd, however they lie" (others: [u8; 4], more: List<u8>) {
+  levels = (copy others[..] + more).map(level => Level(5000 + Int(level)))
+  expect picture([0] + levels).starts_with("-")
+  expect picture([10_000] + levels).starts_with("+")
+}

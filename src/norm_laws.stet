@@ -1,0 +1,154 @@
+// The rules that compare one group with another, and their proofs.
+part of norm
+
+// Listing the workers in another order gives the same norm.
+pub proof fn order_is_ignored(levels: [Level], reordered: [Level], margin: Margin) {
+  require levels.size > 0, is_permutation(levels, reordered)
+
+  claim Norm.of(levels, margin) == Norm.of(reordered, margin)
+
+  permutation_transitive(levels.sorted(), levels, reordered)
+  prove levels.sorted() == reordered.sorted()
+}
+
+// If every level goes up or down by the same amount, every worker keeps its position.
+pub proof fn shared_change_is_ignored(
+  before: [Level],
+  after: [Level],
+  change: Int,
+  margin: Margin,
+) {
+  require before.size > 0, is_shifted(before, after, change)
+
+  claim every i in 0..before.size {
+    Norm.of(before, margin).position(before[i]) == Norm.of(after, margin).position(after[i])
+  }
+
+  sorting_shifts(before, after, change)
+  tolerance_stays(before.sorted(), after.sorted(), change, margin)
+  split_shifts(before.sorted(), after.sorted(), change, margin)
+  prove is_shifted_norm(Norm.of(before, margin), Norm.of(after, margin), change)
+}
+
+spec fn is_shifted(before: [Level], after: [Level], change: Int) -> Bool {
+  before.size == after.size and every i in 0..before.size { after[i] == before[i] + change }
+}
+
+spec fn is_shifted_norm(before: Norm, after: Norm, change: Int) -> Bool {
+  before.tolerance == after.tolerance and match before.center {
+    :one(median) => after.center is :one(moved) and moved == median + change
+    :two(low, high) => after.center is :two(a, b) and a == low + change and b == high + change
+  }
+}
+
+proof fn sorting_shifts(before: [Level], after: [Level], change: Int) {
+  require is_shifted(before, after, change)
+
+  claim is_shifted(before.sorted(), after.sorted(), change)
+
+  spec moved = before.sorted().map(level => level + change)
+  spec target = after.sorted().map(level => level + 0)
+  permutation_map(before.sorted(), before, level => level + change)
+  permutation_map(after.sorted(), after, level => level + 0)
+  prove before.map(level => level + change) == after.map(level => level + 0)
+  prove is_permutation(moved, target)
+  permutation_sorted(moved, target, (a, b) => a < b)
+}
+
+proof fn tolerance_stays(before: [Level], after: [Level], change: Int, margin: Margin) {
+  require before.size > 0, is_shifted(before, after, change)
+
+  claim median_of(after) == median_of(before) + change
+  claim tolerance_of(after, margin) == tolerance_of(before, margin)
+
+  prove before.map(level => distance(level, median_of(before)))
+    == after.map(level => distance(level, median_of(after)))
+  prove spread_of(before) == spread_of(after)
+}
+
+proof fn counts_stay(
+  before: [Level],
+  after: [Level],
+  change: Int,
+  a: Norm,
+  b: Norm,
+  position: Position,
+) {
+  require is_shifted(before, after, change), is_shifted_norm(a, b, change)
+
+  claim before.count(level => a.position(level) == position)
+    == after.count(level => b.position(level) == position)
+
+  if before.size > 0 {
+    counts_stay(before[..before.size - 1], after[..after.size - 1], change, a, b, position)
+  }
+}
+
+proof fn split_shifts(before: [Level], after: [Level], change: Int, margin: Margin) {
+  require is_shifted(before, after, change)
+
+  claim match split_norm(before, margin) {
+    some(norm) => split_norm(after, margin) is some(moved) and is_shifted_norm(norm, moved, change)
+    none => split_norm(after, margin) is none
+  }
+
+  spec least = smallest_camp(before.size)
+  if before.size >= 2 * least {
+    spec at = widest_gap(before, least)
+    prove widest_gap(after, least) == at
+    tolerance_stays(before[..at], after[..at], change, margin)
+    tolerance_stays(before[at..], after[at..], change, margin)
+    spec a = camps_at(before, at, margin)
+    spec b = camps_at(after, at, margin)
+    counts_stay(before, after, change, a, b, :low_camp)
+    counts_stay(before, after, change, a, b, :high_camp)
+  }
+}
+
+// More than half of any group is normal.
+pub proof fn most_are_never_odd(levels: [Level], margin: Margin) {
+  require levels.size > 0
+
+  claim 2 * levels.count(level => Norm.of(levels, margin).position(level).is_odd) < levels.size
+
+  spec sorted = levels.sorted()
+  spec norm = Norm.of(levels, margin)
+  permutation_filter(sorted, levels, level => norm.position(level).is_odd)
+  if split_norm(sorted, margin) is none {
+    most_are_near(sorted, norm, margin)
+  } else {
+    spec at = widest_gap(sorted, smallest_camp(sorted.size))
+    prove norm == camps_at(sorted, at, margin)
+    most_are_near(sorted[..at], norm, margin)
+    most_are_near(sorted[at..], norm, margin)
+    count_join(sorted[..at], sorted[at..], level => norm.position(level).is_odd)
+  }
+}
+
+// Holds for a whole group, and for either of its camps.
+proof fn most_are_near(part: [Level], norm: Norm, margin: Margin) {
+  require part.size > 0, norm.tolerance >= tolerance_of(part, margin)
+  require match norm.center {
+    :one(median) => median == median_of(part)
+    :two(low, high) => low == median_of(part) or high == median_of(part)
+  }
+
+  claim 2 * part.count(level => norm.position(level).is_odd) < part.size
+
+  spec distances = part.map(level => distance(level, median_of(part)))
+  spec spread = spread_of(part)
+  prove norm.tolerance >= spread
+  few_are_greater(distances.sorted(), part.size / 2)
+  permutation_filter(distances.sorted(), distances, d => d > spread)
+  prove 2 * distances.count(d => d > spread) < part.size
+  prove part.count(level => norm.position(level).is_odd) <= distances.count(d => d > spread)
+}
+
+proof fn few_are_greater(sorted: [Level], at: Int) {
+  require 0 <= at < sorted.size, sorted.is_sorted()
+
+  claim sorted.count(level => level > sorted[at]) < sorted.size - at
+
+  count_join(sorted[..at + 1], sorted[at + 1..], level => level > sorted[at])
+  count_range(sorted[..at + 1], level => level > sorted[at])
+}
