@@ -1,0 +1,42 @@
+// Compares the workers of one window by one measurement.
+import ./measure { Measure, Window }
+import ./norm { Level, Norm, Position }
+
+// Linux reuses process IDs, so it takes the start time as well to name one process.
+pub data WorkerId { pid: Int, start_tick: Int }
+
+pub WorkerId is Ordered
+
+// What one worker did in one window. A measurement that couldn't be taken is left out.
+pub data Reading {
+  age: Duration,  // when the window began
+  levels: Map<Measure, Level>,
+}
+
+pub type Readings = Map<WorkerId, Reading>
+
+pub data Rules { window: Window, warm_up: Duration, min_peers: Several, persist: Several }
+
+pub type Several = Int where it >= 2, "has to be at least 2"
+
+// A worker that is still loading its code and filling its caches says nothing about the others.
+pub fn Reading.is_warm(self, rules: Rules) -> Bool { @age >= rules.warm_up }
+
+// `levels` has the workers that take part. There's no norm if they're too few to compare.
+pub type Comparison { pub readonly levels: Map<WorkerId, Level>, pub readonly norm: Norm? }
+
+pub fn Comparison.of(readings: Readings, measure: Measure, rules: Rules) -> Comparison {
+  var levels = Map<WorkerId, Level>()
+  for id, reading in readings {
+    if reading.is_warm(rules) and reading.levels.get(measure) is some(level) { levels[id] = level }
+  }
+
+  if levels.size <= rules.min_peers { return Comparison { levels, norm: none } }
+  norm = Norm.of(levels.values(), measure.margin(rules.window))
+  Comparison { levels, norm }
+}
+
+// Returns none if the worker wasn't compared.
+pub fn Comparison.position(self, id: WorkerId) -> Position? {
+  (try @norm).position(try @levels.get(id))
+}
