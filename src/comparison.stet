@@ -40,3 +40,8 @@ pub fn Comparison.of(readings: Readings, measure: Measure, rules: Rules) -> Comp
 pub fn Comparison.position(self, id: WorkerId) -> Position? {
   (try @norm).position(try @levels.get(id))
 }
+
+// Returns the workers that have this position, in order of process ID.
+pub fn Comparison.workers_in(self, position: Position) -> List<WorkerId> {
+  @levels.keys().filter(id => @position(id) == position).sorted()
+}

@@ -12,6 +12,11 @@ pub data Outlier {
   center: Center,
 }
 
+// A group that has been in two camps for long enough, as it stands in the latest window.
+pub data Split { measure: Measure, low: Camp, high: Camp }
+
+pub data Camp { median: Level, workers: List<WorkerId> }
+
 pub type History {
   pub readonly measure: Measure,
   pub readonly rules: Rules,
@@ -38,4 +43,33 @@ pub fn History.outlier(self, worker: WorkerId) -> Outlier? {
   }
 
   Outlier { worker, measure: @measure, position, level, center: norm.center }
+}
+
+// Returns none unless the group is split now, and most of the smaller camp has been on that side
+// all along. Workers that only take turns at being busy form two camps in every window, but not
+// the same two.
+pub fn History.split(self) -> Split? {
+  if @recent.size < @rules.persist { return none }
+
+  latest = @recent[@recent.size - 1]
+  :two(low_median, high_median) = (try latest.norm).center else return none
+  low = Camp { median: low_median, workers: latest.workers_in(:low_camp) }
+  high = Camp { median: high_median, workers: latest.workers_in(:high_camp) }
+  has_lasted = if low.workers.size <= high.workers.size {
+    @has_stayed(low, [:low_camp, :below])
+  } else {
+    @has_stayed(high, [:high_camp, :above])
+  }
+
+  if has_lasted { Split { measure: @measure, low, high } } else { none }
+}
+
+// A side includes its outliers, or a faction that's a camp in one window and a few odd workers in
+// the next would never be reported as either.
+fn History.has_stayed(self, camp: Camp, side: [Position]) -> Bool {
+  stayed = camp.workers.count(worker => {
+    @recent.all(window => window.position(worker) is some(position) and side.has(position))
+  })
+
+  2 * stayed > camp.workers.size
 }

@@ -53,3 +53,48 @@ test "an outlier has its latest level, and the group's" {
     center: :one(600),
   }
 }
+
+const halves: List<Level> = [100, 110, 100, 110, 900, 910, 900, 910]
+
+// Has an X for each window after which a split is reported.
+fn splits(windows: [List<Level>]) -> Text {
+  var history = History.new(:processor, rules), marks = ""
+  for levels in windows {
+    history.add(group(levels))
+    marks.add(if history.split() is none { "." } else { "X" })
+  }
+
+  marks
+}
+
+test "a split is reported once it has lasted, and its camps aren't flagged" {
+  windows = [halves, halves, halves, halves, List.filled(8, Level(500))]
+  expect splits(windows) == "..XX."
+  expect flags(windows) == "....."
+}
+
+test "workers that take turns at being busy aren't two camps" {
+  expect splits([halves, halves.reversed(), halves, halves.reversed(), halves]) == "....."
+}
+
+test "one worker that changes sides doesn't hide a split" {
+  expect splits([halves, [100, 110, 100, 910, 900, 910, 900, 910], halves]) == "..X"
+}
+
+test "a faction that wavers between being a camp and being outliers is still reported" {
+  camp: List<Level> = [900, 910, 920, 100, 100, 100, 100, 100]
+  scattered: List<Level> = [300, 600, 920, 100, 100, 100, 100, 100]
+  expect splits([camp, scattered, camp, scattered, camp]) == "..X.X"
+}
+
+test "a split lists each camp, without a worker that fits neither" {
+  var history = History.new(:processor, rules)
+  for _ in 0..3 { history.add(group([900, 100, 910, 110, 500, 920, 120])) }
+  expect history.split() == Split {
+    measure: :processor,
+    low: Camp { median: 110, workers: [worker(2), worker(4), worker(7)] },
+    high: Camp { median: 910, workers: [worker(1), worker(3), worker(6)] },
+  }
+
+  expect history.outlier(worker(5))?.position == :between
+}
