@@ -1,4 +1,4 @@
-import ./samples { group, rules, worker }
+import ./made_up { group, rules, worker }
 
 fn position_of(pid: Int, readings: Readings) -> Position? {
   Comparison.of(readings, :processor, rules).position(worker(pid))

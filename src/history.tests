@@ -1,4 +1,4 @@
-import ./samples { group, rules, worker }
+import ./made_up { group, rules, worker }
 
 const even: List<Level> = [500, 500, 510, 490, 500]
 const slow: List<Level> = [20, 500, 510, 490, 500]

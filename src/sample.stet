@@ -1,0 +1,69 @@
+// Turns a worker's counters at the start and the end of a window into its levels for that window.
+import ./comparison { Reading, Readings, WorkerId }
+import ./measure { Measure }
+import ./norm { Level }
+import ./proc_text { Count, Io, Stat, Status, tick }
+
+// A worker's counters at one moment.
+pub data Sample {
+  taken: MonotonicTime,
+  age: Duration,
+  stat: Stat,
+  io: Io?,  // none if Linux won't show it to this user
+  threads: Map<Int, Status>,
+}
+
+pub type Samples = Map<WorkerId, Sample>
+
+// Threads share their memory, so any that's still running can speak for the process.
+pub fn Sample.memory(self) -> Level? { @threads.filter_map((_, thread) => thread.memory).max() }
+
+// Linux only counts switches for each thread, and a thread's count ends with it. So this adds up
+// each one's own gain, where a difference of two totals could be negative.
+fn switches(start: Sample, end: Sample, count: fn(Status) -> Count) -> Int? {
+  var total = 0
+  for id, thread in end.threads {
+    before = start.threads.get(id).map(status => count(status)) else 0
+    after = count(thread)
+
+    // A count that fell belongs to a new thread with an old ID.
+    total = try total.checked_add(if after < before { after } else { after - before })
+  }
+
+  total
+}
+
+// Returns how much a counter gained, in the measurement's unit.
+fn gain(measure: Measure, start: Sample, end: Sample) -> Int? {
+  match measure {
+    :processor => (end.stat.processor_ticks - start.stat.processor_ticks).checked_mul(tick.ms())
+    :reads => (try end.io).read_bytes - (try start.io).read_bytes
+    :disk_reads => (try end.io).disk_bytes - (try start.io).disk_bytes
+    :minor_faults => end.stat.minor_faults - start.stat.minor_faults
+    :major_faults => end.stat.major_faults - start.stat.major_faults
+    :waits => switches(start, end, thread => thread.waits)
+    :preemptions => switches(start, end, thread => thread.preemptions)
+    :memory => none
+  }
+}
+
+// Returns none for a counter that's hidden, or that ran backward.
+fn level(measure: Measure, start: Sample, end: Sample) -> Level? {
+  if measure is :memory { return end.memory() }
+
+  // Each worker is timed by itself, so that a slow pass over /proc doesn't skew the last ones.
+  elapsed = end.taken - start.taken
+  Level.of(try (try gain(measure, start, end)).mul_div(1_000_000, elapsed.micros(), :floor))
+}
+
+// Returns a reading for each worker that was there for the whole window.
+pub fn readings_between(starts: Samples, ends: Samples) -> Readings {
+  var readings = Map<WorkerId, Reading>()
+  for id, end in ends {
+    start = starts.get(id) else continue
+    levels = Measure.all.filter_map(measure => (measure, try level(measure, start, end)))
+    readings[id] = Reading { age: start.age, levels: Map.of_pairs(levels) }
+  }
+
+  readings
+}

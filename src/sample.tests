@@ -1,0 +1,58 @@
+import ./made_up { worker }
+
+fn thread(waits: Count, preemptions: Count = 0, memory: Level? = 4096) -> Status {
+  Status { process: 1, memory, waits, preemptions }
+}
+
+// A worker's counters after `seconds` of steady work.
+fn steady(seconds: Count) -> Sample {
+  Sample {
+    taken: MonotonicTime.distant_past() + 1s * seconds,
+    age: 1s * seconds,
+    stat: Stat {
+      name: "loader",
+      has_exited: false,
+      parent: 0,
+      minor_faults: 300 * seconds,
+      major_faults: 4 * seconds,
+      processor_ticks: 75 * seconds,
+      start_tick: 0,
+    },
+    io: Io { read_bytes: 9000 * seconds, disk_bytes: 512 * seconds },
+    threads: Map.of_pairs([(1, thread(20 * seconds, 3 * seconds, memory: 4096 * seconds))]),
+  }
+}
+
+test "counters become rates, whatever the window's length, and memory is its latest size" {
+  seconds = each(1, 2, 60)
+  start = Map.of_pairs([(worker(1), steady(10))])
+  end = Map.of_pairs([(worker(1), steady(10 + seconds))])
+  levels: Map<Measure, Level> = Map.of_pairs([
+    (:processor, 750),
+    (:reads, 9000),
+    (:disk_reads, 512),
+    (:minor_faults, 300),
+    (:major_faults, 4),
+    (:memory, 4096 * (10 + seconds)),
+    (:waits, 20),
+    (:preemptions, 3),
+  ])
+  expect readings_between(start, end) == Map.of_pairs([(worker(1), Reading { age: 10s, levels })])
+}
+
+test "a worker that came or went during the window has no reading" {
+  start = Map.of_pairs([(worker(1), steady(10))])
+  expect readings_between(start, Map.of_pairs([(worker(2), steady(11))])).is_empty()
+}
+
+test "switches add up over threads that go on, end, begin or reuse an ID" {
+  start = Map.of_pairs([(1, thread(100)), (2, thread(5000)), (4, thread(900))])
+  end = Map.of_pairs([(1, thread(110)), (3, thread(7)), (4, thread(2))])
+  expect level(:waits, Sample { ..steady(1), threads: start }, Sample { ..steady(2), threads: end })
+    == 10 + 7 + 2
+}
+
+test "a counter that's hidden or runs backward is missing, and not zero" {
+  expect level(:reads, Sample { ..steady(1), io: none }, steady(2)) is none
+  expect level(:reads, Sample { ..steady(1), io: steady(3).io }, steady(2)) is none
+}
