@@ -1,0 +1,65 @@
+// Reads /proc. Any process may end between two reads, which is never an error.
+import io
+import ./proc_text { Stat, Status, tick }
+import ./sample { Sample }
+
+// A file in /proc that isn't in the form that Linux gives it.
+pub data Garbled { path: Text }
+
+pub Garbled is Shown {
+  fn text(self) -> LogLine { "/proc/{@path} isn't in the form that Linux gives it" }
+}
+
+// Returns none if the process or thread in `folder` is gone, or is hidden from this user.
+fn unless_gone<T: Owned>(folder: Path, read: fn() -> T fails io.Error) -> T? {
+  read() catch e {
+    // A process that ends while its file is open gives ESRCH, which has no case of its own.
+    if e.reason is :missing | :denied or (e.reason is :other and not io.exists(folder)) {
+      return none
+    }
+
+    fail e
+  }
+}
+
+fn numbers(names: [Text]) -> List<Int> { names.filter_map(name => name.parse_digits(10)) }
+
+pub fn pids() -> List<Int> { numbers(io.list_names("/proc")) }
+
+pub fn uptime() -> Duration {
+  proc_text.parse_uptime(io.read("/proc/uptime")) else fail Garbled { path: "uptime" }
+}
+
+// Returns none unless the process is running.
+pub fn stat(pid: Int) -> Stat? {
+  text = try unless_gone("/proc/{pid}", () => io.read("/proc/{pid}/stat"))
+  found = proc_text.parse_stat(text) else fail Garbled { path: "{pid}/stat" }
+  if found.has_exited { none } else { found }
+}
+
+pub fn thread_status(pid: Int, thread: Int) -> Status? {
+  folder: Path = "/proc/{pid}/task/{thread}"
+  text = try unless_gone(folder, () => io.read("{folder}/status"))
+  proc_text.parse_status(text) else fail Garbled { path: "{pid}/task/{thread}/status" }
+}
+
+// Returns none unless the process that started at `start_tick` is still running.
+pub fn sample(pid: Int, start_tick: Int, since_boot: Duration) -> Sample? {
+  folder: Path = "/proc/{pid}"
+  var counts: proc_text.Io? = none
+  if unless_gone(folder, () => io.read("{folder}/io")) is some(text) {
+    counts = proc_text.parse_io(text) else fail Garbled { path: "{pid}/io" }
+  }
+
+  var threads = Map<Int, Status>()
+  for thread in numbers(try unless_gone(folder, () => io.list_names("{folder}/task"))) {
+    if thread_status(pid, thread) is some(status) { threads[thread] = status }
+  }
+
+  // This is read last, since it shows that all of the above came from the one process.
+  latest = try stat(pid)
+  if latest.start_tick != start_tick { return none }
+
+  age = since_boot - tick * start_tick
+  Sample { taken: Clock.monotonic(), age, stat: latest, io: counts, threads }
+}
