@@ -73,3 +73,8 @@ fn History.has_stayed(self, camp: Camp, side: [Position]) -> Bool {
 
   2 * stayed > camp.workers.size
 }
+
+// True if the worker has been compared for long enough that it could have been flagged.
+pub fn History.has_judged(self, worker: WorkerId) -> Bool {
+  @recent.size == @rules.persist and @recent.all(window => window.position(worker) is not none)
+}
