@@ -1,5 +1,5 @@
 // Takes each window's readings, and returns what has been found by all of the measurements.
-import ./comparison { Readings, Rules }
+import ./comparison { Readings, Rules, WorkerId }
 import ./history { History, Outlier, Split }
 import ./measure { Measure }
 
@@ -9,6 +9,18 @@ pub data Findings {
   judged: Size = 0,              // how many could have been flagged
   outliers: List<Outlier> = [],  // by worker, and then by measurement
   splits: List<Split> = [],
+}
+
+pub fn Findings.flagged(self) -> List<WorkerId> {
+  Set.of(@outliers.map(outlier => outlier.worker)).keys()
+}
+
+pub fn Findings.outliers_of(self, worker: WorkerId) -> List<Outlier> {
+  @outliers.filter(outlier => outlier.worker == worker)
+}
+
+pub fn Findings.is_split_by(self, measure: Measure) -> Bool {
+  @splits.any(split => split.measure == measure)
 }
 
 pub type Detector { rules: Rules, histories: List<History> }

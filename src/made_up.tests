@@ -1,5 +1,6 @@
 // Made-up workers for the tests.
 import ./comparison { Reading, Readings, Rules, WorkerId }
+import ./history { Camp, Outlier, Split }
 import ./measure { Measure }
 import ./norm { Level }
 
@@ -15,4 +16,23 @@ pub fn group(levels: [Level], measure: Measure = :processor) -> Readings {
   }
 
   readings
+}
+
+pub fn names() -> Map<WorkerId, Text> { Map.of([1, 2, 3], pid => (worker(pid), "loader")) }
+
+pub fn idle(pid: Int, level: Level = 20) -> Outlier {
+  Outlier { worker: worker(pid), measure: :processor, position: :below, level, center: :one(500) }
+}
+
+pub fn bloated(pid: Int) -> Outlier {
+  center = norm.Center.two(1 << 20, 1 << 30)
+  Outlier { worker: worker(pid), measure: :memory, position: :above, level: 1 << 32, center }
+}
+
+pub fn faulting() -> Split {
+  Split {
+    measure: :major_faults,
+    low: Camp { median: 0, workers: [worker(1), worker(3), worker(5)] },
+    high: Camp { median: 900, workers: [worker(2), worker(4), worker(6)] },
+  }
 }

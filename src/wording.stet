@@ -1,0 +1,41 @@
+// Puts single findings into words.
+import printf
+import ./comparison { Rules, WorkerId }
+import ./detector { Findings }
+import ./history { Camp, Outlier, Split }
+import ./measure { Measure }
+
+// A process chooses its own name, which mustn't reach the terminal as an escape or a new line.
+pub fn worker(id: WorkerId, name: Str) -> Text {
+  "worker {id.pid} ({printf.replace_control_chars(name)})"
+}
+
+pub fn outlier(found: Outlier) -> Text {
+  measure = found.measure
+  side = found.position.name
+  against = match found.center {
+    :one(median) => "the median of {measure.show(median)}"
+    :two(low, high) => "the camps at {measure.show(low)} and {measure.show(high)}"
+  }
+
+  "  {measure.label} {measure.show(found.level)}, {side} {against}\n"
+}
+
+fn camp(measure: Measure, found: Camp) -> Text {
+  pids = found.workers.map(id => "{id.pid}").join(" ")
+  "  {found.workers.size} workers around {measure.show(found.median)}: {pids}\n"
+}
+
+pub fn camps(split: Split) -> Text {
+  camp(split.measure, split.low) + camp(split.measure, split.high)
+}
+
+pub fn head_count(findings: Findings, rules: Rules) -> Text {
+  var text = "watching {findings.workers.with_noun("worker", "workers")}"
+  if findings.warming_up > 0 { text += ", {findings.warming_up} still warming up" }
+  if findings.workers - findings.warming_up <= rules.min_peers {
+    text += ": too few to compare, since each needs {rules.min_peers} peers"
+  }
+
+  text
+}
