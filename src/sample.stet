@@ -56,11 +56,16 @@ fn level(measure: Measure, start: Sample, end: Sample) -> Level? {
   Level.of(try (try gain(measure, start, end)).mul_div(1_000_000, elapsed.micros(), :floor))
 }
 
-// Returns a reading for each worker that was there for the whole window.
+// Returns a reading for each worker that is there at the end. One that came during the window has
+// no levels yet.
 pub fn readings_between(starts: Samples, ends: Samples) -> Readings {
   var readings = Map<WorkerId, Reading>()
   for id, end in ends {
-    start = starts.get(id) else continue
+    start = starts.get(id) else {
+      readings[id] = Reading { age: 0s, levels: Map() }
+      continue
+    }
+
     levels = Measure.all.filter_map(measure => (measure, try level(measure, start, end)))
     readings[id] = Reading { age: start.age, levels: Map.of_pairs(levels) }
   }

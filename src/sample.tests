@@ -40,9 +40,10 @@ test "counters become rates, whatever the window's length, and memory is its lat
   expect readings_between(start, end) == Map.of_pairs([(worker(1), Reading { age: 10s, levels })])
 }
 
-test "a worker that came or went during the window has no reading" {
+test "a worker that went during the window has no reading, and one that came has no levels" {
   start = Map.of_pairs([(worker(1), steady(10))])
-  expect readings_between(start, Map.of_pairs([(worker(2), steady(11))])).is_empty()
+  expect readings_between(start, Map.of_pairs([(worker(2), steady(11))]))
+    == Map.of_pairs([(worker(2), Reading { age: 0s, levels: Map() })])
 }
 
 test "switches add up over threads that go on, end, begin or reuse an ID" {
