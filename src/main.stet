@@ -46,16 +46,24 @@ fn announce(items: [Text]) {
   io.write_stdout(items.map(item => "{now} {item}").join(""))
 }
 
+const hidden_reads = "odd-worker: can't see the reads of some workers, so those aren't compared. "
+  + "Run it as the workers' user, or as root."
+
 // Runs until the windows are used up, the workers have ended, or the task is canceled.
 fn watch(group: Group, options: Options, edit summary: Summary) {
   var detector = Detector.new(options.rules()), news = News.new(options.rules())
-  var starts = group.sample(unix.Process.pid()), windows = 0
+  var starts = group.sample(unix.Process.pid()), windows = 0, has_warned = false
 
   // Each sleep is a whole window. Catching up after a pause would make short, noisy ones.
   while options.windows != windows
       and not group.has_ended()
       and tasks.sleep(options.window) is :woke {
     ends = group.sample(unix.Process.pid())
+    if not has_warned and ends.any((_, end) => end.hides_reads()) {
+      io.print_error(hidden_reads)
+      has_warned = true
+    }
+
     findings = detector.observe(readings_between(starts, ends))
     names = Map.of_pairs(ends.map((id, end) => (id, end.stat.name)))
     summary.add(findings, names)

@@ -1,7 +1,9 @@
 // These tests run the real main on a simulated machine, whose /proc they keep up to date.
 import sim
 import tasks
-import server/scenarios { CommandResult, HostProcess, run_command, start_command, write_file }
+import server/scenarios {
+  CommandResult, HostProcess, main_host, run_command, start_command, write_file,
+}
 import ./fake_proc { Process }
 
 const quick = "--window 1s --persist 3"
@@ -91,6 +93,22 @@ test "too few peers give no verdict" with scenarios {
     tool = play("--windows 4 101 102 103 104", 4, one_stuck)
     expect tool.wait_for_exit(1s) == 3
     expect tool.stdout().contains("too few to compare") and not tool.stdout().contains("103")
+  })
+}
+
+test "a loader whose reads are hidden gets one warning, and isn't taken to read nothing"
+    with scenarios {
+  with_loaders(() => {
+    tool = play("--parent 100 --windows 4", 4, (pid, second) => {
+      main_host().edit_disk(disk => {
+        disk.denied = if pid == 106 { ["/proc/103/io"] } else { [] }
+      })
+
+      Process { pid, read_bytes: 1_000_000 * second }
+    })
+
+    expect tool.wait_for_exit(1s) == 0
+    expect tool.stderr() == hidden_reads + "\n"
   })
 }
 

@@ -18,6 +18,9 @@ pub type Samples = Map<WorkerId, Sample>
 // Threads share their memory, so any that's still running can speak for the process.
 pub fn Sample.memory(self) -> Level? { @threads.filter_map((_, thread) => thread.memory).max() }
 
+// A process that is ending hides its reads too, but by then it has no memory either.
+pub fn Sample.hides_reads(self) -> Bool { @io is none and @memory() is not none }
+
 // Linux only counts switches for each thread, and a thread's count ends with it. So this adds up
 // each one's own gain, where a difference of two totals could be negative.
 fn switches(start: Sample, end: Sample, count: fn(Status) -> Count) -> Int? {
