@@ -42,8 +42,9 @@ fn Options.rules(self) -> Rules {
 
 fn announce(items: [Text]) {
   if items.is_empty() { return }
-  now = time.format(Moment.from_seconds(Clock.now().seconds()))
-  io.write_stdout(items.map(item => "{now} {item}").join(""))
+  now = time.format(Clock.now())
+  to_the_second = now.cut('.').0
+  io.write_stdout(items.map(item => "{to_the_second}Z {item}").join(""))
 }
 
 const hidden_reads = "odd-worker: can't see the reads of some workers, so those aren't compared. "

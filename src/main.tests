@@ -53,6 +53,7 @@ test "a stuck loader is named, in whatever way the workers are listed" with scen
   with_loaders(() => {
     tool = play("--windows 4 {workers}", 4, one_stuck)
     expect tool.wait_for_exit(1s) == 1
+    expect tool.stdout().cut(' ').0.size == "2027-01-07T15:04:05Z".size
     expect undated(tool) == """
       watching 6 workers
       worker 103 (loader) is odd:
