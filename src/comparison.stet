@@ -25,7 +25,29 @@ pub fn Reading.is_warm(self, rules: Rules) -> Bool { @age >= rules.warm_up }
 // `levels` has the workers that take part. There's no norm if they're too few to compare.
 pub type Comparison { pub readonly levels: Map<WorkerId, Level>, pub readonly norm: Norm? }
 
+// The level that a worker brings to a comparison, which is none while it's young.
+pub spec fn level_that_counts(
+  readings: Readings,
+  id: WorkerId,
+  measure: Measure,
+  rules: Rules,
+) -> Level? {
+  reading = try readings.get(id)
+  if reading.age < rules.warm_up { none } else { reading.levels.get(measure) }
+}
+
 pub fn Comparison.of(readings: Readings, measure: Measure, rules: Rules) -> Comparison {
+  claim every id: WorkerId {
+    result.levels.get(id) == level_that_counts(readings, id, measure, rules)
+  }
+
+  // Nobody is compared with too few peers, and nobody else has a say in the norm.
+  claim if result.levels.size - 1 < rules.min_peers {
+    result.norm is none
+  } else {
+    result.norm == Norm.of(result.levels.values(), measure.margin(rules.window))
+  }
+
   var levels = Map<WorkerId, Level>()
   for id, reading in readings {
     if reading.is_warm(rules) and reading.levels.get(measure) is some(level) { levels[id] = level }

@@ -22,16 +22,40 @@ pub type History {
   pub readonly rules: Rules,
   recent: List<Comparison> = [],  // the last `rules.persist` windows, oldest first
 }
+  claim @recent.size <= @rules.persist
+  claim every window in @recent {
+    if window.norm is not none { window.levels.size - 1 >= @rules.min_peers }
+  }
 
 pub fn History.new(measure: Measure, rules: Rules) -> History { History { measure, rules } }
 
 pub fn History.add(edit self, readings: Readings) {
+  // No window is skipped or counted twice.
+  claim @recent.size == min((old @recent).size + 1, @rules.persist)
+  claim identical(@recent[..@recent.size - 1], (old @recent).last_items(@recent.size - 1))
+  claim identical(@recent[@recent.size - 1], Comparison.of(readings, @measure, @rules))
+
   if @recent.size == @rules.persist { _ = @recent.remove(0) }
   @recent.push(Comparison.of(readings, @measure, @rules))
 }
 
+spec fn History.has_been(self, worker: WorkerId, position: Position) -> Bool {
+  @recent.size == @rules.persist and every window in @recent { window.position(worker) == position }
+}
+
 // Returns none unless the worker is flagged.
 pub fn History.outlier(self, worker: WorkerId) -> Outlier? {
+  claim (result is not none)
+    == (@has_been(worker, :below) or @has_been(worker, :between) or @has_been(worker, :above))
+  claim if result is some(found) { found.worker == worker and @has_been(worker, found.position) }
+
+  // The harm: one bad moment, or a comparison with a handful, gets a worker blamed.
+  claim if result is not none {
+    @recent.size >= 2 and every window in @recent {
+      window.levels.has(worker) and window.levels.size - 1 >= @rules.min_peers
+    }
+  }
+
   if @recent.size < @rules.persist { return none }
 
   latest = @recent[@recent.size - 1]

@@ -92,6 +92,10 @@ fn run(options: Options) -> u8 {
 }
 
 fn main() -> u8 {
+  // Watching the workers can't disturb them.
+  claim never uses files except [files.read]
+  claim never uses programs
+
   options = cli.read<Options>("odd-worker") catch e { return cli.report(e) }
   run(options) catch e { io.report(2, "odd-worker: {e}") }
 }
