@@ -12,6 +12,35 @@
 3. Nobody is flagged against too few peers.
 4. Listing the workers in another order gives the same findings.
 5. A worker that is still warming up isn't flagged, and doesn't count as a peer.
-6. Most of the group is never flagged for the same measurement, and when the group splits into two
-   camps, that's reported as a split and not as many odd workers.
+6. A measurement never has half of the group flagged at once. When the group splits into two camps,
+   that's reported as a split and not as many odd workers.
 7. Watching the workers never disturbs them: the program only reads /proc.
+
+## Other rules
+- The median of an even number of workers is the lower of the middle two. The *spread* is the least
+  distance from the median that takes in more than half of the workers.
+- A worker is odd if it's further from the median than the *tolerance*: 5 spreads (12 for memory),
+  or the noise floor if that's more.
+- The noise floors are 5% of a core, 64 KiB/s of reads, 256 KiB/s of disk reads, 500 minor and 5
+  major faults a second, 16 MiB of memory, and 20 voluntary and 50 forced switches a second. In a
+  window of under a second, the rates' floors grow in proportion.
+- A camp has at least three workers and at least a quarter of the group. The camps' medians are more
+  than the wider camp's tolerance apart, with over half a tolerance of empty space between the camps.
+- In a split group a worker is compared with both camps, so both count as its peers.
+- A split is reported when over half of the smaller camp (the lower, in a tie) has been on its side,
+  in the camp or beyond it, for `--persist` windows. The camps are printed when the split begins,
+  and as last seen in the summary.
+- A flag needs the same measurement and the same side in each window, and ends with the first window
+  that breaks the run, including one in which the worker isn't compared.
+- A worker's age is its process's age at the start of the window.
+- A counter that is hidden or runs backward is left out for that worker, and isn't taken as zero.
+- Reads are the bytes that read calls returned. Reading a mapped file shows as faults and disk reads.
+  Memory is the resident size, with shared pages counted in full.
+- Switches are summed over a worker's threads, less those that ended during the window. A worker's
+  own children aren't measured, except that Linux adds their reads to its own when it reaps them.
+- Listed processes and the direct children of every `--parent` make one group, which `--name`
+  narrows. By itself `--name` searches all processes. It matches the first 15 bytes of the name.
+- A listed ID has to be a running process at the start, and stays tied to that process. The run ends
+  when all listed workers and parents have. With only `--name`, it waits for workers to appear.
+- A stopped process is still a worker. A zombie isn't, and nor is odd-worker itself.
+- `--persist` and `--min-peers` are at least 2, and `--window` is at least 10ms. Times are in UTC.
