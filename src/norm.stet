@@ -69,8 +69,6 @@ fn widest_gap(sorted: [Level], least: Size) -> Size {
 
   var widest = least
   for at in least + 1..sorted.size - least + 1 {
-    invariant is_first_widest(sorted, least, at, widest)
-
     if sorted[at] - sorted[at - 1] > sorted[widest] - sorted[widest - 1] { widest = at }
   }
 

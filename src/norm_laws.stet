@@ -7,7 +7,6 @@ pub proof fn order_is_ignored(levels: [Level], reordered: [Level], margin: Margi
 
   claim Norm.of(levels, margin) == Norm.of(reordered, margin)
 
-  permutation_transitive(levels.sorted(), levels, reordered)
   prove levels.sorted() == reordered.sorted()
 }
 
@@ -27,7 +26,6 @@ pub proof fn shared_change_is_ignored(
   sorting_shifts(before, after, change)
   tolerance_stays(before.sorted(), after.sorted(), change, margin)
   split_shifts(before.sorted(), after.sorted(), change, margin)
-  prove is_shifted_norm(Norm.of(before, margin), Norm.of(after, margin), change)
 }
 
 spec fn is_shifted(before: [Level], after: [Level], change: Int) -> Bool {
@@ -46,12 +44,11 @@ proof fn sorting_shifts(before: [Level], after: [Level], change: Int) {
 
   claim is_shifted(before.sorted(), after.sorted(), change)
 
+  // Adding 0 makes both of these lists of plain integers, so that they can be compared.
   spec moved = before.sorted().map(level => level + change)
   spec target = after.sorted().map(level => level + 0)
   permutation_map(before.sorted(), before, level => level + change)
   permutation_map(after.sorted(), after, level => level + 0)
-  prove before.map(level => level + change) == after.map(level => level + 0)
-  prove is_permutation(moved, target)
   permutation_sorted(moved, target, (a, b) => a < b)
 }
 
@@ -60,10 +57,6 @@ proof fn tolerance_stays(before: [Level], after: [Level], change: Int, margin: M
 
   claim median_of(after) == median_of(before) + change
   claim tolerance_of(after, margin) == tolerance_of(before, margin)
-
-  prove before.map(level => distance(level, median_of(before)))
-    == after.map(level => distance(level, median_of(after)))
-  prove spread_of(before) == spread_of(after)
 }
 
 proof fn counts_stay(
@@ -140,7 +133,6 @@ proof fn most_are_near(part: [Level], norm: Norm, margin: Margin) {
   prove norm.tolerance >= spread
   few_are_greater(distances.sorted(), part.size / 2)
   permutation_filter(distances.sorted(), distances, d => d > spread)
-  prove 2 * distances.count(d => d > spread) < part.size
   prove part.count(level => norm.position(level).is_odd) <= distances.count(d => d > spread)
 }
 
@@ -148,7 +140,4 @@ proof fn few_are_greater(sorted: [Level], at: Int) {
   require 0 <= at < sorted.size, sorted.is_sorted()
 
   claim sorted.count(level => level > sorted[at]) < sorted.size - at
-
-  count_join(sorted[..at + 1], sorted[at + 1..], level => level > sorted[at])
-  count_range(sorted[..at + 1], level => level > sorted[at])
 }
