@@ -52,6 +52,14 @@ const hidden_reads = "odd-worker: can't see the reads of some workers, so those 
 
 // Runs until the windows are used up, the workers have ended, or the task is canceled.
 fn watch(group: Group, options: Options, edit summary: Summary) {
+  // The workers are judged by the rules that the user asked for.
+  claim before Detector.new(rules) {
+    rules.window == options.window
+      and rules.warm_up == options.warm_up
+      and rules.min_peers == options.min_peers
+      and rules.persist == options.persist
+  }
+
   var detector = Detector.new(options.rules()), news = News.new(options.rules())
   var starts = group.sample(unix.Process.pid()), windows = 0, has_warned = false
 

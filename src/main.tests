@@ -23,17 +23,27 @@ fn with_loaders(scene: fn()) {
   })
 }
 
-// Starts the tool, and halfway through each second sets every loader to `at(pid, second)`.
-fn play(arguments: Str, seconds: Int, at: fn(Int, Int) -> Process) -> HostProcess {
-  tool = start_command("{quick} {arguments}")
-  _ = tasks.sleep(500ms)
-  for second in 1..=seconds {
-    write_file("/proc/uptime", "{60 + second}.00 0.00\n")
-    for pid in 101..=106 { put(at(pid, second)) }
-    _ = tasks.sleep(1s)
+// Starts the tool, and halfway through each step sets every loader to `at(pid, step)`.
+fn play_steps(
+  arguments: Str,
+  length: Duration,
+  steps: Int,
+  at: fn(Int, Int) -> Process,
+) -> HostProcess {
+  tool = start_command(arguments)
+  _ = tasks.sleep(length / 2)
+  for step in 1..=steps {
+    uptime = (60s + length * step).ms()
+    write_file("/proc/uptime", "{uptime / 1000}.{(uptime / 10 % 100).zero_pad(2)} 0.00\n")
+    for pid in 101..=106 { put(at(pid, step)) }
+    _ = tasks.sleep(length)
   }
 
   tool
+}
+
+fn play(arguments: Str, seconds: Int, at: fn(Int, Int) -> Process) -> HostProcess {
+  play_steps("{quick} {arguments}", 1s, seconds, at)
 }
 
 // The output, without the date that begins some lines.
@@ -94,6 +104,57 @@ test "too few peers give no verdict" with scenarios {
     tool = play("--windows 4 101 102 103 104", 4, one_stuck)
     expect tool.wait_for_exit(1s) == 3
     expect tool.stdout().contains("too few to compare") and not tool.stdout().contains("103")
+  })
+}
+
+test "--persist sets how many windows it takes to flag a loader, or to clear them all"
+    with scenarios {
+  persist = each(2, 4)
+  windows = each(persist - 1, persist)
+  is_stuck = each(false, true)
+  with_loaders(() => {
+    tool = play("--parent 100 --persist {persist} --windows {windows}", windows, (pid, second) => {
+      if is_stuck { one_stuck(pid, second) } else { healthy(pid, second) }
+    })
+
+    expect tool.wait_for_exit(1s) == if windows < persist { 3 } else if is_stuck { 1 } else { 0 }
+  })
+}
+
+test "--min-peers sets how many peers it takes" with scenarios {
+  min_peers = each(2, 3, 5)
+  peers = each(min_peers - 1, min_peers)
+  listed = ["101", "102", "104", "105", "106"].first_items(peers).join(" ")
+  with_loaders(() => {
+    tool = play("--windows 3 --min-peers {min_peers} 103 {listed}", 3, one_stuck)
+    expect tool.wait_for_exit(1s) == if peers < min_peers { 3 } else { 1 }
+  })
+}
+
+test "a short --window raises the noise floor, to five ticks a window" with scenarios {
+  window = each(100ms, 500ms, 1s)
+  ticks = each(5, 6)
+  with_loaders(() => {
+    arguments = "--parent 100 --window {window} --persist 3 --windows 3"
+    tool = play_steps(arguments, window, 3, (pid, step) => {
+      Process { pid, ticks: if pid == 103 { ticks * step } else { 0 } }
+    })
+
+    expect tool.wait_for_exit(0ms) == if ticks > 5 { 1 } else { 0 }
+  })
+}
+
+test "by default it takes five windows of 2s, and four peers that are 30s old" with scenarios {
+  (windows, peer_age, exit_code) = each((5, 30s, 1), (4, 30s, 3), (5, 29.99s, 3))
+  start_tick = (60s - peer_age).ms() / 10
+  with_loaders(() => {
+    put(Process { pid: 105, start_tick })
+    tool = play_steps("--windows {windows} 101 102 103 104 105", 2s, windows, (pid, step) => {
+      Process { ..one_stuck(pid, 2 * step), start_tick: if pid == 105 { start_tick } else { 0 } }
+    })
+
+    expect tool.wait_for_exit(0ms) == exit_code
+    expect tool.stdout().contains("below the median of 50.0%") == (exit_code == 1)
   })
 }
 
