@@ -1,9 +1,8 @@
 import random
 import ./comparison { Reading, WorkerId }
-import ./made_up { rules, worker }
+import ./made_up { group, rules, worker }
 import ./norm { Level, Position }
-
-const measures: List<Measure> = [:processor, :memory, :waits]
+import ./slow_model { noise_floor }
 
 // Twelve windows of a group in which some workers are sick, young, missing or in another camp.
 // Habits last for a few windows, since pure noise would never flag anybody.
@@ -16,12 +15,12 @@ fn story(seed: u64) -> List<Readings> {
     var readings = Map<WorkerId, Reading>()
     for pid in 1..=size {
       var levels = Map<Measure, Level>()
-      for measure in measures {
+      for measure in Measure.all {
         if window == 0 or rng.below(10) == 0 {
           habits[(pid, measure)] = if rng.below(100) < sick_percent { 4 * rng.below(5) } else { 4 }
         }
 
-        unit = measure.noise
+        unit = noise_floor(measure)
         if rng.below(40) > 0 {
           levels[measure] = habits[(pid, measure)] * unit + rng.below(unit / 2)
         }
@@ -37,8 +36,8 @@ fn story(seed: u64) -> List<Readings> {
   windows
 }
 
-fn findings_of(windows: [Readings]) -> List<Findings> {
-  var detector = Detector.new(rules)
+fn findings_of(windows: [Readings], asked: Rules = rules) -> List<Findings> {
+  var detector = Detector.new(asked)
   windows.map(readings => detector.observe(readings))
 }
 
@@ -52,9 +51,16 @@ fn camps(findings: Findings) -> List<(Measure, List<WorkerId>, List<WorkerId>)> 
 
 test "the stories have every kind of finding" {
   all = (List.filled_by(100, seed => findings_of(story(u64(seed))))).flat_map(each => each)
-  position = each(Position.below, Position.between, Position.above)
-  expect all.any(findings => findings.outliers.any(outlier => outlier.position == position))
+  outliers = all.flat_map(findings => findings.outliers)
+  expect outliers.any(outlier => outlier.position == :between)
   expect all.count(findings => not findings.splits.is_empty()) > 20
+  for measure in Measure.all {
+    for side in [Position.below, :above] {
+      expect outliers.any(outlier => outlier.measure == measure and outlier.position == side)
+    }
+
+    expect all.any(findings => findings.is_split_by(measure))
+  }
 }
 
 test "listing the workers in another order, in each window, gives the same findings" (seed: u64) {
@@ -71,8 +77,8 @@ test "listing the workers in another order, in each window, gives the same findi
 test "changes that all share, up or down in each window, alter no finding" (seed: u64) {
   var rng = random.new(~seed), changed = story(seed)
   for edit readings in changed {
-    for measure in measures {
-      change = rng.below(1000) * measure.noise
+    for measure in Measure.all {
+      change = rng.below(1000) * noise_floor(measure)
       for _, edit reading in readings {
         if edit reading.levels.get(measure) is some(level) { level += change }
       }
@@ -96,44 +102,31 @@ test "what a young worker does makes no difference to anyone" (seed: u64, wild: 
   expect findings_of(changed) == findings_of(story(seed))
 }
 
-// The nth least of some numbers, found by counting.
-fn nth(numbers: [Int], n: Int) -> Int {
-  numbers.filter(x => numbers.count(y => y <= x) > n).min() else panic("n is in range")
-}
-
-// A slow version of the rule for a group that hasn't split. It's 0 for a worker that's normal or
-// isn't compared, and none if the group could be two camps, which the model doesn't cover.
-fn model_side(readings: Readings, id: WorkerId, measure: Measure) -> Int? {
-  warm = readings.filter((_, reading) => reading.age >= 30s and reading.levels.has(measure))
-  if not warm.has(id) or warm.size - 1 < 4 { return 0 }
-
-  levels = warm.map((_, reading) => Int(reading.levels[measure]))
-  for cut in 3..levels.size - 2 {
-    if 2 * (nth(levels, cut) - nth(levels, cut - 1)) > measure.noise { return none }
-  }
-
-  median = nth(levels, (levels.size - 1) / 2)
-  spread = nth(levels.map(level => (level - median).abs()), levels.size / 2)
-  offset = warm[id].levels[measure] - median
-  if offset.abs() > measure.spreads * spread and offset.abs() > measure.noise {
-    offset.sign()
-  } else {
-    0
+fn any_rules(seed: u64) -> Rules {
+  var rng = random.new(~seed)
+  Rules {
+    window: [250ms, 900ms, 1s, 5s][rng.below(4)],
+    warm_up: 8s * rng.below(5),
+    min_peers: 2 + rng.below(5),
+    persist: 2 + rng.below(4),
   }
 }
 
-test "a worker is flagged just when a slow model has it on one side three times" (seed: u64) {
-  windows = story(seed)
-  for at, findings in findings_of(windows) {
-    for id, _ in windows[at] {
-      for measure in measures {
-        recent = windows[..at + 1].last_items(3)
-        sides = recent.filter_map(readings => model_side(readings, id, measure))
-        if sides.size < recent.size { continue }
+test "the findings are a slow model's, whatever the rules" (seed: u64) {
+  asked = any_rules(seed)
+  expect findings_of(story(seed), asked) == slow_model.findings_of(story(seed), asked)
+}
 
-        expect flagged(findings).has((id, measure, :below)) == (sides == [-1, -1, -1])
-        expect flagged(findings).has((id, measure, :above)) == (sides == [1, 1, 1])
-      }
-    }
+// The stories keep clear of ties and edges. These levels are all a few half floors apart, so they
+// often land exactly on one.
+test "the findings are the model's when levels tie, or lie exactly at a limit" (seed: u64) {
+  var rng = random.new(seed)
+  measure = Measure.all[rng.below(Measure.all.size)]
+  unit = noise_floor(measure).ceil_div(2)
+  for _ in 0..10 {
+    steps = List.filled_by(2 + rng.below(5), _ => rng.below(1 + rng.below(16)))
+    levels = List.filled_by(5 + rng.below(12), _ => Level(unit * steps[rng.below(steps.size)]))
+    windows = List.filled(3, group(levels, measure))
+    expect findings_of(windows) == slow_model.findings_of(windows, rules)
   }
 }

@@ -1,0 +1,150 @@
+// A slow version of the rules in NOTES.md. It has its own margins and calls none of the program's
+// functions, so that a slip there isn't repeated here.
+import ./comparison { Readings, Rules, WorkerId }
+import ./detector { Findings }
+import ./history { Camp, Outlier, Split }
+import ./measure { Measure }
+import ./norm { Center, Level, Position }
+
+// For a window of a second or more.
+pub table noise_floor(measure: Measure) -> Int {
+  :processor    => 5 * 10  // in thousandths of a core
+  :reads        => 64 * 1024
+  :disk_reads   => 256 * 1024
+  :minor_faults => 500
+  :major_faults => 5
+  :memory       => 16 * 1024 * 1024
+  :waits        => 20
+  :preemptions  => 50
+}
+
+pub fn spreads(measure: Measure) -> Int {
+  if measure is :memory { 12 } else { 5 }
+}
+
+pub fn floor_in(window: Duration, measure: Measure) -> Int {
+  if measure is :memory { return noise_floor(measure) }
+  noise_floor(measure) * 1000 / min(window.ms(), 1000)
+}
+
+// The nth least of some numbers, found by counting.
+fn nth(numbers: [Level], n: Int) -> Level {
+  numbers.filter(x => numbers.count(y => y <= x) > n).min() else panic("n is in range")
+}
+
+fn median(levels: [Level]) -> Level { nth(levels, (levels.size - 1) / 2) }
+
+fn tolerance(levels: [Level], measure: Measure, rules: Rules) -> Int {
+  middle = median(levels)
+  spread = nth(levels.map(level => Level((level - middle).abs())), levels.size / 2)
+  max(spreads(measure) * spread, floor_in(rules.window, measure))
+}
+
+data Shape { center: Center, tolerance: Int }
+
+fn Shape.place(self, level: Level) -> Position {
+  (low, high) = match @center {
+    :one(middle) => (middle, middle)
+    :two(low, high) => (low, high)
+  }
+
+  if level < low - @tolerance { return :below }
+  if level > high + @tolerance { return :above }
+  if @center is :one(_) { return :usual }
+  if low + @tolerance < level < high - @tolerance { return :between }
+  if 2 * level <= low + high { :low_camp } else { :high_camp }
+}
+
+fn is_camp(members: Int, group: Int) -> Bool { members >= 3 and 4 * members >= group }
+
+fn two_camps(levels: [Level], measure: Measure, rules: Rules) -> Shape? {
+  // A cut has the top of the low camp, and the bottom of the high one.
+  cuts = levels
+    .filter(top => is_camp(levels.count(level => level <= top), levels.size))
+    .filter(top => is_camp(levels.count(level => level > top), levels.size))
+    .map(top => (top, nth(levels, levels.count(level => level <= top))))
+  (top, bottom) = try cuts.min_by(((top, bottom)) => (top - bottom, top))
+  low = levels.filter(level => level <= top)
+  high = levels.filter(level => level >= bottom)
+  shape = Shape {
+    center: :two(median(low), median(high)),
+    tolerance: max(tolerance(low, measure, rules), tolerance(high, measure, rules)),
+  }
+
+  are_apart = median(high) - median(low) > shape.tolerance and 2 * (bottom - top) > shape.tolerance
+  are_large = [Position.low_camp, :high_camp].all(camp => {
+    is_camp(levels.count(level => shape.place(level) == camp), levels.size)
+  })
+
+  if are_apart and are_large { shape } else { none }
+}
+
+// One measurement in one window. It's empty if the workers were too few to compare.
+data View { center: Center? = none, places: Map<WorkerId, Position> = Map() }
+
+fn view(readings: Readings, measure: Measure, rules: Rules) -> View {
+  warm = readings.filter((_, reading) => {
+    reading.age >= rules.warm_up and reading.levels.has(measure)
+  })
+
+  if warm.size - 1 < rules.min_peers { return View {} }
+
+  levels = warm.map((_, reading) => reading.levels[measure])
+  shape = two_camps(levels, measure, rules)
+    else Shape { center: :one(median(levels)), tolerance: tolerance(levels, measure, rules) }
+  places = warm.map((id, reading) => (id, shape.place(reading.levels[measure])))
+  View { center: shape.center, places: Map.of_pairs(places) }
+}
+
+// How many windows in a row, up to the latest, the worker has had one of these positions.
+fn streak(views: [View], id: WorkerId, positions: [Position]) -> Int {
+  broken = views.find_last_where(seen => not positions.any(one => seen.places.get(id) == one))
+  views.size - 1 - (broken else -1)
+}
+
+fn outlier(views: [View], now: Readings, id: WorkerId, measure: Measure, rules: Rules) -> Outlier? {
+  position = try [Position.below, :between, :above].first_where(
+    side => streak(views, id, [side]) >= rules.persist
+  )
+  center = try views[views.size - 1].center
+  Outlier { worker: id, measure, position, level: now[id].levels[measure], center }
+}
+
+fn split(views: [View], workers: [WorkerId], measure: Measure, rules: Rules) -> Split? {
+  latest = views[views.size - 1]
+  :two(low_median, high_median) = try latest.center else return none
+  low = workers.filter(id => latest.places.get(id) == :low_camp)
+  high = workers.filter(id => latest.places.get(id) == :high_camp)
+  streaks = if high.size < low.size {
+    high.map(id => streak(views, id, [:high_camp, :above]))
+  } else {
+    low.map(id => streak(views, id, [:low_camp, :below]))
+  }
+
+  if streaks.count(n => n >= rules.persist) <= streaks.count(n => n < rules.persist) { return none }
+  Split {
+    measure,
+    low: Camp { median: low_median, workers: low },
+    high: Camp { median: high_median, workers: high },
+  }
+}
+
+// What should be found after each of these windows.
+pub fn findings_of(windows: [Readings], rules: Rules) -> List<Findings> {
+  var views = Map.of(Measure.all, measure => (measure, List<View>()))
+  windows.map(now => {
+    for measure, edit seen in views { seen.push(view(now, measure, rules)) }
+    workers = now.keys().sorted_by(id => (id.pid, id.start_tick))
+    Findings {
+      workers: now.size,
+      warming_up: now.count((_, reading) => reading.age < rules.warm_up),
+      judged: workers.count(id => {
+        views.any((_, seen) => streak(seen, id, Position.all) >= rules.persist)
+      }),
+      outliers: workers.flat_map(id => {
+        Measure.all.filter_map(measure => outlier(views[measure], now, id, measure, rules))
+      }),
+      splits: Measure.all.filter_map(measure => split(views[measure], workers, measure, rules)),
+    }
+  })
+}
