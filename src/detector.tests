@@ -102,6 +102,32 @@ test "what a young worker does makes no difference to anyone" (seed: u64, wild: 
   expect findings_of(changed) == findings_of(story(seed))
 }
 
+// True if worker 1 is flagged once these levels have lasted.
+fn is_first_flagged(levels: [Int], measure: Measure, window: Duration) -> Bool {
+  readings = group(levels.map(level => Level(level)), measure)
+  findings_of(List.filled(3, readings), Rules { ..rules, window })[2].flagged() == [worker(1)]
+}
+
+test "in an even group, each measurement's noise floor is the most that goes unflagged" {
+  measure = each(Measure.all)
+  window = each(10ms, 250ms, 999ms, 1s, 1m)
+  side = each(-1, 1)
+  median = 1 << 40
+  edge = median + side * slow_model.floor_in(window, measure)
+  expect not is_first_flagged([edge, median, median, median, median], measure, window)
+  expect is_first_flagged([edge + side, median, median, median, median], measure, window)
+}
+
+test "in an uneven group, five spreads are the most that goes unflagged, or twelve for memory" {
+  measure = each(Measure.all)
+  side = each(-1, 1)
+  (median, spread) = (1 << 40, 1 << 30)
+  others = [median - spread, median, median, median + spread]
+  edge = median + side * slow_model.spreads(measure) * spread
+  expect not is_first_flagged([edge] + others, measure, 1s)
+  expect is_first_flagged([edge + side] + others, measure, 1s)
+}
+
 fn any_rules(seed: u64) -> Rules {
   var rng = random.new(~seed)
   Rules {

@@ -8,23 +8,28 @@ pub data Process {
   start_tick: Int = 0,
   ticks: Int = 0,
   read_bytes: Int = 0,
+  disk_bytes: Int = 0,
+  minor_faults: Int = 0,
+  major_faults: Int = 0,
   memory_kib: Int = 204_800,
   waits: Int = 0,
+  preemptions: Int = 0,
 }
 
 pub fn Process.stat(self) -> Text {
-  "{@pid} ({@name}) {@state} {@parent} 1 1 0 -1 0 0 0 0 0 {@ticks} 0 0 0 20 0 1 0 {@start_tick} 0\n"
+  "{@pid} ({@name}) {@state} {@parent} 1 1 0 -1 0 {@minor_faults} 0 {@major_faults} 0 "
+    + "{@ticks} 0 0 0 20 0 1 0 {@start_tick} 0\n"
 }
 
 pub fn Process.status(self) -> Text {
   "Tgid:\t{@pid}\nVmRSS:\t{@memory_kib} kB\nvoluntary_ctxt_switches:\t{@waits}\n"
-    + "nonvoluntary_ctxt_switches:\t0\n"
+    + "nonvoluntary_ctxt_switches:\t{@preemptions}\n"
 }
 
 pub fn Process.files(self) -> List<(Text, Text)> {
   [
     ("/proc/{@pid}/stat", @stat()),
-    ("/proc/{@pid}/io", "rchar: {@read_bytes}\nread_bytes: 0\n"),
+    ("/proc/{@pid}/io", "rchar: {@read_bytes}\nread_bytes: {@disk_bytes}\n"),
     ("/proc/{@pid}/task/{@pid}/status", @status()),
   ]
 }

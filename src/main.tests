@@ -5,6 +5,7 @@ import server/scenarios {
   CommandResult, HostProcess, main_host, run_command, start_command, write_file,
 }
 import ./fake_proc { Process }
+import ./measure { Measure }
 
 const quick = "--window 1s --persist 3"
 
@@ -72,6 +73,56 @@ test "a stuck loader is named, in whatever way the workers are listed" with scen
       After 4 windows: the workers weren't all alike.
       worker 103 (loader) was flagged in 2 windows:
         processor use 0.0%, below the median of 50.0%
+
+      """
+  })
+}
+
+// A loader that has one counter run away, and what should be said of it.
+fn runaway(measure: Measure, pid: Int, second: Int) -> (Process, Text) {
+  match measure {
+    :processor => (Process { pid, ticks: 6 * second }, "processor use 6.0%")
+    :reads => (Process { pid, read_bytes: 65 * 1024 * second }, "reads 65.0 KiB/s")
+    :disk_reads => (Process { pid, disk_bytes: 257 * 1024 * second }, "disk reads 257.0 KiB/s")
+    :minor_faults => (Process { pid, minor_faults: 501 * second }, "minor faults 501/s")
+    :major_faults => (Process { pid, major_faults: 6 * second }, "major faults 6/s")
+    :memory => (Process { pid, memory_kib: 217 * 1024 }, "memory 217.0 MiB")
+    :waits => (Process { pid, waits: 21 * second }, "voluntary switches 21/s")
+    :preemptions => (Process { pid, preemptions: 51 * second }, "forced switches 51/s")
+  }
+}
+
+test "any one counter in /proc can set a loader apart, from just over its floor" with scenarios {
+  measure = each(Measure.all)
+  with_loaders(() => {
+    tool = play("--parent 100 --windows 3", 3, (pid, second) => {
+      if pid == 103 { runaway(measure, pid, second).0 } else { Process { pid } }
+    })
+
+    expect tool.wait_for_exit(1s) == 1
+    reasons = tool.stdout().lines().filter(line => line.starts_with("  "))
+    said = "  {runaway(measure, 103, 3).1}"
+    expect reasons.map(line => "{line.cut_text(", above the median of ").0}") == [said, said]
+  })
+}
+
+test "loaders in two camps are reported as a split, and none is blamed" with scenarios {
+  with_loaders(() => {
+    tool = play("--parent 100 --windows 4", 4, (pid, second) => {
+      if pid % 2 == 0 { Process { pid } } else { healthy(pid, second) }
+    })
+
+    expect tool.wait_for_exit(1s) == 1
+    expect undated(tool) == """
+      watching 6 workers
+      the group has split by processor use:
+        3 workers around 0.0%: 102 104 106
+        3 workers around 50.0%: 101 103 105
+
+      After 4 windows: the workers weren't all alike.
+      the group was split by processor use in 2 windows:
+        3 workers around 0.0%: 102 104 106
+        3 workers around 50.0%: 101 103 105
 
       """
   })
