@@ -65,5 +65,8 @@ pub fn Comparison.position(self, id: WorkerId) -> Position? {
 
 // Returns the workers that have this position, in order of process ID.
 pub fn Comparison.workers_in(self, position: Position) -> List<WorkerId> {
+  claim every id: WorkerId { result.has(id) == (@position(id) == position) }
+  claim every i in 1..result.size { result[i - 1] < result[i] }
+
   @levels.keys().filter(id => @position(id) == position).sorted()
 }

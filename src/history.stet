@@ -24,7 +24,7 @@ pub type History {
 }
   claim @recent.size <= @rules.persist
   claim every window in @recent {
-    if window.norm is not none { window.levels.size - 1 >= @rules.min_peers }
+    (window.norm is not none) == (window.levels.size - 1 >= @rules.min_peers)
   }
 
 pub fn History.new(measure: Measure, rules: Rules) -> History { History { measure, rules } }
@@ -69,10 +69,42 @@ pub fn History.outlier(self, worker: WorkerId) -> Outlier? {
   Outlier { worker, measure: @measure, position, level, center: norm.center }
 }
 
+// True if over half of these workers were in `camp`, or `beyond` it, in each of the last windows.
+spec fn History.have_kept_to(self, workers: [WorkerId], camp: Position, beyond: Position) -> Bool {
+  @recent.size == @rules.persist
+    and workers.size
+      < 2 * workers.count(worker => {
+        every window in @recent {
+          window.position(worker) == camp or window.position(worker) == beyond
+        }
+      })
+}
+
 // Returns none unless the group is split now, and most of the smaller camp has been on that side
 // all along. Workers that only take turns at being busy form two camps in every window, but not
 // the same two.
 pub fn History.split(self) -> Split? {
+  claim if @recent.last() is some(now) and now.norm?.center is some(:two(_, _)) {
+    lower = now.workers_in(:low_camp)
+    upper = now.workers_in(:high_camp)
+    (result is not none)
+      == if upper.size < lower.size {
+        @have_kept_to(upper, :high_camp, :above)
+      } else {
+        @have_kept_to(lower, :low_camp, :below)
+      }
+  } else {
+    result is none
+  }
+
+  claim if result is some(found) {
+    found.measure == @measure
+      and @recent.last() is some(now)
+      and now.norm?.center == :two(found.low.median, found.high.median)
+      and found.low.workers == now.workers_in(:low_camp)
+      and found.high.workers == now.workers_in(:high_camp)
+  }
+
   if @recent.size < @rules.persist { return none }
 
   latest = @recent[@recent.size - 1]
@@ -100,5 +132,10 @@ fn History.has_stayed(self, camp: Camp, side: [Position]) -> Bool {
 
 // True if the worker has been compared for long enough that it could have been flagged.
 pub fn History.has_judged(self, worker: WorkerId) -> Bool {
+  claim result
+    == (@recent.size == @rules.persist and every window in @recent {
+      window.levels.has(worker) and window.levels.size - 1 >= @rules.min_peers
+    })
+
   @recent.size == @rules.persist and @recent.all(window => window.position(worker) is not none)
 }

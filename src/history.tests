@@ -54,6 +54,16 @@ test "an outlier has its latest level, and the group's" {
   }
 }
 
+test "a worker has only been judged after three windows in a row with enough peers" {
+  var history = History.new(:processor, rules), marks = ""
+  for levels in [even, even, even, [500, 500, 500, 500], even, slow, fast] {
+    history.add(group(levels))
+    marks.add(if history.has_judged(worker(1)) { "X" } else { "." })
+  }
+
+  expect marks == "..X...X"
+}
+
 const halves: List<Level> = [100, 110, 100, 110, 900, 910, 900, 910]
 
 // Has an X for each window after which a split is reported.
@@ -79,6 +89,20 @@ test "workers that take turns at being busy aren't two camps" {
 
 test "one worker that changes sides doesn't hide a split" {
   expect splits([halves, [100, 110, 100, 910, 900, 910, 900, 910], halves]) == "..X"
+}
+
+test "a split needs over half of its smaller camp to have stayed, whichever camp that is" {
+  stayed = each(0..=4)
+  (small, large) = each((Level(100), Level(900)), (Level(900), Level(100)))
+  now = List.filled(4, small) + List.filled(6, large)
+  before = List.filled(stayed, small) + List.filled(6, large) + List.filled(4 - stayed, small)
+  expect splits([before, now, now]) == if stayed > 2 { "..X" } else { "..." }
+}
+
+test "of two camps of one size, it's the lower that has to have stayed" {
+  now: List<Level> = [100, 100, 100, 900, 900, 900]
+  expect splits([[100, 100, 900, 900, 900, 900], now, now]) == "..X"
+  expect splits([[100, 100, 100, 100, 900, 900], now, now]) == "..."
 }
 
 test "a faction that wavers between being a camp and being outliers is still reported" {
