@@ -37,6 +37,8 @@ pub spec fn level_that_counts(
 }
 
 pub fn Comparison.of(readings: Readings, measure: Measure, rules: Rules) -> Comparison {
+  claim never panics
+  claim terminates
   claim every id: WorkerId {
     result.levels.get(id) == level_that_counts(readings, id, measure, rules)
   }
@@ -50,6 +52,8 @@ pub fn Comparison.of(readings: Readings, measure: Measure, rules: Rules) -> Comp
 
   var levels = Map<WorkerId, Level>()
   for id, reading in readings {
+    invariant levels.size + _rest.size() <= readings.size
+
     if reading.is_warm(rules) and reading.levels.get(measure) is some(level) { levels[id] = level }
   }
 

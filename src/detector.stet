@@ -1,7 +1,10 @@
 // Takes each window's readings, and returns what has been found by all of the measurements.
-import ./comparison { Readings, Rules, WorkerId }
+part detector_laws
+
+import ./comparison { Comparison, Readings, Rules, WorkerId }
 import ./history { History, Outlier, Split }
 import ./measure { Measure }
+import ./norm { Position }
 
 pub data Findings {
   workers: Size = 0,
@@ -23,21 +26,99 @@ pub fn Findings.is_split_by(self, measure: Measure) -> Bool {
   @splits.any(split => split.measure == measure)
 }
 
-pub type Detector { rules: Rules, histories: List<History> }
+pub spec fn Findings.flags(self, worker: WorkerId, measure: Measure, position: Position) -> Bool {
+  any outlier in @outliers {
+    outlier.worker == worker and outlier.measure == measure and outlier.position == position
+  }
+}
+
+pub type Detector {
+  rules: Rules,
+  histories: List<History>,
+  seen: ProofOnly<List<Readings>> = proof_only([]),  // every window so far
+}
+  // Each measurement has a history, which holds its comparisons of the latest windows.
+  claim @histories.size == Measure.all.size
+  claim every at, history in @histories {
+    Int(history.measure) == at and history.rules == @rules and is_up_to_date(history, @seen)
+  }
+
+spec fn is_up_to_date(history: History, seen: [Readings]) -> Bool {
+  history.recent.size == min(seen.size, history.rules.persist)
+    and every at, window in history.recent {
+      readings = seen[seen.size - history.recent.size + at]
+      identical(window, Comparison.of(readings, history.measure, history.rules))
+    }
+}
+
+spec fn Detector.history(self, measure: Measure) -> History { @histories[Int(measure)] }
 
 pub fn Detector.new(rules: Rules) -> Detector {
+  claim result.rules == rules and result.seen.size == 0
+
   Detector { rules, histories: Measure.all.map(measure => History.new(measure, rules)) }
 }
 
 pub fn Detector.observe(edit self, readings: Readings) -> Findings {
-  for edit history in @histories { history.add(readings) }
+  claim @rules == old @rules and identical(@seen, old @seen + [readings])
+  claim result == @findings(readings)
 
-  workers = readings.keys().sorted()
+  for edit history in @histories { history.add(readings) }
+  @seen = proof_only(@seen + [readings])
+  @findings(readings)
+}
+
+// The findings after the latest window. detector_laws.stet has more rules about them.
+fn Detector.findings(self, latest: Readings) -> Findings {
+  proved require @seen.size > 0 and identical(latest, @seen[@seen.size - 1])
+
+  // Nothing that a measurement's history shows is left out, and nothing is added.
+  claim every worker: WorkerId, measure: Measure, position: Position {
+    result.flags(worker, measure, position)
+      == (position.is_odd and @history(measure).has_been(worker, position))
+  }
+
+  claim every measure: Measure {
+    result.is_split_by(measure) == @history(measure).has_lasting_split()
+  }
+
+  claim every found in result.outliers { @history(found.measure).outlier(found.worker) == found }
+
+  claim every found in result.splits { @history(found.measure).split() == found }
+  claim (result.judged > 0)
+    == any worker: WorkerId, measure: Measure { @history(measure).was_compared(worker) }
+
+  workers = latest.keys().sorted()
+  prove every worker: WorkerId, measure: Measure {
+    if @history(measure).was_compared(worker) { workers.has(worker) }
+  } by {
+    compared_are_present(@history(measure), @seen, worker)
+  }
+
   Findings {
     workers: workers.size,
-    warming_up: readings.count((_, reading) => not reading.is_warm(@rules)),
-    judged: workers.count(id => @histories.any(history => history.has_judged(id))),
-    outliers: workers.flat_map(id => @histories.filter_map(history => history.outlier(id))),
+    warming_up: latest.count((_, reading) => not reading.is_warm(@rules)),
+    judged: @count_judged(workers),
+    outliers: @outliers_among(workers),
     splits: @histories.filter_map(history => history.split()),
   }
+}
+
+fn Detector.count_judged(self, workers: [WorkerId]) -> Size {
+  claim (result > 0) == any worker in workers {
+    any measure: Measure { @history(measure).was_compared(worker) }
+  }
+
+  workers.count(id => @histories.any(history => history.has_judged(id)))
+}
+
+fn Detector.outliers_among(self, workers: [WorkerId]) -> List<Outlier> {
+  claim every found in result { @history(found.measure).outlier(found.worker) == found }
+  claim every worker in workers {
+    every measure: Measure {
+      if @history(measure).outlier(worker) is some(found) { result.has(found) }
+    }
+  }
+
+  workers.flat_map(id => @histories.filter_map(history => history.outlier(id)))
 }

@@ -20,7 +20,7 @@ pub data Camp { median: Level, workers: List<WorkerId> }
 pub type History {
   pub readonly measure: Measure,
   pub readonly rules: Rules,
-  recent: List<Comparison> = [],  // the last `rules.persist` windows, oldest first
+  pub readonly recent: List<Comparison> = [],  // the last `rules.persist` windows, oldest first
 }
   claim @recent.size <= @rules.persist
   claim every window in @recent {
@@ -39,8 +39,15 @@ pub fn History.add(edit self, readings: Readings) {
   @recent.push(Comparison.of(readings, @measure, @rules))
 }
 
-spec fn History.has_been(self, worker: WorkerId, position: Position) -> Bool {
+pub spec fn History.has_been(self, worker: WorkerId, position: Position) -> Bool {
   @recent.size == @rules.persist and every window in @recent { window.position(worker) == position }
+}
+
+// True if the worker took part, with enough peers, in each of the last `persist` windows.
+pub spec fn History.was_compared(self, worker: WorkerId) -> Bool {
+  @recent.size == @rules.persist and every window in @recent {
+    window.levels.has(worker) and window.levels.size - 1 >= @rules.min_peers
+  }
 }
 
 // Returns none unless the worker is flagged.
@@ -48,13 +55,16 @@ pub fn History.outlier(self, worker: WorkerId) -> Outlier? {
   claim (result is not none)
     == (@has_been(worker, :below) or @has_been(worker, :between) or @has_been(worker, :above))
   claim if result is some(found) { found.worker == worker and @has_been(worker, found.position) }
+  claim if result is some(found) {
+    now = @recent[@recent.size - 1]
+    found.measure == @measure
+      and found.position.is_odd
+      and now.levels.get(worker) == found.level
+      and now.norm?.center == found.center
+  }
 
   // The harm: one bad moment, or a comparison with a handful, gets a worker blamed.
-  claim if result is not none {
-    @recent.size >= 2 and every window in @recent {
-      window.levels.has(worker) and window.levels.size - 1 >= @rules.min_peers
-    }
-  }
+  claim if result is not none { @recent.size >= 2 and @was_compared(worker) }
 
   if @recent.size < @rules.persist { return none }
 
@@ -69,34 +79,35 @@ pub fn History.outlier(self, worker: WorkerId) -> Outlier? {
   Outlier { worker, measure: @measure, position, level, center: norm.center }
 }
 
-// True if over half of these workers were in `camp`, or `beyond` it, in each of the last windows.
-spec fn History.have_kept_to(self, workers: [WorkerId], camp: Position, beyond: Position) -> Bool {
-  @recent.size == @rules.persist
-    and workers.size
-      < 2 * workers.count(worker => {
-        every window in @recent {
-          window.position(worker) == camp or window.position(worker) == beyond
-        }
-      })
+// True if over half of these workers were on this side in every recent window.
+spec fn History.have_kept_to(self, workers: [WorkerId], side: [Position]) -> Bool {
+  workers.size
+    < 2 * workers.count(worker => {
+      every window in @recent {
+        window.position(worker) is some(position) and side.has(position)
+      }
+    })
+}
+
+pub spec fn History.has_lasting_split(self) -> Bool {
+  if @recent.size < @rules.persist { return false }
+
+  now = @recent[@recent.size - 1]
+  lower = now.workers_in(:low_camp)
+  upper = now.workers_in(:high_camp)
+  now.norm?.center is some(:two(_, _))
+    and if upper.size < lower.size {
+      @have_kept_to(upper, [:high_camp, :above])
+    } else {
+      @have_kept_to(lower, [:low_camp, :below])
+    }
 }
 
 // Returns none unless the group is split now, and most of the smaller camp has been on that side
 // all along. Workers that only take turns at being busy form two camps in every window, but not
 // the same two.
 pub fn History.split(self) -> Split? {
-  claim if @recent.last() is some(now) and now.norm?.center is some(:two(_, _)) {
-    lower = now.workers_in(:low_camp)
-    upper = now.workers_in(:high_camp)
-    (result is not none)
-      == if upper.size < lower.size {
-        @have_kept_to(upper, :high_camp, :above)
-      } else {
-        @have_kept_to(lower, :low_camp, :below)
-      }
-  } else {
-    result is none
-  }
-
+  claim (result is not none) == @has_lasting_split()
   claim if result is some(found) {
     found.measure == @measure
       and @recent.last() is some(now)
@@ -123,6 +134,8 @@ pub fn History.split(self) -> Split? {
 // A side includes its outliers, or a faction that's a camp in one window and a few odd workers in
 // the next would never be reported as either.
 fn History.has_stayed(self, camp: Camp, side: [Position]) -> Bool {
+  claim result == @have_kept_to(camp.workers, side)
+
   stayed = camp.workers.count(worker => {
     @recent.all(window => window.position(worker) is some(position) and side.has(position))
   })
@@ -132,10 +145,7 @@ fn History.has_stayed(self, camp: Camp, side: [Position]) -> Bool {
 
 // True if the worker has been compared for long enough that it could have been flagged.
 pub fn History.has_judged(self, worker: WorkerId) -> Bool {
-  claim result
-    == (@recent.size == @rules.persist and every window in @recent {
-      window.levels.has(worker) and window.levels.size - 1 >= @rules.min_peers
-    })
+  claim result == @was_compared(worker)
 
   @recent.size == @rules.persist and @recent.all(window => window.position(worker) is not none)
 }
