@@ -1,6 +1,8 @@
 // Compares the workers of one window by one measurement.
+part comparison_laws
+
 import ./measure { Measure, Window }
-import ./norm { Level, Norm, Position }
+import ./norm { Level, Norm, Position, Span }
 
 // Linux reuses process IDs, so it takes the start time as well to name one process.
 pub data WorkerId { pid: Int, start_tick: Int }
@@ -36,12 +38,19 @@ pub spec fn level_that_counts(
   if reading.age < rules.warm_up { none } else { reading.levels.get(measure) }
 }
 
+// How many workers have warmed up and have this measurement.
+pub spec fn peer_group_size(readings: Readings, measure: Measure, rules: Rules) -> Int {
+  readings.count((_, reading) => reading.age >= rules.warm_up and reading.levels.has(measure))
+}
+
 pub fn Comparison.of(readings: Readings, measure: Measure, rules: Rules) -> Comparison {
   claim never panics
   claim terminates
   claim every id: WorkerId {
     result.levels.get(id) == level_that_counts(readings, id, measure, rules)
   }
+
+  claim result.levels.size == peer_group_size(readings, measure, rules)
 
   // Nobody is compared with too few peers, and nobody else has a say in the norm.
   claim if result.levels.size - 1 < rules.min_peers {
@@ -53,6 +62,10 @@ pub fn Comparison.of(readings: Readings, measure: Measure, rules: Rules) -> Comp
   var levels = Map<WorkerId, Level>()
   for id, reading in readings {
     invariant levels.size + _rest.size() <= readings.size
+    invariant every done, _ in levels { not _rest.has(done) }
+    invariant levels.size == readings.count(
+      (other, its) => not _rest.has(other) and its.age >= rules.warm_up and its.levels.has(measure)
+    )
 
     if reading.is_warm(rules) and reading.levels.get(measure) is some(level) { levels[id] = level }
   }

@@ -1,10 +1,12 @@
 // Takes each window's readings, and returns what has been found by all of the measurements.
 part detector_laws
 
-import ./comparison { Comparison, Readings, Rules, WorkerId }
+import ./comparison {
+  Comparison, Readings, Rules, WorkerId, differs_from_a_peer, is_far_from_peers, peer_group_size,
+}
 import ./history { History, Outlier, Split }
 import ./measure { Measure }
-import ./norm { Position }
+import ./norm { Position, Span }
 
 pub data Findings {
   workers: Size = 0,
@@ -70,7 +72,7 @@ pub fn Detector.observe(edit self, readings: Readings) -> Findings {
 
 // The findings after the latest window. detector_laws.stet has more rules about them.
 fn Detector.findings(self, latest: Readings) -> Findings {
-  proved require @seen.size > 0 and identical(latest, @seen[@seen.size - 1])
+  proved require @has_just_seen(latest)
 
   // Nothing that a measurement's history shows is left out, and nothing is added.
   claim every worker: WorkerId, measure: Measure, position: Position {

@@ -141,3 +141,76 @@ proof fn few_are_greater(sorted: [Level], at: Int) {
 
   claim sorted.count(level => level > sorted[at]) < sorted.size - at
 }
+
+// An odd level differs from some other level by more than the noise.
+pub proof fn odd_is_never_within_noise(levels: [Level], margin: Margin, level: Level) {
+  require levels.size > 0, Norm.of(levels, margin).position(level).is_odd
+
+  claim any other in levels { (level - other).abs() > margin.noise }
+
+  spec sorted = levels.sorted()
+  spec norm = Norm.of(levels, margin)
+  prove norm.tolerance >= margin.noise
+  prove match norm.center {
+    :one(median) => sorted.has(median)
+    :two(low, _) => sorted.has(low)
+  }
+}
+
+pub data Span { low: Level, high: Level }
+
+pub spec fn Span.has(self, level: Level) -> Bool { @low <= level <= @high }
+
+// The side that a level is on, if it's outside the span by more than the margin allows a spread as
+// wide as the whole span.
+pub spec fn Span.far_side(self, level: Level, margin: Margin) -> Position? {
+  reach = max(margin.spreads * (@high - @low), margin.noise)
+  if level < @low - reach { :below } else if level > @high + reach { :above } else { none }
+}
+
+// A level that's far from all the others is odd, however they lie.
+pub proof fn far_level_is_odd(levels: [Level], others: Span, margin: Margin, level: Level) {
+  require levels.size >= 3, levels.count(other => not others.has(other)) <= 1
+  require others.far_side(level, margin) is not none
+
+  claim Norm.of(levels, margin).position(level) == others.far_side(level, margin)
+
+  spec sorted = levels.sorted()
+  permutation_filter(sorted, levels, other => not others.has(other))
+  if split_norm(sorted, margin) is none {
+    one_stray_has_no_say(sorted, others, margin)
+  } else {
+    spec at = widest_gap(sorted, smallest_camp(sorted.size))
+    prove Norm.of(levels, margin) == camps_at(sorted, at, margin)
+    count_join(sorted[..at], sorted[at..], other => not others.has(other))
+    one_stray_has_no_say(sorted[..at], others, margin)
+    one_stray_has_no_say(sorted[at..], others, margin)
+  }
+}
+
+proof fn one_stray_has_no_say(sorted: [Level], others: Span, margin: Margin) {
+  require sorted.size >= 3, sorted.is_sorted(), sorted.count(level => not others.has(level)) <= 1
+
+  claim others.has(median_of(sorted))
+  claim tolerance_of(sorted, margin)
+    <= max(margin.spreads * (others.high - others.low), margin.noise)
+
+  middle_is_inside(sorted, others, (sorted.size - 1) / 2)
+  spec width = Span { low: 0, high: others.high - others.low }
+  spec distances = sorted.map(level => distance(level, median_of(sorted)))
+  prove distances.count(d => not width.has(d)) <= sorted.count(level => not others.has(level))
+  permutation_filter(distances.sorted(), distances, d => not width.has(d))
+  middle_is_inside(distances.sorted(), width, sorted.size / 2)
+  prove spread_of(sorted) <= width.high
+}
+
+proof fn middle_is_inside(sorted: [Level], span: Span, at: Int) {
+  require 0 < at < sorted.size - 1, sorted.is_sorted()
+  require sorted.count(level => not span.has(level)) <= 1
+
+  claim span.has(sorted[at])
+
+  count_join(sorted[..at], sorted[at..], level => not span.has(level))
+  count_join(sorted[..at + 1], sorted[at + 1..], level => not span.has(level))
+  prove span.has(sorted[at]) or not span.has(sorted[at - 1]) or not span.has(sorted[at + 1])
+}
