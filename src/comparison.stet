@@ -2,7 +2,7 @@
 part comparison_laws
 
 import ./measure { Measure, Window }
-import ./norm { Level, Norm, Position, Span }
+import ./norm { Level, Margin, Norm, Position, Span }
 
 // Linux reuses process IDs, so it takes the start time as well to name one process.
 pub data WorkerId { pid: Int, start_tick: Int }

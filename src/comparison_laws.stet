@@ -99,3 +99,108 @@ pub proof fn far_worker_is_odd(
     )
   }
 }
+
+// True if the same workers take part, in any order, and each one's level has moved by `change`.
+pub spec fn is_shared_change(
+  before: Readings,
+  after: Readings,
+  change: Int,
+  measure: Measure,
+  rules: Rules,
+) -> Bool {
+  every id: WorkerId {
+    moved = level_that_counts(after, id, measure, rules)
+    match level_that_counts(before, id, measure, rules) {
+      some(level) => moved is some(to) and to == level + change
+      none => moved is none
+    }
+  }
+}
+
+// True if every worker stands in the other comparison as it does in this one.
+pub spec fn Comparison.agrees_with(self, other: Comparison) -> Bool {
+  (@norm?.center is some(:two(_, _))) == (other.norm?.center is some(:two(_, _)))
+    and every id: WorkerId { @position(id) == other.position(id) }
+    and every position: Position { @workers_in(position) == other.workers_in(position) }
+}
+
+pub proof fn shared_change_moves_nobody(
+  before: Readings,
+  after: Readings,
+  change: Int,
+  measure: Measure,
+  rules: Rules,
+) {
+  spec a = Comparison.of(before, measure, rules)
+  spec b = Comparison.of(after, measure, rules)
+
+  require is_shared_change(before, after, change, measure, rules)
+
+  claim a.agrees_with(b)
+  claim if change == 0 { a.norm == b.norm }
+
+  prove every id: WorkerId { a.levels.has(id) == b.levels.has(id) }
+  prove every id, level in a.levels { b.levels.get(id) is some(to) and to == level + change }
+  same_keys_sort_alike(a.levels, b.levels)
+  prove a.levels.size == b.levels.size
+  if a.norm is not none {
+    norm_shifts(a.levels, b.levels, change, measure.margin(rules.window))
+  }
+
+  prove every id: WorkerId { a.position(id) == b.position(id) }
+  prove every position: Position { a.workers_in(position) == b.workers_in(position) } by {
+    same_members_sorted(a.workers_in(position), b.workers_in(position), (x, y) => x < y)
+  }
+}
+
+pub proof fn order_moves_nobody(
+  readings: Readings,
+  reordered: Readings,
+  measure: Measure,
+  rules: Rules,
+) {
+  spec a = Comparison.of(readings, measure, rules)
+  spec b = Comparison.of(reordered, measure, rules)
+
+  require readings == reordered
+
+  claim a.agrees_with(b) and a == b
+
+  prove every id: WorkerId {
+    level_that_counts(readings, id, measure, rules)
+      == level_that_counts(reordered, id, measure, rules)
+  }
+
+  shared_change_moves_nobody(readings, reordered, 0, measure, rules)
+}
+
+pub proof fn same_keys_sort_alike<V: Any>(a: Map<WorkerId, V>, b: Map<WorkerId, V>) {
+  require every id: WorkerId { a.has(id) == b.has(id) }
+
+  claim a.keys().sorted() == b.keys().sorted()
+
+  same_members_sorted(a.keys().sorted(), b.keys().sorted(), (x, y) => x < y)
+}
+
+proof fn norm_shifts(
+  before: Map<WorkerId, Level>,
+  after: Map<WorkerId, Level>,
+  change: Int,
+  margin: Margin,
+) {
+  require before.size > 0, before.keys().sorted() == after.keys().sorted()
+  require every id, level in before { after.get(id) is some(to) and to == level + change }
+
+  claim norm.is_shifted_norm(
+    Norm.of(before.values(), margin),
+    Norm.of(after.values(), margin),
+    change,
+  )
+
+  spec aligned = before.keys().map(id => after.get(id) else Level(0))
+  prove is_permutation(before.keys(), after.keys())
+  permutation_map(before.keys(), after.keys(), id => after.get(id) else Level(0))
+  prove after.keys().map(id => after.get(id) else Level(0)) == after.values()
+  norm.order_is_ignored(aligned, after.values(), margin)
+  norm.shared_change_is_ignored(before.values(), aligned, change, margin)
+}

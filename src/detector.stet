@@ -2,7 +2,8 @@
 part detector_laws
 
 import ./comparison {
-  Comparison, Readings, Rules, WorkerId, differs_from_a_peer, is_far_from_peers, peer_group_size,
+  Comparison, Readings, Rules, WorkerId, differs_from_a_peer, is_far_from_peers, is_shared_change,
+  peer_group_size,
 }
 import ./history { History, Outlier, Split }
 import ./measure { Measure }

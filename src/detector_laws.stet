@@ -89,6 +89,158 @@ pub proof fn most_are_never_flagged(
   comparison.most_peers_are_normal(latest, measure, detector.rules)
 }
 
+// Listing the workers in another order, in any window, gives the same findings. Two Maps are `==`
+// whatever their order.
+pub proof fn order_is_ignored(a: Detector, b: Detector, a_latest: Readings, b_latest: Readings) {
+  require a.has_just_seen(a_latest), b.has_just_seen(b_latest)
+  require a.rules == b.rules, a.seen == b.seen
+
+  claim a.findings(a_latest) == b.findings(b_latest)
+
+  prove every measure: Measure { a.history(measure).says_the_same_as(b.history(measure)) } by {
+    reordered_histories_match(a.history(measure), b.history(measure), a.seen, b.seen)
+  }
+
+  prove every i in 0..a.histories.size { a.histories[i].says_the_same_as(b.histories[i]) } by {
+    prove a.history(a.histories[i].measure).says_the_same_as(b.history(a.histories[i].measure))
+  }
+
+  prove a_latest == b_latest
+
+  comparison.same_keys_sort_alike(a_latest, b_latest)
+  spec workers = a_latest.keys().sorted()
+  young_are_counted_by_id(a_latest, a.rules)
+  young_are_counted_by_id(b_latest, a.rules)
+  count_same(workers, id => is_young(a_latest, id, a.rules), id => is_young(b_latest, id, a.rules))
+  gathering_matches(a, b, workers)
+}
+
+// If all of a window's levels of a measurement move by the same amount, which may be another in
+// each window, that measurement flags the same workers and reports the same camps.
+pub proof fn shared_change_is_ignored(
+  a: Detector,
+  b: Detector,
+  a_latest: Readings,
+  b_latest: Readings,
+  measure: Measure,
+  changes: [Int],
+) {
+  spec before = a.findings(a_latest)
+  spec after = b.findings(b_latest)
+
+  require a.has_just_seen(a_latest), b.has_just_seen(b_latest)
+  require a.rules == b.rules, a.seen.size == b.seen.size == changes.size
+  require every at, change in changes {
+    is_shared_change(a.seen[at], b.seen[at], change, measure, a.rules)
+  }
+
+  claim every worker: WorkerId, position: Position {
+    before.flags(worker, measure, position) == after.flags(worker, measure, position)
+  }
+
+  claim before.is_split_by(measure) == after.is_split_by(measure)
+  claim every was in before.splits {
+    every now in after.splits {
+      if was.measure == measure and now.measure == measure {
+        was.low.workers == now.low.workers and was.high.workers == now.high.workers
+      }
+    }
+  }
+
+  shifted_histories_agree(a.history(measure), b.history(measure), a.seen, b.seen, changes)
+  history.agreeing_histories_find_the_same(a.history(measure), b.history(measure))
+}
+
+proof fn shifted_histories_agree(
+  a: History,
+  b: History,
+  a_seen: [Readings],
+  b_seen: [Readings],
+  changes: [Int],
+) {
+  require a.measure == b.measure, a.rules == b.rules, a_seen.size == b_seen.size == changes.size
+  require is_up_to_date(a, a_seen), is_up_to_date(b, b_seen)
+  require every at, change in changes {
+    is_shared_change(a_seen[at], b_seen[at], change, a.measure, a.rules)
+  }
+
+  claim a.agrees_with(b)
+
+  prove every i in 0..a.recent.size { a.recent[i].agrees_with(b.recent[i]) } by {
+    spec at = a_seen.size - a.recent.size + i
+    comparison.shared_change_moves_nobody(a_seen[at], b_seen[at], changes[at], a.measure, a.rules)
+  }
+}
+
+proof fn reordered_histories_match(a: History, b: History, a_seen: [Readings], b_seen: [Readings]) {
+  require a.measure == b.measure, a.rules == b.rules, a_seen == b_seen
+  require is_up_to_date(a, a_seen), is_up_to_date(b, b_seen)
+
+  claim a.says_the_same_as(b)
+
+  prove every i in 0..a.recent.size {
+    a.recent[i].agrees_with(b.recent[i]) and a.recent[i] == b.recent[i]
+  } by {
+    spec at = a_seen.size - a.recent.size + i
+    comparison.order_moves_nobody(a_seen[at], b_seen[at], a.measure, a.rules)
+  }
+
+  history.equal_histories_say_the_same(a, b)
+}
+
+proof fn gathering_matches(a: Detector, b: Detector, workers: [WorkerId]) {
+  require every i in 0..a.histories.size { a.histories[i].says_the_same_as(b.histories[i]) }
+
+  claim a.count_judged(workers) == b.count_judged(workers)
+  claim a.outliers_among(workers) == b.outliers_among(workers)
+  claim a.histories.filter_map(history => history.split())
+    == b.histories.filter_map(history => history.split())
+
+  lists_match(a.histories, b.histories, history => history.split())
+  prove every id in workers {
+    a.histories.any(history => history.has_judged(id))
+      == b.histories.any(history => history.has_judged(id))
+  }
+
+  count_same(
+    workers,
+    id => a.histories.any(history => history.has_judged(id)),
+    id => b.histories.any(history => history.has_judged(id)),
+  )
+  prove every id in workers {
+    a.histories.filter_map(history => history.outlier(id))
+      == b.histories.filter_map(history => history.outlier(id))
+  } by {
+    lists_match(a.histories, b.histories, history => history.outlier(id))
+  }
+
+  flat_map_same(
+    workers,
+    id => a.histories.filter_map(history => history.outlier(id)),
+    workers,
+    id => b.histories.filter_map(history => history.outlier(id)),
+  )
+}
+
+proof fn lists_match<T: Exact>(a: [History], b: [History], find: fn(History) -> T?) {
+  require a.size == b.size, every i in 0..a.size { identical(find(a[i]), find(b[i])) }
+
+  claim identical(a.filter_map(find), b.filter_map(find))
+
+  if a.size > 0 { lists_match(a[..a.size - 1], b[..b.size - 1], find) }
+}
+
+spec fn is_young(readings: Readings, id: WorkerId, rules: Rules) -> Bool {
+  readings.get(id) is some(reading) and not reading.is_warm(rules)
+}
+
+proof fn young_are_counted_by_id(readings: Readings, rules: Rules) {
+  claim readings.count((_, reading) => not reading.is_warm(rules))
+    == readings.keys().sorted().count(id => is_young(readings, id, rules))
+
+  permutation_filter(readings.keys().sorted(), readings.keys(), id => is_young(readings, id, rules))
+}
+
 proof fn compared_are_present(history: History, seen: [Readings], worker: WorkerId) {
   require is_up_to_date(history, seen), history.was_compared(worker)
 

@@ -1,4 +1,6 @@
 // Looks over the latest windows of one measurement for differences that have lasted.
+part history_laws
+
 import ./comparison { Comparison, Readings, Rules, WorkerId }
 import ./measure { Measure }
 import ./norm { Center, Level, Position }

@@ -19,6 +19,7 @@ pub proof fn shared_change_is_ignored(
 ) {
   require before.size > 0, is_shifted(before, after, change)
 
+  claim is_shifted_norm(Norm.of(before, margin), Norm.of(after, margin), change)
   claim every i in 0..before.size {
     Norm.of(before, margin).position(before[i]) == Norm.of(after, margin).position(after[i])
   }
@@ -32,7 +33,7 @@ spec fn is_shifted(before: [Level], after: [Level], change: Int) -> Bool {
   before.size == after.size and every i in 0..before.size { after[i] == before[i] + change }
 }
 
-spec fn is_shifted_norm(before: Norm, after: Norm, change: Int) -> Bool {
+pub spec fn is_shifted_norm(before: Norm, after: Norm, change: Int) -> Bool {
   before.tolerance == after.tolerance and match before.center {
     :one(median) => after.center is :one(moved) and moved == median + change
     :two(low, high) => after.center is :two(a, b) and a == low + change and b == high + change

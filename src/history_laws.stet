@@ -1,0 +1,48 @@
+// Carries the rules that compare one window with another over to whole histories.
+part of history
+
+pub spec fn History.agrees_with(self, other: History) -> Bool {
+  @measure == other.measure
+    and @rules == other.rules
+    and @recent.size == other.recent.size
+    and every at, window in @recent { window.agrees_with(other.recent[at]) }
+}
+
+pub proof fn agreeing_histories_find_the_same(a: History, b: History) {
+  require a.agrees_with(b)
+
+  claim every worker: WorkerId, position: Position {
+    a.has_been(worker, position) == b.has_been(worker, position)
+  }
+
+  claim a.has_lasting_split() == b.has_lasting_split()
+
+  if a.recent.last() is some(now) {
+    prove now.agrees_with(b.recent[b.recent.size - 1])
+    camps_keep_alike(a, b, now.workers_in(:low_camp), [:low_camp, :below])
+    camps_keep_alike(a, b, now.workers_in(:high_camp), [:high_camp, :above])
+  }
+}
+
+proof fn camps_keep_alike(a: History, b: History, workers: [WorkerId], side: [Position]) {
+  require a.agrees_with(b)
+
+  claim a.have_kept_to(workers, side) == b.have_kept_to(workers, side)
+}
+
+pub spec fn History.says_the_same_as(self, other: History) -> Bool {
+  @split() == other.split() and every worker: WorkerId {
+    @outlier(worker) == other.outlier(worker) and @has_judged(worker) == other.has_judged(worker)
+  }
+}
+
+pub proof fn equal_histories_say_the_same(a: History, b: History) {
+  require a.agrees_with(b), a.recent == b.recent
+
+  claim a.says_the_same_as(b)
+
+  agreeing_histories_find_the_same(a, b)
+  prove a.split() == b.split()
+  prove every worker: WorkerId { a.outlier(worker) == b.outlier(worker) }
+  prove every worker: WorkerId { a.has_judged(worker) == b.has_judged(worker) }
+}
