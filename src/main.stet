@@ -60,6 +60,24 @@ fn watch(group: Group, options: Options, edit summary: Summary) {
       and rules.persist == options.persist
   }
 
+  // One detector sees every window, and each window's findings go into the summary and the news.
+  claim Detector.new.calls.size <= 1
+  claim before Detector.observe(_, readings) {
+    last readings_between returned taken and identical(taken, readings)
+  }
+
+  claim before Summary.add(_, findings, _) {
+    last Detector.observe returned found and found == findings
+  }
+
+  claim before News.next(_, findings, _) {
+    last Detector.observe returned found and found == findings
+  }
+
+  claim Detector.observe.calls.size == readings_between.calls.size
+  claim Summary.add.calls.size == Detector.observe.calls.size
+  claim News.next.calls.size == Detector.observe.calls.size
+
   var detector = Detector.new(options.rules()), news = News.new(options.rules())
   var starts = group.sample(unix.Process.pid()), windows = 0, has_warned = false
 

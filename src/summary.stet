@@ -21,9 +21,29 @@ pub type Summary {
   splits: Map<Measure, SplitSeen> = Map(),
 }
 
-pub fn Summary.new() -> Summary { Summary {} }
+pub fn Summary.new() -> Summary {
+  claim result.verdict() == :unknown
+
+  Summary {}
+}
 
 pub fn Summary.add(edit self, findings: Findings, names: Names) {
+  // A finding is never forgotten, and a run isn't called healthy until somebody has been judged.
+  claim @verdict()
+    == if not findings.outliers.is_empty() or not findings.splits.is_empty() {
+      :different
+    } else if (old self).verdict() == :unknown and findings.judged > 0 {
+      :alike
+    } else {
+      (old self).verdict()
+    }
+
+  // The summary names the workers that were ever flagged, and no others.
+  claim every id: WorkerId {
+    @workers.has(id)
+      == ((old @workers).has(id) or findings.outliers.any(found => found.worker == id))
+  }
+
   @windows += 1
   @most_judged = max(@most_judged, findings.judged)
   for id in findings.flagged() {
