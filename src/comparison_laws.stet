@@ -141,7 +141,7 @@ pub proof fn shared_change_moves_nobody(
 
   prove every id: WorkerId { a.levels.has(id) == b.levels.has(id) }
   prove every id, level in a.levels { b.levels.get(id) is some(to) and to == level + change }
-  same_keys_sort_alike(a.levels, b.levels)
+  same_ids_sort_alike(a.levels.keys(), b.levels.keys())
   prove a.levels.size == b.levels.size
   if a.norm is not none {
     norm_shifts(a.levels, b.levels, change, measure.margin(rules.window))
@@ -174,12 +174,13 @@ pub proof fn order_moves_nobody(
   shared_change_moves_nobody(readings, reordered, 0, measure, rules)
 }
 
-pub proof fn same_keys_sort_alike<V: Any>(a: Map<WorkerId, V>, b: Map<WorkerId, V>) {
+pub proof fn same_ids_sort_alike(a: [WorkerId], b: [WorkerId]) {
+  require a.all_distinct(id => id), b.all_distinct(id => id)
   require every id: WorkerId { a.has(id) == b.has(id) }
 
-  claim a.keys().sorted() == b.keys().sorted()
+  claim a.sorted() == b.sorted()
 
-  same_members_sorted(a.keys().sorted(), b.keys().sorted(), (x, y) => x < y)
+  same_members_sorted(a.sorted(), b.sorted(), (x, y) => x < y)
 }
 
 proof fn norm_shifts(

@@ -107,7 +107,7 @@ pub proof fn order_is_ignored(a: Detector, b: Detector, a_latest: Readings, b_la
 
   prove a_latest == b_latest
 
-  comparison.same_keys_sort_alike(a_latest, b_latest)
+  comparison.same_ids_sort_alike(a_latest.keys(), b_latest.keys())
   spec workers = a_latest.keys().sorted()
   young_are_counted_by_id(a_latest, a.rules)
   young_are_counted_by_id(b_latest, a.rules)
