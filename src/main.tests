@@ -225,6 +225,20 @@ test "a loader whose reads are hidden gets one warning, and isn't taken to read 
   })
 }
 
+test "a loader whose threads are hidden isn't taken never to switch" with scenarios {
+  with_loaders(() => {
+    tool = play("--parent 100 --windows 4", 4, (pid, second) => {
+      main_host().edit_disk(disk => {
+        disk.denied = if pid == 106 { ["/proc/103/task/103/status"] } else { [] }
+      })
+
+      Process { pid, waits: 1000 * second }
+    })
+
+    expect undated(tool).ends_with("nothing stood out among 6 workers.\n")
+  })
+}
+
 test "a signal ends the run with its summary" with scenarios {
   with_loaders(() => {
     tool = play("--parent 100", 3, one_stuck)

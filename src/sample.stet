@@ -24,6 +24,9 @@ pub fn Sample.hides_reads(self) -> Bool { @io is none and @memory() is not none 
 // Linux only counts switches for each thread, and a thread's count ends with it. So this adds up
 // each one's own gain, where a difference of two totals could be negative.
 fn switches(start: Sample, end: Sample, count: fn(Status) -> Count) -> Int? {
+  // Every process has a thread, so a sample without any is one whose threads couldn't be read.
+  if start.threads.is_empty() or end.threads.is_empty() { return none }
+
   var total = 0
   for id, thread in end.threads {
     before = start.threads.get(id).map(status => count(status)) else 0

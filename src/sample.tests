@@ -57,3 +57,9 @@ test "a counter that's hidden or runs backward is missing, and not zero" {
   expect level(:reads, Sample { ..steady(1), io: none }, steady(2)) is none
   expect level(:reads, Sample { ..steady(1), io: steady(3).io }, steady(2)) is none
 }
+
+test "switches are missing if no thread could be read, at either end of the window" {
+  measure = each(Measure.waits, Measure.preemptions)
+  expect level(measure, Sample { ..steady(1), threads: Map() }, steady(2)) is none
+  expect level(measure, steady(1), Sample { ..steady(2), threads: Map() }) is none
+}
