@@ -262,8 +262,14 @@ test "a wrong command line is refused" with scenarios {
     expect run_command("101 999")
       == CommandResult { exit_code: 2, stderr: "odd-worker: no process 999 is running\n" }
     for arguments in [
-      "", "0", "101 --persist 1", "101 --min-peers 1", "101 --window 0s", "101 --windows 0",
+      "",
+      "0",
+      "101 --persist 1",
+      "101 --min-peers 1",
+      "101 --window 0s",
+      "101 --windows 0",
       "101 --warm-up=-1s",
+      "101 --window 9ms --windows 1",
     ] {
       refused = run_command(arguments)
       expect refused.exit_code == 2 and refused.stdout == "" and refused.stderr != ""

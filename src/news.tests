@@ -29,6 +29,16 @@ test "an odd worker is announced once, and again if another measurement sets it 
     == said + "  memory 4.0 GiB, above the camps at 1.0 MiB and 1.0 GiB\n"
 }
 
+test "a second odd worker is announced, and so is one that's now odd on another side" {
+  slow = Findings { ..calm, outliers: [idle(2)] }
+  expect change(slow, Findings { ..calm, outliers: [idle(2), idle(3)] })
+    == "worker 3 (loader) is odd:\n  processor use 2.0%, below the median of 50.0%\n"
+
+  busy = Outlier { ..idle(2, level: 990), position: :above }
+  expect change(slow, Findings { ..calm, outliers: [busy] })
+    == "worker 2 (loader) is odd:\n  processor use 99.0%, above the median of 50.0%\n"
+}
+
 test "a flag ends when the worker recovers or goes" {
   slow = Findings { ..calm, outliers: [idle(2), bloated(2)] }
   expect change(slow, calm) == "worker 2 (loader) is no longer flagged\n"
@@ -45,6 +55,13 @@ test "a split is announced when it begins and when it ends" {
     """
   expect change(split, split) == ""
   expect change(split, calm) == "the split by major faults is over\n"
+}
+
+test "one measurement's split doesn't hide another's" {
+  by_faults = Findings { ..calm, splits: [faulting()] }
+  by_waits = Findings { ..calm, splits: [history.Split { ..faulting(), measure: :waits }] }
+  expect change(by_faults, by_waits)
+    .starts_with("the split by major faults is over\nthe group has split by voluntary switches:\n")
 }
 
 test "a worker's name can't add a line" {

@@ -43,3 +43,14 @@ test "a file that can't be understood is an error" {
   Fs.write_file("/proc/7/io", "rchar: many\n")
   expect sample(7, 500, 1m) fails Garbled { path: "7/io" }
 }
+
+test "a garbled file doesn't pass for a process that has gone" {
+  path = each("7/stat", "7/task/8/status")
+  Fs.write_file("/proc/{path}", "?\n")
+  expect sample(7, 500, 1m) fails Garbled { path }
+}
+
+test "a garbled uptime doesn't make every worker young" {
+  Fs.write_file("/proc/uptime", "?\n")
+  expect uptime() fails Garbled { path: "uptime" }
+}

@@ -27,6 +27,8 @@ test "no name can pass for the other fields" (name: List<u8>) {
 
 test "a zombie has exited, unless it still has other threads" {
   expect parse_stat(stat_line("loader", "Z"))?.has_exited == true
+  expect parse_stat(stat_line("loader", "X"))?.has_exited == true
+  expect parse_stat(stat_line("loader", "Z", threads: 2))?.has_exited == false
   expect parse_stat(stat_line("loader", "Z", threads: 3))?.has_exited == false
   expect parse_stat(stat_line("loader", "T"))?.has_exited == false
 }
@@ -44,6 +46,7 @@ test "status gives both kinds of switch, and memory if there is any" {
 }
 
 expect parse_uptime("407.67 1497.87\n") == 407.67s
+expect parse_uptime("407.6 1497.8\n") is none
 expect parse_uptime("407 1497\n") is none
 expect parse_stat("2128 (loader) S 2124") is none
 expect parse_io("rchar: -1\nread_bytes: 0\n") is none

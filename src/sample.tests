@@ -63,3 +63,22 @@ test "switches are missing if no thread could be read, at either end of the wind
   expect level(measure, Sample { ..steady(1), threads: Map() }, steady(2)) is none
   expect level(measure, steady(1), Sample { ..steady(2), threads: Map() }) is none
 }
+
+test "a thread that slept all through the window adds no switches, however many it once had" {
+  asleep = Sample { ..steady(2), threads: steady(1).threads }
+  expect level(each(Measure.waits, Measure.preemptions), steady(1), asleep) == 0
+}
+
+test "memory comes from a thread that's still running" {
+  threads = Map.of_pairs([(1, thread(0, memory: none)), (2, thread(0, memory: 8192))])
+  expect level(:memory, steady(1), Sample { ..steady(2), threads }) == 8192
+}
+
+test "a process that is ending isn't said to hide its reads" {
+  hidden = Sample { ..steady(1), io: none }
+  expect hidden.hides_reads()
+  expect not Sample {
+    ..hidden,
+    threads: Map.of_pairs([(1, thread(0, memory: none))]),
+  }.hides_reads()
+}

@@ -10,7 +10,9 @@ fn summary_of(windows: [Findings]) -> Summary {
 
 test "a run is only called healthy if somebody could have been flagged" {
   expect summary_of([Findings { workers: 6 }]).verdict() == :unknown
-  expect summary_of([]).text(rules).starts_with("After 0 windows: no verdict, ")
+  expect summary_of([]).text(rules)
+    == "After 0 windows: no verdict, which takes a warmed-up "
+      + "worker with 4 warmed-up peers for 3 windows in a row.\n"
 
   healthy = summary_of([calm, Findings {}])
   expect healthy.verdict() == :alike
@@ -41,4 +43,17 @@ test "the summary has every finding's last values, and the longest flagged worke
       3 workers around 900/s: 2 4 6
 
     """
+}
+
+test "workers that were flagged for equally long are listed by process ID" {
+  summary = summary_of([3, 1].map(pid => Findings { ..calm, outliers: [idle(pid)] }))
+  expect summary.text(rules).lines().filter_map(line => line.strip_prefix("worker "))
+    == ["1 (loader) was flagged in 1 window:", "3 (loader) was flagged in 1 window:"]
+}
+
+test "the summary has a split's camps as they were last seen" {
+  var later = faulting()
+  later.high.median = 950
+  summary = summary_of([faulting(), later].map(split => Findings { ..calm, splits: [split] }))
+  expect summary.text(rules).ends_with("  3 workers around 950/s: 2 4 6\n")
 }
