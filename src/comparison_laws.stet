@@ -12,7 +12,6 @@ pub proof fn most_peers_are_normal(readings: Readings, measure: Measure, rules: 
     norm.most_are_never_odd(window.levels.values(), measure.margin(rules.window))
     spec ids = window.levels.keys()
     spec levels = window.levels.values()
-    prove every i in 0..ids.size { window.position(ids[i]) == found.position(levels[i]) }
     prove ids.count(id => window.position(id)?.is_odd == true)
       == levels.count(level => found.position(level).is_odd)
   }
@@ -36,9 +35,6 @@ pub proof fn odd_differs_from_a_peer(
     measure.margin(rules.window),
     window.levels[id],
   )
-  prove any _, other in window.levels {
-    (window.levels[id] - other).abs() > measure.margin(rules.window).noise
-  }
 }
 
 pub spec fn differs_from_a_peer(
@@ -142,7 +138,6 @@ pub proof fn shared_change_moves_nobody(
   prove every id: WorkerId { a.levels.has(id) == b.levels.has(id) }
   prove every id, level in a.levels { b.levels.get(id) is some(to) and to == level + change }
   same_ids_sort_alike(a.levels.keys(), b.levels.keys())
-  prove a.levels.size == b.levels.size
   if a.norm is not none {
     norm_shifts(a.levels, b.levels, change, measure.margin(rules.window))
   }
@@ -200,7 +195,6 @@ proof fn norm_shifts(
 
   spec aligned = before.keys().map(id => after.get(id) else Level(0))
   prove is_permutation(before.keys(), after.keys())
-  permutation_map(before.keys(), after.keys(), id => after.get(id) else Level(0))
   prove after.keys().map(id => after.get(id) else Level(0)) == after.values()
   norm.order_is_ignored(aligned, after.values(), margin)
   norm.shared_change_is_ignored(before.values(), aligned, change, margin)

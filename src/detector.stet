@@ -98,6 +98,13 @@ fn Detector.findings(self, latest: Readings) -> Findings {
     compared_are_present(@history(measure), @seen, worker)
   }
 
+  // A worker that has been odd all along was compared all along, so it's among those looked at.
+  prove every worker: WorkerId, measure: Measure, position: Position {
+    if position.is_odd and @history(measure).has_been(worker, position) {
+      workers.has(worker) and @history(measure).outlier(worker)?.position == position
+    }
+  }
+
   Findings {
     workers: workers.size,
     warming_up: latest.count((_, reading) => not reading.is_warm(@rules)),

@@ -24,10 +24,6 @@ pub proof fn blame_is_fair(detector: Detector, latest: Readings, found: Outlier,
   spec history = detector.history(found.measure)
   prove found.position.is_odd and history.has_been(found.worker, found.position)
   spec then = detector.seen[detector.seen.size - 1 - ago]
-  prove identical(
-    history.recent[rules.persist - 1 - ago],
-    Comparison.of(then, found.measure, rules),
-  )
   comparison.odd_differs_from_a_peer(then, found.worker, found.measure, rules)
 }
 
@@ -55,7 +51,6 @@ pub proof fn far_worker_is_flagged(
     history.recent[at].position(worker) == side and side.is_odd
   } by {
     spec readings = detector.seen[detector.seen.size - rules.persist + at]
-    prove identical(history.recent[at], Comparison.of(readings, measure, rules))
     comparison.far_worker_is_odd(readings, worker, measure, rules, side)
   }
 }
@@ -77,9 +72,6 @@ pub proof fn most_are_never_flagged(
   spec window = Comparison.of(latest, measure, detector.rules)
   prove identical(history.recent[history.recent.size - 1], window)
   spec odd = window.levels.keys().filter(id => window.position(id)?.is_odd == true)
-  prove every found in outliers {
-    if found.measure == measure { window.position(found.worker)?.is_odd == true }
-  }
 
   prove every id in flagged { window.position(id)?.is_odd == true }
   prove every id in flagged { odd.has(id) }
@@ -237,14 +229,10 @@ spec fn is_young(readings: Readings, id: WorkerId, rules: Rules) -> Bool {
 proof fn young_are_counted_by_id(readings: Readings, rules: Rules) {
   claim readings.count((_, reading) => not reading.is_warm(rules))
     == readings.keys().sorted().count(id => is_young(readings, id, rules))
-
-  permutation_filter(readings.keys().sorted(), readings.keys(), id => is_young(readings, id, rules))
 }
 
 proof fn compared_are_present(history: History, seen: [Readings], worker: WorkerId) {
   require is_up_to_date(history, seen), history.was_compared(worker)
 
   claim seen.size > 0 and seen[seen.size - 1].has(worker)
-
-  prove history.recent[history.recent.size - 1].levels.has(worker)
 }

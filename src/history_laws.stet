@@ -18,8 +18,9 @@ pub proof fn agreeing_histories_find_the_same(a: History, b: History) {
   claim a.has_lasting_split() == b.has_lasting_split()
 
   if a.recent.last() is some(now) {
-    prove now.agrees_with(b.recent[b.recent.size - 1])
     camps_keep_alike(a, b, now.workers_in(:low_camp), [:low_camp, :below])
+
+    // Either camp may be the smaller.
     camps_keep_alike(a, b, now.workers_in(:high_camp), [:high_camp, :above])
   }
 }

@@ -149,13 +149,8 @@ pub proof fn odd_is_never_within_noise(levels: [Level], margin: Margin, level: L
 
   claim any other in levels { (level - other).abs() > margin.noise }
 
-  spec sorted = levels.sorted()
   spec norm = Norm.of(levels, margin)
   prove norm.tolerance >= margin.noise
-  prove match norm.center {
-    :one(median) => sorted.has(median)
-    :two(low, _) => sorted.has(low)
-  }
 }
 
 pub data Span { low: Level, high: Level }
@@ -182,7 +177,8 @@ pub proof fn far_level_is_odd(levels: [Level], others: Span, margin: Margin, lev
     one_stray_has_no_say(sorted, others, margin)
   } else {
     spec at = widest_gap(sorted, smallest_camp(sorted.size))
-    prove Norm.of(levels, margin) == camps_at(sorted, at, margin)
+
+    // Neither camp has more than the one stray.
     count_join(sorted[..at], sorted[at..], other => not others.has(other))
     one_stray_has_no_say(sorted[..at], others, margin)
     one_stray_has_no_say(sorted[at..], others, margin)
@@ -199,10 +195,7 @@ proof fn one_stray_has_no_say(sorted: [Level], others: Span, margin: Margin) {
   middle_is_inside(sorted, others, (sorted.size - 1) / 2)
   spec width = Span { low: 0, high: others.high - others.low }
   spec distances = sorted.map(level => distance(level, median_of(sorted)))
-  prove distances.count(d => not width.has(d)) <= sorted.count(level => not others.has(level))
-  permutation_filter(distances.sorted(), distances, d => not width.has(d))
   middle_is_inside(distances.sorted(), width, sorted.size / 2)
-  prove spread_of(sorted) <= width.high
 }
 
 proof fn middle_is_inside(sorted: [Level], span: Span, at: Int) {
@@ -211,7 +204,6 @@ proof fn middle_is_inside(sorted: [Level], span: Span, at: Int) {
 
   claim span.has(sorted[at])
 
-  count_join(sorted[..at], sorted[at..], level => not span.has(level))
-  count_join(sorted[..at + 1], sorted[at + 1..], level => not span.has(level))
+  // If it were outside the span, so would be its neighbor on that side, which makes two.
   prove span.has(sorted[at]) or not span.has(sorted[at - 1]) or not span.has(sorted[at + 1])
 }
