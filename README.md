@@ -38,18 +38,36 @@ It exits with 0 if nothing stood out, 1 if a worker or a split was found, 2 for 
 no worker had enough peers for long enough to tell. NOTES.md has the exact rules.
 
 ## What's proved, and what's tested
-Proved, for each measurement:
-- Adding the same amount to every worker's value in a window leaves each one as normal or odd as it
-  was, and in the same camp.
-- The order of the workers doesn't alter a window's medians, or how far from them counts as odd.
-- In any window, fewer than half of the workers are odd.
-- A worker is flagged just when it was odd on the same side in each of the last `--persist` windows,
-  and it had at least `--min-peers` peers in every one of them.
-- A worker that is younger than `--warm-up` is left out of that window's comparison.
+The proofs start at each window's *readings*, which are the workers' ages, rates and sizes. They end
+at the findings, and at the verdict that the summary keeps. For all eight measurements, it's proved
+that:
+- Listing the workers in another order, in any window, gives the same findings.
+- Adding the same amount to every worker's value, even another amount in each window, flags the
+  same workers on the same sides, and reports the same camps.
+- A worker is flagged just when it was odd on the same side in each of the last `--persist` windows.
+- In each of those windows it had warmed up, had at least `--min-peers` warmed-up peers, and
+  differed from one of them by more than the noise floor. Younger workers aren't compared at all.
+- A worker is always flagged if for `--persist` windows it's compared, and is far to the same side
+  of all its peers: past the noise floor, and past the margin for a spread as wide as their range.
+- No measurement flags half of the workers that it compares.
+- A split is reported just when the group is in two camps now, and over half of the smaller camp has
+  been on its side for `--persist` windows.
+- The values of `--window`, `--warm-up`, `--min-peers` and `--persist` are the ones that the workers
+  are judged by, and every window's findings reach the summary.
+- The verdict is that the workers weren't alike just when some window had a flag or a split. Failing
+  that, it's that nothing stood out just when some worker had enough peers for `--persist` windows
+  in a row.
 
-It's also proved that the program changes no file and starts or signals no process.
+The compiler also checks that the program changes no file and starts or signals no process.
 
-Only tested: which values are far enough to be odd, when a split is reported, gathering the
-measurements into findings that don't depend on order, reading /proc and working out rates and ages,
-choosing the workers, and all that's printed. The tests use a slow model, a simulated /proc and
-real processes. Arithmetic and indexes that the compiler doesn't prove safe are checked at run time.
+Only tested:
+- Exactly where odd begins, and whether a window has one camp or two. The proofs take the noise
+  floors and the numbers of spreads from the code. Tests try each at its edge, and compare whole
+  findings with a slow model that has its own copy of the rules and numbers in NOTES.md.
+- All that comes before the readings: parsing the options and their defaults, choosing the workers,
+  reading /proc, and working out rates and ages.
+- All that comes after the findings and the verdict: what's printed, its counts, and the exit code.
+
+The tests run the whole program on a simulated /proc, and the scripts in test/ run it on real
+processes. Counters that Linux hides are only tested in simulation. Arithmetic and indexes that the
+compiler doesn't prove safe are checked at run time.
