@@ -39,6 +39,12 @@ test "a read that breaks is an error only if the process is still there" {
   expect stat(7) fails io.Error { reason: :other, .. }
 }
 
+test "a process may end during the look at whether its thread has" {
+  Fs.read.answer_next(:failed(:other))
+  Fs.stat_path.answer_next(:failed(:other))
+  expect thread_status(9, 10) is none
+}
+
 test "a file that can't be understood is an error" {
   Fs.write_file("/proc/7/io", "rchar: many\n")
   expect sample(7, 500, 1m) fails Garbled { path: "7/io" }
