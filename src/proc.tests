@@ -1,4 +1,4 @@
-import system { FakeDisk }
+import system { At, FakeDisk, FsError }
 import ./fake_proc { Process }
 
 fn machine() -> FakeDisk {
@@ -59,4 +59,49 @@ test "a garbled file doesn't pass for a process that has gone" {
 test "a garbled uptime doesn't make every worker young" {
   Fs.write_file("/proc/uptime", "?\n")
   expect uptime() fails Garbled { path: "uptime" }
+}
+
+// A /proc in which thread 8, and then all of process 7, ends after so many calls. On Linux a call
+// that is under way then may break with ESRCH, and later ones find nothing.
+type Ending { thread_calls: Int, process_calls: Int, breaks: Bool, calls: Int = 0 }
+
+fn Ending.next_error(edit self, at: At) -> FsError? {
+  :path(path) = at else panic("/proc is read by path")
+  is_thread = "{path}".starts_with("/proc/7/task/8")
+  lifetime = if is_thread { @thread_calls } else { @process_calls }
+  call = @calls
+  @calls += 1
+  if call < lifetime { return none }
+  if @breaks and (call == lifetime or call == @process_calls) { :other } else { :missing }
+}
+
+Ending is Fs {
+  fn read(edit self, at: At, max_bytes: Int) -> Fs.read {
+    if @next_error(at) is some(error) { :failed(error) } else { Fs.read(at, max_bytes) }
+  }
+
+  fn list(edit self, at: At) -> Fs.list {
+    if @next_error(at) is some(error) { :failed(error) } else { Fs.list(at) }
+  }
+
+  fn stat_path(edit self, at: At) -> Fs.stat_path {
+    if @next_error(at) is some(error) { :failed(error) } else { Fs.stat_path(at) }
+  }
+
+  forward begin, write, list_with_stat, prefetch, mkdir, mkdir_above, rename, remove
+}
+
+test "a thread and its process may each end at any moment, and only what has ended is left out" {
+  process_calls = each(0..10)
+  thread_calls = each(0..=process_calls)
+  var ending = Ending { thread_calls, process_calls, breaks: each(true, false) }
+  found = with Fs = edit ending { sample(7, 500, 1m) }
+
+  // Thread 8's status is the fourth call.
+  threads: List<Int> = if thread_calls >= 4 { [7, 8] } else { [7] }
+  if ending.calls > process_calls {
+    expect found is none
+  } else {
+    expect found?.threads.keys() == threads
+  }
 }
