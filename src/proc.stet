@@ -10,13 +10,17 @@ pub Garbled is Shown {
   fn text(self) -> LogLine { "/proc/{@path} isn't in the form that Linux gives it" }
 }
 
+// The look itself gives ESRCH if the process ends during it. That can only happen once.
+fn is_gone(folder: Path) -> Bool {
+  is_there = io.exists(folder) catch io.Error { reason: :other, .. } { io.exists(folder) }
+  not is_there
+}
+
 // Returns none if the process or thread in `folder` is gone, or is hidden from this user.
 fn unless_gone<T: Owned>(folder: Path, read: fn() -> T fails io.Error) -> T? {
   read() catch e {
     // A process that ends while its file is open gives ESRCH, which has no case of its own.
-    if e.reason is :missing | :denied or (e.reason is :other and not io.exists(folder)) {
-      return none
-    }
+    if e.reason is :missing | :denied or (e.reason is :other and is_gone(folder)) { return none }
 
     fail e
   }

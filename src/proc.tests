@@ -45,6 +45,12 @@ test "a process may end during the look at whether its thread has" {
   expect thread_status(9, 10) is none
 }
 
+test "a look that breaks doesn't pass for a process that has gone" {
+  Fs.read.answer_next(:failed(:other))
+  for _ in 0..each(1, 2) { Fs.stat_path.answer_next(:failed(:other)) }
+  expect thread_status(7, 8) fails io.Error { reason: :other, .. }
+}
+
 test "a file that can't be understood is an error" {
   Fs.write_file("/proc/7/io", "rchar: many\n")
   expect sample(7, 500, 1m) fails Garbled { path: "7/io" }
