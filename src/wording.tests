@@ -1,6 +1,57 @@
 import ./made_up { bloated }
+import ./norm { Level }
+import ./slow_model { noise_floor }
 
 test "a large worker's memory doesn't read the same as the median that it's above" {
   found = Outlier { ..bloated(1), level: 2075 << 20, center: :one(2055 << 20) }
   expect outlier(found) == "  memory 2,075 MiB, above the median of 2,055 MiB\n"
+}
+
+// The levels that a reader would take from these words.
+fn levels_in(text: Str) -> List<F64> {
+  words =
+    text.replace(",", "").replace("%", " %").replace("/s", "").replace(":", " ").words().list()
+  var levels = List<F64>()
+  for at, word in words {
+    number = word.to_float() else continue
+    unit = words.get(at + 1) else ""
+    if unit == "workers" { continue }
+    power = ["KiB", "MiB", "GiB", "TiB", "PiB"].find(unit).map(index => index + 1) else 0
+    levels.push(number * if unit == "%" { 10.0 } else { F64(1 << (10 * power)) })
+  }
+
+  levels
+}
+
+fn expect_to_read_as(text: Str, levels: [Level]) {
+  shown = levels_in(text)
+  expect shown.size == levels.size
+  for at, level in levels {
+    expect (shown[at] - F64(level)).abs() <= F64(level) / 20.0
+    for other in 0..levels.size { expect (shown[at] < shown[other]) == (level < levels[other]) }
+  }
+}
+
+test "a finding's levels read true and in their order, however large and close they are" (
+  measure: Measure,
+  base: u16,
+  scale: u8,
+  gaps: [u32; 2],
+) {
+  low = Level(Int(base) << (Int(scale) % 36))
+  middle = Level(low + noise_floor(measure) + 1 + gaps[0])
+  high = Level(middle + noise_floor(measure) + 1 + gaps[1])
+  found = Outlier { ..bloated(1), measure }
+  expect_to_read_as(outlier(Outlier { ..found, level: middle, center: :one(low) }), [middle, low])
+  for (level, a, b) in [(low, middle, high), (middle, low, high), (high, low, middle)] {
+    expect_to_read_as(outlier(Outlier { ..found, level, center: :two(a, b) }), [level, a, b])
+  }
+
+  split = Split {
+    measure,
+    low: Camp { median: low, workers: [] },
+    high: Camp { median: middle, workers: [] },
+  }
+
+  expect_to_read_as(camps(split), [low, middle])
 }
