@@ -32,6 +32,8 @@
   and as last seen in the summary.
 - A flag needs the same measurement and the same side in each window, and ends with the first window
   that breaks the run, including one in which the worker isn't compared.
+- Sizes are rounded to one decimal place. Two in one finding that would then read the same are given
+  in whole MiB, or KiB/s.
 - A worker's age is its process's age at the start of the window.
 - A counter that is hidden or runs backward is left out for that worker, and isn't taken as zero.
 - Reads are the bytes that read calls returned. Reading a mapped file shows as faults and disk reads.

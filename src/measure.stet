@@ -27,6 +27,19 @@ pub fn Measure.show(self, level: Level) -> Text {
   }
 }
 
+// Two large sizes can be more than the noise apart, and still round to the same words. Those are
+// shown in a unit that's finer than the noise.
+pub fn Measure.show_beside(self, level: Level, others: [Level]) -> Text {
+  rounded = @show(level)
+  if others.all(other => @show(other) != rounded) { return rounded }
+
+  match @unit {
+    :bytes => "{(level >> 20).with_commas()} MiB"
+    :byte_rate => "{(level >> 10).with_commas()} KiB/s"
+    :core_share | :event_rate => rounded
+  }
+}
+
 // The kernel counts in whole ticks and events. In a window of under a second, one more or less
 // moves a rate further, so the noise grows to match.
 pub fn Measure.margin(self, window: Window) -> Margin {

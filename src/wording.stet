@@ -11,23 +11,28 @@ pub fn worker(id: WorkerId, name: Str) -> Text {
 }
 
 pub fn outlier(found: Outlier) -> Text {
-  measure = found.measure
-  side = found.position.name
-  against = match found.center {
-    :one(median) => "the median of {measure.show(median)}"
-    :two(low, high) => "the camps at {measure.show(low)} and {measure.show(high)}"
+  Outlier { measure, level, .. } = found
+  (shown, against) = match found.center {
+    :one(median) =>
+      (measure.show_beside(level, [median]), "the median of {measure.show_beside(median, [level])}")
+    :two(low, high) => (
+      measure.show_beside(level, [low, high]),
+      "the camps at {measure.show_beside(low, [level, high])} "
+        + "and {measure.show_beside(high, [level, low])}",
+    )
   }
 
-  "  {measure.label} {measure.show(found.level)}, {side} {against}\n"
+  "  {measure.label} {shown}, {found.position.name} {against}\n"
 }
 
-fn camp(measure: Measure, found: Camp) -> Text {
+fn camp(measure: Measure, found: Camp, other: Camp) -> Text {
+  median = measure.show_beside(found.median, [other.median])
   pids = found.workers.map(id => "{id.pid}").join(" ")
-  "  {found.workers.size} workers around {measure.show(found.median)}: {pids}\n"
+  "  {found.workers.size} workers around {median}: {pids}\n"
 }
 
 pub fn camps(split: Split) -> Text {
-  camp(split.measure, split.low) + camp(split.measure, split.high)
+  camp(split.measure, split.low, split.high) + camp(split.measure, split.high, split.low)
 }
 
 pub fn head_count(findings: Findings, rules: Rules) -> Text {
