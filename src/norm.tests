@@ -58,6 +58,11 @@ test "a healthy worker at the edge doesn't make a camp with two outliers" {
   expect picture([10, 10, 11, 11, 12, 16, 90, 90]) == "......++"
 }
 
+test "three stuck workers of six are a camp, even if two of the others happen to be very close" {
+  expect picture([0, 0, 0, 500, 520, 560]) == "LLLHHH"
+  expect picture([0, 0, 0, 500, 505, 560]) == "LLLHHH"
+}
+
 test "a busy camp isn't held to the evenness of an idle one" {
   expect picture([0, 0, 0, 0, 0, 0, 480, 500, 530]) == "LLLLLLHHH"
 }
