@@ -156,3 +156,27 @@ test "the findings are the model's when levels tie, or lie exactly at a limit" (
     expect findings_of(windows) == slow_model.findings_of(windows, rules)
   }
 }
+
+// The harm: part of the group lives in another world, and nothing tells the two parts apart.
+test "two bunches that are far apart are a split, or the smaller one is flagged" (seed: u64) {
+  var rng = random.new(seed)
+  measure = Measure.all[rng.below(Measure.all.size)]
+  width = noise_floor(measure) * (1 + rng.below(20))
+  far = (slow_model.spreads(measure) + 1) * width + 1
+  for lows in 1..=8 {
+    for highs in max(1, 5 - lows)..=8 {
+      levels = List.filled_by(lows + highs, at => {
+        Level(rng.below(width + 1) + if at < lows { 0 } else { far })
+      })
+
+      found = findings_of(List.filled(3, group(levels, measure)))[2]
+      is_split = found.splits.any(split => {
+        split.low.workers.all(id => id.pid <= lows) and split.high.workers.all(id => id.pid > lows)
+      })
+
+      smaller =
+        List.filled_by(min(lows, highs), at => if lows < highs { 1 + at } else { lows + 1 + at })
+      expect is_split or (lows != highs and smaller.all(pid => found.flagged().has(worker(pid))))
+    }
+  }
+}
