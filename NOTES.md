@@ -26,6 +26,8 @@
   window of under a second, the rates' floors grow in proportion.
 - A camp has at least three workers and at least a quarter of the group. The camps' medians are more
   than the wider camp's tolerance apart, with over half a tolerance of empty space between the camps.
+- In a group of six, each camp needs all of its three. If the space between them is over 5 times (12
+  for memory) as far as any worker is from its camp's median, the tolerance widens to take all in.
 - In a split group a worker is compared with both camps, so both count as its peers.
 - A split is reported when over half of the smaller camp (the lower, in a tie) has been on its side,
   in the camp or beyond it, for `--persist` windows. The camps are printed when the split begins,

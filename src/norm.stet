@@ -75,15 +75,30 @@ fn widest_gap(sorted: [Level], least: Size) -> Size {
   widest
 }
 
+// The distance from the median that takes in all of the levels.
+fn reach_of(sorted: [Level]) -> Level {
+  require sorted.size > 0
+
+  median = median_of(sorted)
+  max(distance(sorted[0], median), distance(sorted[sorted.size - 1], median))
+}
+
 // The norm of a group whose high camp begins at this index. The wider camp sets the tolerance, so
 // that a busy camp isn't held to the evenness of an idle one.
 fn camps_at(sorted: [Level], at: Size, margin: Margin) -> Norm {
   require 0 < at < sorted.size
 
-  Norm {
-    center: :two(median_of(sorted[..at]), median_of(sorted[at..])),
-    tolerance: max(tolerance_of(sorted[..at], margin), tolerance_of(sorted[at..], margin)),
+  var tolerance = max(tolerance_of(sorted[..at], margin), tolerance_of(sorted[at..], margin))
+
+  // If the camps need every worker, one stray would leave two halves that are too small for camps
+  // and too large for outliers. So halves that are far apart take in their strays.
+  reach = max(reach_of(sorted[..at]), reach_of(sorted[at..]))
+  needs_all = sorted.size == 2 * smallest_camp(sorted.size)
+  if needs_all and sorted[at] - sorted[at - 1] > margin.spreads * reach {
+    tolerance = max(tolerance, reach)
   }
+
+  Norm { center: :two(median_of(sorted[..at]), median_of(sorted[at..])), tolerance }
 }
 
 // Returns none unless the levels form two camps, with clear space between them.

@@ -63,6 +63,13 @@ test "three stuck workers of six are a camp, even if two of the others happen to
   expect picture([0, 0, 0, 500, 505, 560]) == "LLLHHH"
 }
 
+test "a camp of three only takes in a stray if the other camp is over five times as far" {
+  expect picture([0, 0, 0, 501, 501, 601]) == "LLLHHH"
+  expect picture([0, 0, 0, 500, 500, 600]) == "......"
+  expect picture([0, 100, 100, 601, 601, 601]) == "LLLHHH"
+  expect picture([0, 0, 0, 0, 501, 501, 601]) == "....+++"
+}
+
 test "a busy camp isn't held to the evenness of an idle one" {
   expect picture([0, 0, 0, 0, 0, 0, 480, 500, 530]) == "LLLLLLHHH"
 }

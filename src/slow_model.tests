@@ -66,9 +66,14 @@ fn two_camps(levels: [Level], measure: Measure, rules: Rules) -> Shape? {
   (top, bottom) = try cuts.min_by(((top, bottom)) => (top - bottom, top))
   low = levels.filter(level => level <= top)
   high = levels.filter(level => level >= bottom)
-  shape = Shape {
+  var shape = Shape {
     center: :two(median(low), median(high)),
     tolerance: max(tolerance(low, measure, rules), tolerance(high, measure, rules)),
+  }
+
+  strayed = [low, high].flat_map(camp => camp.map(level => (level - median(camp)).abs()))
+  if levels.size == 6 and strayed.all(far => spreads(measure) * far < bottom - top) {
+    for far in strayed { shape.tolerance = max(shape.tolerance, far) }
   }
 
   are_apart = median(high) - median(low) > shape.tolerance and 2 * (bottom - top) > shape.tolerance
