@@ -180,3 +180,16 @@ test "two bunches that are far apart are a split, or the smaller one is flagged"
     }
   }
 }
+
+test "a stuck worker is flagged, though other workers rest in pairs now and then" {
+  windows = List.filled_by(12, window => {
+    group(List.filled_by(12, at => {
+      is_resting = window % 3 == 2 and at / 2 == 1 + window / 3
+      Level(if at == 0 or is_resting { 0 } else { 200 })
+    }))
+  })
+
+  for found in findings_of(windows)[2..] {
+    expect flagged(found) == [(worker(1), :processor, :below)] and found.splits.is_empty()
+  }
+}
