@@ -96,6 +96,19 @@ pub proof fn far_worker_is_odd(
   }
 }
 
+// True if over half of the workers lie in `most`, and this one is far to this side of those.
+pub spec fn Comparison.is_far_from_most(
+  self,
+  id: WorkerId,
+  margin: Margin,
+  most: Span,
+  side: Position,
+) -> Bool {
+  @levels.get(id) is some(level)
+    and most.far_side(level, margin) == side
+    and 2 * @levels.values().count(other => most.has(other)) > @levels.size
+}
+
 // True if the same workers take part, in any order, and each one's level has moved by `change`.
 pub spec fn is_shared_change(
   before: Readings,

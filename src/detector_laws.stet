@@ -55,6 +55,29 @@ pub proof fn far_worker_is_flagged(
   }
 }
 
+// Nor can a minority hide it, whatever they do, unless they form a camp that lasts.
+pub proof fn worker_far_from_most_is_flagged(
+  detector: Detector,
+  latest: Readings,
+  worker: WorkerId,
+  measure: Measure,
+  side: Position,
+) {
+  spec rules = detector.rules
+
+  require detector.has_just_seen(latest), detector.seen.size >= rules.persist
+  require every at in detector.seen.size - rules.persist..detector.seen.size {
+    peer_group_size(detector.seen[at], measure, rules) - 1 >= rules.min_peers and any most: Span {
+      Comparison.of(detector.seen[at], measure, rules)
+        .is_far_from_most(worker, measure.margin(rules.window), most, side)
+    }
+  }
+
+  spec recent = detector.history(measure).recent
+  claim detector.findings(latest).flags(worker, measure, side)
+    or any window in recent { history.has_lasting_camp(window, recent) }
+}
+
 // No measurement flags half of the workers that it compares.
 pub proof fn most_are_never_flagged(
   detector: Detector,

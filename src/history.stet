@@ -81,28 +81,30 @@ pub fn History.outlier(self, worker: WorkerId) -> Outlier? {
   Outlier { worker, measure: @measure, position, level, center: norm.center }
 }
 
-// True if over half of these workers were on this side in every recent window.
-spec fn History.have_kept_to(self, workers: [WorkerId], side: [Position]) -> Bool {
+// True if over half of these workers were on this side in every one of the windows.
+spec fn have_kept_to(workers: [WorkerId], side: [Position], windows: [Comparison]) -> Bool {
   workers.size
     < 2 * workers.count(worker => {
-      every window in @recent {
+      every window in windows {
         window.position(worker) is some(position) and side.has(position)
       }
     })
 }
 
-pub spec fn History.has_lasting_split(self) -> Bool {
-  if @recent.size < @rules.persist { return false }
-
-  now = @recent[@recent.size - 1]
-  lower = now.workers_in(:low_camp)
-  upper = now.workers_in(:high_camp)
-  now.norm?.center is some(:two(_, _))
+// True if the window has two camps, and most of the smaller has kept to its side all through.
+pub spec fn has_lasting_camp(window: Comparison, windows: [Comparison]) -> Bool {
+  lower = window.workers_in(:low_camp)
+  upper = window.workers_in(:high_camp)
+  window.norm?.center is some(:two(_, _))
     and if upper.size < lower.size {
-      @have_kept_to(upper, [:high_camp, :above])
+      have_kept_to(upper, [:high_camp, :above], windows)
     } else {
-      @have_kept_to(lower, [:low_camp, :below])
+      have_kept_to(lower, [:low_camp, :below], windows)
     }
+}
+
+pub spec fn History.has_lasting_split(self) -> Bool {
+  @recent.size >= @rules.persist and has_lasting_camp(@recent[@recent.size - 1], @recent)
 }
 
 // Returns none unless the group is split now, and most of the smaller camp has been on that side
@@ -136,7 +138,7 @@ pub fn History.split(self) -> Split? {
 // A side includes its outliers, or a faction that's a camp in one window and a few odd workers in
 // the next would never be reported as either.
 fn History.has_stayed(self, camp: Camp, side: [Position]) -> Bool {
-  claim result == @have_kept_to(camp.workers, side)
+  claim result == have_kept_to(camp.workers, side, @recent)
 
   stayed = camp.workers.count(worker => {
     @recent.all(window => window.position(worker) is some(position) and side.has(position))

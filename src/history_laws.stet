@@ -28,7 +28,7 @@ pub proof fn agreeing_histories_find_the_same(a: History, b: History) {
 proof fn camps_keep_alike(a: History, b: History, workers: [WorkerId], side: [Position]) {
   require a.agrees_with(b)
 
-  claim a.have_kept_to(workers, side) == b.have_kept_to(workers, side)
+  claim have_kept_to(workers, side, a.recent) == have_kept_to(workers, side, b.recent)
 }
 
 pub spec fn History.says_the_same_as(self, other: History) -> Bool {
