@@ -32,8 +32,13 @@
 - A split is reported when over half of the smaller camp (the lower, in a tie) has been on its side,
   in the camp or beyond it, for `--persist` windows. The camps are printed when the split begins,
   and as last seen in the summary.
-- A flag needs the same measurement and the same side in each window, and ends with the first window
-  that breaks the run, including one in which the worker isn't compared.
+- Camps that only come and go hide nobody. Unless one of the last `--persist` windows had a smaller
+  camp that has kept to its side like that, a worker is also flagged for being odd against the whole
+  group's median in each of them. If the two ways together find half of the group odd in the latest
+  window, only the median counts.
+- A flag needs the same measurement and the same side in each window, either always of the camps
+  (where there are any) or always of the median. It ends with the first window that breaks the run,
+  including one in which the worker isn't compared.
 - Sizes are rounded to one decimal place. Two in one finding that would then read the same are given
   in whole MiB, or KiB/s.
 - A worker's age is its process's age at the start of the window.

@@ -44,12 +44,15 @@ that:
 - Listing the workers in another order, in any window, gives the same findings.
 - Adding the same amount to every worker's value, even another amount in each window, flags the
   same workers on the same sides, and reports the same camps.
-- A worker is flagged just when it was odd on the same side in each of the last `--persist` windows.
+- A worker is flagged just when it was odd on the same side in each of the last `--persist` windows,
+  against the camps or against the whole group's median. NOTES.md says when each of those counts.
 - In each of those windows it had warmed up, had at least `--min-peers` warmed-up peers, and
   differed from one of them by more than the noise floor. Younger workers aren't compared at all.
 - A worker is always flagged if for `--persist` windows it's compared, and is far to the same side
   of all its peers: past the noise floor, and past the margin for a spread as wide as their range.
-- No measurement flags half of the workers that it compares.
+- So is one that's that far from over half of the group, whatever the rest do, unless one of those
+  windows had two camps, and over half of the smaller has been on its side throughout.
+- No measurement flags half of the workers that it compares, or a member of a camp that it reports.
 - A split is reported just when the group is in two camps now, and over half of the smaller camp has
   been on its side for `--persist` windows.
 - The values of `--window`, `--warm-up`, `--min-peers` and `--persist` are the ones that the workers
@@ -61,9 +64,10 @@ that:
 The compiler also checks that the program changes no file and starts or signals no process.
 
 Only tested:
-- Exactly where odd begins, and whether a window has one camp or two. The proofs take the noise
-  floors and the numbers of spreads from the code. Tests try each at its edge, and compare whole
-  findings with a slow model that has its own copy of the rules and numbers in NOTES.md.
+- Exactly where odd begins, whether a window has one camp or two, and, beyond the cases above,
+  whether the camps or the median count. The proofs take the noise floors and the numbers of spreads
+  from the code. Tests try each at its edge, and compare whole findings with a slow model that has
+  its own copy of the rules and numbers in NOTES.md.
 - All that comes before the readings: parsing the options and their defaults, choosing the workers,
   reading /proc, and working out rates and ages.
 - All that comes after the findings and the verdict: what's printed, its counts, and the exit code.

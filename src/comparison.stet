@@ -2,7 +2,7 @@
 part comparison_laws
 
 import ./measure { Measure, Window }
-import ./norm { Level, Margin, Norm, Position, Span }
+import ./norm { Level, Margin, Norm, Position, Span, View }
 
 // Linux reuses process IDs, so it takes the start time as well to name one process.
 pub data WorkerId { pid: Int, start_tick: Int }
@@ -25,7 +25,11 @@ pub type Several = Int where it >= 2, "has to be at least 2"
 pub fn Reading.is_warm(self, rules: Rules) -> Bool { @age >= rules.warm_up }
 
 // `levels` has the workers that take part. There's no norm if they're too few to compare.
-pub type Comparison { pub readonly levels: Map<WorkerId, Level>, pub readonly norm: Norm? }
+pub type Comparison {
+  pub readonly levels: Map<WorkerId, Level>,
+  pub readonly norm: Norm?,
+  pub readonly whole_norm: Norm?,  // as if there were no camps
+}
 
 // The level that a worker brings to a comparison, which is none while it's young.
 pub spec fn level_that_counts(
@@ -54,9 +58,10 @@ pub fn Comparison.of(readings: Readings, measure: Measure, rules: Rules) -> Comp
 
   // Nobody is compared with too few peers, and nobody else has a say in the norm.
   claim if result.levels.size - 1 < rules.min_peers {
-    result.norm is none
+    result.norm is none and result.whole_norm is none
   } else {
     result.norm == Norm.of(result.levels.values(), measure.margin(rules.window))
+      and result.whole_norm == Norm.of(result.levels.values(), measure.margin(rules.window), :whole)
   }
 
   var levels = Map<WorkerId, Level>()
@@ -70,14 +75,28 @@ pub fn Comparison.of(readings: Readings, measure: Measure, rules: Rules) -> Comp
     if reading.is_warm(rules) and reading.levels.get(measure) is some(level) { levels[id] = level }
   }
 
-  if levels.size <= rules.min_peers { return Comparison { levels, norm: none } }
+  if levels.size <= rules.min_peers { return Comparison { levels, norm: none, whole_norm: none } }
   norm = Norm.of(levels.values(), measure.margin(rules.window))
-  Comparison { levels, norm }
+  whole_norm = Norm.of(levels.values(), measure.margin(rules.window), :whole)
+  Comparison { levels, norm, whole_norm }
+}
+
+pub fn Comparison.norm_in(self, view: View) -> Norm? {
+  if view is :whole { @whole_norm } else { @norm }
 }
 
 // Returns none if the worker wasn't compared.
-pub fn Comparison.position(self, id: WorkerId) -> Position? {
-  (try @norm).position(try @levels.get(id))
+pub fn Comparison.position(self, id: WorkerId, view: View = :camps) -> Position? {
+  (try @norm_in(view)).position(try @levels.get(id))
+}
+
+pub fn Comparison.is_odd(self, id: WorkerId, view: View) -> Bool {
+  @position(id, view)?.is_odd == true
+}
+
+// Each view finds less than half of the group odd, but the two together may find more.
+pub fn Comparison.are_most_normal_in_both(self) -> Bool {
+  2 * @levels.keys().count(id => @is_odd(id, :camps) or @is_odd(id, :whole)) < @levels.size
 }
 
 // Returns the workers that have this position, in order of process ID.

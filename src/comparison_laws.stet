@@ -2,17 +2,17 @@
 part of comparison
 
 // More than half of the workers that take part are normal.
-pub proof fn most_peers_are_normal(readings: Readings, measure: Measure, rules: Rules) {
+pub proof fn most_peers_are_normal(readings: Readings, measure: Measure, rules: Rules, view: View) {
   spec window = Comparison.of(readings, measure, rules)
   claim if window.norm is not none {
-    2 * window.levels.keys().count(id => window.position(id)?.is_odd == true) < window.levels.size
+    2 * window.levels.keys().count(id => window.is_odd(id, view)) < window.levels.size
   }
 
-  if window.norm is some(found) {
-    norm.most_are_never_odd(window.levels.values(), measure.margin(rules.window))
+  if window.norm_in(view) is some(found) {
+    norm.most_are_never_odd(window.levels.values(), measure.margin(rules.window), view)
     spec ids = window.levels.keys()
     spec levels = window.levels.values()
-    prove ids.count(id => window.position(id)?.is_odd == true)
+    prove ids.count(id => window.is_odd(id, view))
       == levels.count(level => found.position(level).is_odd)
   }
 }
@@ -23,16 +23,18 @@ pub proof fn odd_differs_from_a_peer(
   id: WorkerId,
   measure: Measure,
   rules: Rules,
+  view: View,
 ) {
   spec window = Comparison.of(readings, measure, rules)
 
-  require window.position(id)?.is_odd == true
+  require window.is_odd(id, view)
 
   claim differs_from_a_peer(readings, id, measure, rules)
 
   norm.odd_is_never_within_noise(
     window.levels.values(),
     measure.margin(rules.window),
+    view,
     window.levels[id],
   )
 }
@@ -73,16 +75,17 @@ pub proof fn far_worker_is_odd(
   measure: Measure,
   rules: Rules,
   side: Position,
+  view: View,
 ) {
   require peer_group_size(readings, measure, rules) - 1 >= rules.min_peers
   require any peers: Span { is_far_from_peers(readings, id, measure, rules, peers, side) }
 
-  claim Comparison.of(readings, measure, rules).position(id) == side and side.is_odd
+  claim Comparison.of(readings, measure, rules).position(id, view) == side and side.is_odd
 
   spec window = Comparison.of(readings, measure, rules)
   prove every peers: Span {
     if is_far_from_peers(readings, id, measure, rules, peers, side) {
-      window.position(id) == side and side.is_odd
+      window.position(id, view) == side and side.is_odd
     }
   } by {
     prove every peer, other in window.levels { peer == id or peers.has(other) }
@@ -91,6 +94,7 @@ pub proof fn far_worker_is_odd(
       window.levels.values(),
       peers,
       measure.margin(rules.window),
+      view,
       window.levels[id],
     )
   }
@@ -107,6 +111,30 @@ pub spec fn Comparison.is_far_from_most(
   @levels.get(id) is some(level)
     and most.far_side(level, margin) == side
     and 2 * @levels.values().count(other => most.has(other)) > @levels.size
+}
+
+pub proof fn far_from_most_is_odd(
+  readings: Readings,
+  id: WorkerId,
+  measure: Measure,
+  rules: Rules,
+  side: Position,
+) {
+  spec window = Comparison.of(readings, measure, rules)
+  spec margin = measure.margin(rules.window)
+
+  require peer_group_size(readings, measure, rules) - 1 >= rules.min_peers
+  require any most: Span { window.is_far_from_most(id, margin, most, side) }
+
+  claim window.position(id, :whole) == side and side.is_odd
+
+  prove every most: Span {
+    if window.is_far_from_most(id, margin, most, side) {
+      window.position(id, :whole) == side and side.is_odd
+    }
+  } by {
+    norm.far_from_most_is_odd(window.levels.values(), most, margin, window.levels[id])
+  }
 }
 
 // True if the same workers take part, in any order, and each one's level has moved by `change`.
@@ -129,7 +157,8 @@ pub spec fn is_shared_change(
 // True if every worker stands in the other comparison as it does in this one.
 pub spec fn Comparison.agrees_with(self, other: Comparison) -> Bool {
   (@norm?.center is some(:two(_, _))) == (other.norm?.center is some(:two(_, _)))
-    and every id: WorkerId { @position(id) == other.position(id) }
+    and @are_most_normal_in_both() == other.are_most_normal_in_both()
+    and every id: WorkerId, view: View { @position(id, view) == other.position(id, view) }
     and every position: Position { @workers_in(position) == other.workers_in(position) }
 }
 
@@ -146,19 +175,40 @@ pub proof fn shared_change_moves_nobody(
   require is_shared_change(before, after, change, measure, rules)
 
   claim a.agrees_with(b)
-  claim if change == 0 { a.norm == b.norm }
+  claim if change == 0 { a.norm == b.norm and a.whole_norm == b.whole_norm }
 
   prove every id: WorkerId { a.levels.has(id) == b.levels.has(id) }
   prove every id, level in a.levels { b.levels.get(id) is some(to) and to == level + change }
   same_ids_sort_alike(a.levels.keys(), b.levels.keys())
   if a.norm is not none {
-    norm_shifts(a.levels, b.levels, change, measure.margin(rules.window))
+    norm_shifts(a.levels, b.levels, change, measure.margin(rules.window), :camps)
+    norm_shifts(a.levels, b.levels, change, measure.margin(rules.window), :whole)
   }
+
+  prove every id: WorkerId, view: View { a.position(id, view) == b.position(id, view) }
+  same_positions_agree(a, b)
+}
+
+proof fn same_positions_agree(a: Comparison, b: Comparison) {
+  require a.levels.keys().sorted() == b.levels.keys().sorted()
+  require every id: WorkerId, view: View { a.position(id, view) == b.position(id, view) }
+
+  claim every position: Position { a.workers_in(position) == b.workers_in(position) }
+  claim a.are_most_normal_in_both() == b.are_most_normal_in_both()
 
   prove every id: WorkerId { a.position(id) == b.position(id) }
   prove every position: Position { a.workers_in(position) == b.workers_in(position) } by {
     same_members_sorted(a.workers_in(position), b.workers_in(position), (x, y) => x < y)
   }
+
+  spec ids = a.levels.keys().sorted()
+  permutation_filter(ids, a.levels.keys(), id => a.is_odd(id, :camps) or a.is_odd(id, :whole))
+  permutation_filter(ids, b.levels.keys(), id => b.is_odd(id, :camps) or b.is_odd(id, :whole))
+  count_same(
+    ids,
+    id => a.is_odd(id, :camps) or a.is_odd(id, :whole),
+    id => b.is_odd(id, :camps) or b.is_odd(id, :whole),
+  )
 }
 
 pub proof fn order_moves_nobody(
@@ -196,19 +246,20 @@ proof fn norm_shifts(
   after: Map<WorkerId, Level>,
   change: Int,
   margin: Margin,
+  view: View,
 ) {
   require before.size > 0, before.keys().sorted() == after.keys().sorted()
   require every id, level in before { after.get(id) is some(to) and to == level + change }
 
   claim norm.is_shifted_norm(
-    Norm.of(before.values(), margin),
-    Norm.of(after.values(), margin),
+    Norm.of(before.values(), margin, view),
+    Norm.of(after.values(), margin, view),
     change,
   )
 
   spec aligned = before.keys().map(id => after.get(id) else Level(0))
   prove is_permutation(before.keys(), after.keys())
   prove after.keys().map(id => after.get(id) else Level(0)) == after.values()
-  norm.order_is_ignored(aligned, after.values(), margin)
-  norm.shared_change_is_ignored(before.values(), aligned, change, margin)
+  norm.order_is_ignored(aligned, after.values(), margin, view)
+  norm.shared_change_is_ignored(before.values(), aligned, change, margin, view)
 }

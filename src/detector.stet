@@ -7,7 +7,7 @@ import ./comparison {
 }
 import ./history { History, Outlier, Split }
 import ./measure { Measure }
-import ./norm { Position, Span }
+import ./norm { Position, Span, View }
 
 pub data Findings {
   workers: Size = 0,
@@ -77,8 +77,7 @@ fn Detector.findings(self, latest: Readings) -> Findings {
 
   // Nothing that a measurement's history shows is left out, and nothing is added.
   claim every worker: WorkerId, measure: Measure, position: Position {
-    result.flags(worker, measure, position)
-      == (position.is_odd and @history(measure).has_been(worker, position))
+    result.flags(worker, measure, position) == @history(measure).flags(worker, position)
   }
 
   claim every measure: Measure {
@@ -100,7 +99,7 @@ fn Detector.findings(self, latest: Readings) -> Findings {
 
   // A worker that has been odd all along was compared all along, so it's among those looked at.
   prove every worker: WorkerId, measure: Measure, position: Position {
-    if position.is_odd and @history(measure).has_been(worker, position) {
+    if @history(measure).flags(worker, position) {
       workers.has(worker) and @history(measure).outlier(worker)?.position == position
     }
   }

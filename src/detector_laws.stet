@@ -22,9 +22,15 @@ pub proof fn blame_is_fair(detector: Detector, latest: Readings, found: Outlier,
   }
 
   spec history = detector.history(found.measure)
-  prove found.position.is_odd and history.has_been(found.worker, found.position)
+  prove history.flags(found.worker, found.position)
   spec then = detector.seen[detector.seen.size - 1 - ago]
-  comparison.odd_differs_from_a_peer(then, found.worker, found.measure, rules)
+  comparison.odd_differs_from_a_peer(
+    then,
+    found.worker,
+    found.measure,
+    rules,
+    history.view_of(found.worker),
+  )
 }
 
 // The opposite harm: a worker stays far from all of its peers, and nothing is said.
@@ -48,10 +54,10 @@ pub proof fn far_worker_is_flagged(
 
   spec history = detector.history(measure)
   prove every at in 0..rules.persist {
-    history.recent[at].position(worker) == side and side.is_odd
+    history.recent[at].position(worker, history.view_of(worker)) == side and side.is_odd
   } by {
     spec readings = detector.seen[detector.seen.size - rules.persist + at]
-    comparison.far_worker_is_odd(readings, worker, measure, rules, side)
+    comparison.far_worker_is_odd(readings, worker, measure, rules, side, history.view_of(worker))
   }
 }
 
@@ -76,6 +82,13 @@ pub proof fn worker_far_from_most_is_flagged(
   spec recent = detector.history(measure).recent
   claim detector.findings(latest).flags(worker, measure, side)
     or any window in recent { history.has_lasting_camp(window, recent) }
+
+  prove every at in 0..rules.persist {
+    recent[at].position(worker, :whole) == side and side.is_odd
+  } by {
+    spec readings = detector.seen[detector.seen.size - rules.persist + at]
+    comparison.far_from_most_is_odd(readings, worker, measure, rules, side)
+  }
 }
 
 // No measurement flags half of the workers that it compares.
@@ -94,14 +107,23 @@ pub proof fn most_are_never_flagged(
   spec history = detector.history(measure)
   spec window = Comparison.of(latest, measure, detector.rules)
   prove identical(history.recent[history.recent.size - 1], window)
-  spec odd = window.levels.keys().filter(id => window.position(id)?.is_odd == true)
-
-  prove every id in flagged { window.position(id)?.is_odd == true }
-  prove every id in flagged { odd.has(id) }
+  prove every id in flagged { window.is_odd(id, history.view_of(id)) }
   prove latest.keys().all_distinct(id => id)
   prove flagged.all_distinct(id => id)
-  pigeonhole(flagged, id => id, odd)
-  comparison.most_peers_are_normal(latest, measure, detector.rules)
+  match history.basis {
+    :only(view) => {
+      spec odd = window.levels.keys().filter(id => window.is_odd(id, view))
+      prove every id in flagged { odd.has(id) }
+      pigeonhole(flagged, id => id, odd)
+      comparison.most_peers_are_normal(latest, measure, detector.rules, view)
+    }
+    :both => {
+      spec odd =
+        window.levels.keys().filter(id => window.is_odd(id, :camps) or window.is_odd(id, :whole))
+      prove every id in flagged { odd.has(id) }
+      pigeonhole(flagged, id => id, odd)
+    }
+  }
 }
 
 // Listing the workers in another order, in any window, gives the same findings. Two Maps are `==`

@@ -3,7 +3,7 @@ part history_laws
 
 import ./comparison { Comparison, Readings, Rules, WorkerId }
 import ./measure { Measure }
-import ./norm { Center, Level, Position }
+import ./norm { Center, Level, Position, View }
 
 // A worker that has been odd in the same way for long enough, as it stands in the latest window.
 pub data Outlier {
@@ -19,14 +19,20 @@ pub data Split { measure: Measure, low: Camp, high: Camp }
 
 pub data Camp { median: Level, workers: List<WorkerId> }
 
+// The views of the group in which a worker can be flagged.
+pub type Basis = only(View) | both
+
 pub type History {
   pub readonly measure: Measure,
   pub readonly rules: Rules,
   pub readonly recent: List<Comparison> = [],  // the last `rules.persist` windows, oldest first
+  pub readonly basis: Basis = :only(:camps),
 }
+  claim @basis == basis_of(@recent)
   claim @recent.size <= @rules.persist
   claim every window in @recent {
     (window.norm is not none) == (window.levels.size - 1 >= @rules.min_peers)
+      and (window.whole_norm is none) == (window.norm is none)
   }
 
 pub fn History.new(measure: Measure, rules: Rules) -> History { History { measure, rules } }
@@ -39,10 +45,38 @@ pub fn History.add(edit self, readings: Readings) {
 
   if @recent.size == @rules.persist { _ = @recent.remove(0) }
   @recent.push(Comparison.of(readings, @measure, @rules))
+  @basis = basis_of(@recent)
 }
 
-pub spec fn History.has_been(self, worker: WorkerId, position: Position) -> Bool {
-  @recent.size == @rules.persist and every window in @recent { window.position(worker) == position }
+// Camps that last are reported as a split, and their members aren't blamed. But a camp that soon
+// passes mustn't hide a worker that stays far from the whole group's median.
+fn basis_of(windows: [Comparison]) -> Basis {
+  latest = windows.last() else return :only(:camps)
+  if windows.any(window => has_lasted(window, windows)) { return :only(:camps) }
+  if latest.are_most_normal_in_both() { :both } else { :only(:whole) }
+}
+
+pub spec fn History.has_been(self, worker: WorkerId, position: Position, view: View) -> Bool {
+  @recent.size == @rules.persist
+    and every window in @recent { window.position(worker, view) == position }
+}
+
+pub spec fn History.has_been_odd(self, worker: WorkerId, view: View) -> Bool {
+  @has_been(worker, :below, view)
+    or @has_been(worker, :between, view)
+    or @has_been(worker, :above, view)
+}
+
+// The view that a worker is judged in. Where both count, the whole group's comes first.
+pub spec fn History.view_of(self, worker: WorkerId) -> View {
+  match @basis {
+    :only(view) => view
+    :both => if @has_been_odd(worker, :whole) { :whole } else { :camps }
+  }
+}
+
+pub spec fn History.flags(self, worker: WorkerId, position: Position) -> Bool {
+  position.is_odd and @has_been(worker, position, @view_of(worker))
 }
 
 // True if the worker took part, with enough peers, in each of the last `persist` windows.
@@ -54,41 +88,58 @@ pub spec fn History.was_compared(self, worker: WorkerId) -> Bool {
 
 // Returns none unless the worker is flagged.
 pub fn History.outlier(self, worker: WorkerId) -> Outlier? {
-  claim (result is not none)
-    == (@has_been(worker, :below) or @has_been(worker, :between) or @has_been(worker, :above))
-  claim if result is some(found) { found.worker == worker and @has_been(worker, found.position) }
+  claim result == @outlier_in(@view_of(worker), worker)
+
+  // The harm: one bad moment, or a comparison with a handful, gets a worker blamed.
+  claim if result is not none { @recent.size >= 2 and @was_compared(worker) }
+
+  // Nor is it blamed for being in one of two camps that are reported as a split.
+  claim if result is not none and @has_lasting_split() {
+    @recent[@recent.size - 1].is_odd(worker, :camps)
+  }
+
+  match @basis {
+    :only(view) => @outlier_in(view, worker)
+    :both => @outlier_in(:whole, worker) else @outlier_in(:camps, worker)
+  }
+}
+
+fn History.outlier_in(self, view: View, worker: WorkerId) -> Outlier? {
+  claim (result is not none) == @has_been_odd(worker, view)
+  claim if result is some(found) {
+    found.worker == worker and @has_been(worker, found.position, view)
+  }
+
   claim if result is some(found) {
     now = @recent[@recent.size - 1]
     found.measure == @measure
       and found.position.is_odd
       and now.levels.get(worker) == found.level
-      and now.norm?.center == found.center
+      and now.norm_in(view)?.center == found.center
   }
-
-  // The harm: one bad moment, or a comparison with a handful, gets a worker blamed.
-  claim if result is not none { @recent.size >= 2 and @was_compared(worker) }
 
   if @recent.size < @rules.persist { return none }
 
   latest = @recent[@recent.size - 1]
-  norm = try latest.norm
+  norm = try latest.norm_in(view)
   level = try latest.levels.get(worker)
   position = norm.position(level)
-  if not position.is_odd or @recent.any(window => window.position(worker) != position) {
+  if not position.is_odd or @recent.any(window => window.position(worker, view) != position) {
     return none
   }
 
   Outlier { worker, measure: @measure, position, level, center: norm.center }
 }
 
+spec fn has_kept_to(worker: WorkerId, side: [Position], windows: [Comparison]) -> Bool {
+  every window in windows {
+    window.position(worker) is some(position) and side.has(position)
+  }
+}
+
 // True if over half of these workers were on this side in every one of the windows.
 spec fn have_kept_to(workers: [WorkerId], side: [Position], windows: [Comparison]) -> Bool {
-  workers.size
-    < 2 * workers.count(worker => {
-      every window in windows {
-        window.position(worker) is some(position) and side.has(position)
-      }
-    })
+  workers.size < 2 * workers.count(worker => has_kept_to(worker, side, windows))
 }
 
 // True if the window has two camps, and most of the smaller has kept to its side all through.
@@ -126,25 +177,33 @@ pub fn History.split(self) -> Split? {
   :two(low_median, high_median) = (try latest.norm).center else return none
   low = Camp { median: low_median, workers: latest.workers_in(:low_camp) }
   high = Camp { median: high_median, workers: latest.workers_in(:high_camp) }
-  has_lasted = if low.workers.size <= high.workers.size {
-    @has_stayed(low, [:low_camp, :below])
-  } else {
-    @has_stayed(high, [:high_camp, :above])
-  }
+  if has_lasted(latest, @recent) { Split { measure: @measure, low, high } } else { none }
+}
 
-  if has_lasted { Split { measure: @measure, low, high } } else { none }
+fn has_lasted(window: Comparison, windows: [Comparison]) -> Bool {
+  claim result == has_lasting_camp(window, windows)
+
+  if window.norm?.center is not some(:two(_, _)) { return false }
+
+  low = window.workers_in(:low_camp)
+  high = window.workers_in(:high_camp)
+  if low.size <= high.size {
+    have_stayed(low, [:low_camp, :below], windows)
+  } else {
+    have_stayed(high, [:high_camp, :above], windows)
+  }
 }
 
 // A side includes its outliers, or a faction that's a camp in one window and a few odd workers in
 // the next would never be reported as either.
-fn History.has_stayed(self, camp: Camp, side: [Position]) -> Bool {
-  claim result == have_kept_to(camp.workers, side, @recent)
+fn have_stayed(workers: [WorkerId], side: [Position], windows: [Comparison]) -> Bool {
+  claim result == have_kept_to(workers, side, windows)
 
-  stayed = camp.workers.count(worker => {
-    @recent.all(window => window.position(worker) is some(position) and side.has(position))
+  stayed = workers.count(worker => {
+    windows.all(window => window.position(worker) is some(position) and side.has(position))
   })
 
-  2 * stayed > camp.workers.size
+  2 * stayed > workers.size
 }
 
 // True if the worker has been compared for long enough that it could have been flagged.

@@ -109,6 +109,31 @@ test "a faction that wavers between being a camp and being outliers is still rep
   camp: List<Level> = [900, 910, 920, 100, 100, 100, 100, 100]
   scattered: List<Level> = [300, 600, 920, 100, 100, 100, 100, 100]
   expect splits([camp, scattered, camp, scattered, camp]) == "..X.X"
+  expect flags([camp, scattered, camp, scattered, camp]) == "....."
+}
+
+test "a passing camp doesn't hide a slow worker, even one that lies between the camps" {
+  level = each(Level(0), Level(100), Level(250))
+  calm = [level] + List.filled(11, Level(500))
+  resting = [level, 0, 0, 0] + List.filled(8, Level(500))
+  expect flags([calm, resting, calm, calm, resting, calm]) == "..XXXX"
+}
+
+test "a worker that fits neither camp is flagged while the others take turns at being busy" {
+  level = each(Level(500), Level(1500))
+  (first, second) = ([level] + halves, [level] + halves.reversed())
+  expect flags([first, second, first, second]) == "..XX"
+}
+
+test "if the camps and the whole group's median would blame half, only the median's are flagged" {
+  // Workers 1 to 5 are far from the median, 6 to 10 only from their camp, and the rest take turns.
+  steady: List<Level> = [4000, 4000, 4000, 5000, 5000, 9100, 9200, 9300, 9400, 9500]
+  turns = List.filled(3, Level(5000)) + List.filled(7, Level(9000))
+  var history = History.new(:processor, rules)
+  for rest in [turns, turns.reversed(), turns] { history.add(group(steady + rest)) }
+  for pid in 1..=20 {
+    expect (history.outlier(worker(pid)) is not none) == (pid <= 5)
+  }
 }
 
 test "a split lists each camp, without a worker that fits neither" {

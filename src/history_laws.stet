@@ -12,16 +12,23 @@ pub proof fn agreeing_histories_find_the_same(a: History, b: History) {
   require a.agrees_with(b)
 
   claim every worker: WorkerId, position: Position {
-    a.has_been(worker, position) == b.has_been(worker, position)
+    a.flags(worker, position) == b.flags(worker, position)
   }
 
-  claim a.has_lasting_split() == b.has_lasting_split()
+  claim a.has_lasting_split() == b.has_lasting_split() and a.basis == b.basis
 
-  if a.recent.last() is some(now) {
-    camps_keep_alike(a, b, now.workers_in(:low_camp), [:low_camp, :below])
+  prove every at in 0..a.recent.size {
+    has_lasting_camp(a.recent[at], a.recent) == has_lasting_camp(b.recent[at], b.recent)
+  } by {
+    camps_keep_alike(a, b, a.recent[at].workers_in(:low_camp), [:low_camp, :below])
 
     // Either camp may be the smaller.
-    camps_keep_alike(a, b, now.workers_in(:high_camp), [:high_camp, :above])
+    camps_keep_alike(a, b, a.recent[at].workers_in(:high_camp), [:high_camp, :above])
+  }
+
+  prove a.basis == b.basis
+  prove every worker: WorkerId, position: Position, view: View {
+    a.has_been(worker, position, view) == b.has_been(worker, position, view)
   }
 }
 
@@ -29,6 +36,22 @@ proof fn camps_keep_alike(a: History, b: History, workers: [WorkerId], side: [Po
   require a.agrees_with(b)
 
   claim have_kept_to(workers, side, a.recent) == have_kept_to(workers, side, b.recent)
+
+  prove every at in 0..a.recent.size {
+    every worker: WorkerId {
+      a.recent[at].position(worker) == b.recent[at].position(worker)
+    }
+  }
+
+  prove every worker in workers {
+    has_kept_to(worker, side, a.recent) == has_kept_to(worker, side, b.recent)
+  }
+
+  count_same(
+    workers,
+    worker => has_kept_to(worker, side, a.recent),
+    worker => has_kept_to(worker, side, b.recent),
+  )
 }
 
 pub spec fn History.says_the_same_as(self, other: History) -> Bool {

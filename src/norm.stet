@@ -26,6 +26,9 @@ pub table Position | is_odd: Bool {
 // The median of the whole group, or the medians of its two camps.
 pub type Center = one(median: Level) | two(low: Level, high: Level)
 
+// A group can be seen as its two camps, if it has them, or always as one whole.
+pub type View = camps | whole
+
 // A level is normal if it's no further than `tolerance` from a median.
 pub data Norm { center: Center, tolerance: Int }
 
@@ -115,12 +118,12 @@ fn split_norm(sorted: [Level], margin: Margin) -> Norm? {
   if is_split { norm } else { none }
 }
 
-pub fn Norm.of(levels: [Level], margin: Margin) -> Norm {
+pub fn Norm.of(levels: [Level], margin: Margin, view: View = :camps) -> Norm {
   require levels.size > 0
 
   sorted = levels.sorted()
-  split_norm(sorted, margin)
-    else Norm { center: :one(median_of(sorted)), tolerance: tolerance_of(sorted, margin) }
+  if view is :camps and split_norm(sorted, margin) is some(camps) { return camps }
+  Norm { center: :one(median_of(sorted)), tolerance: tolerance_of(sorted, margin) }
 }
 
 pub fn Norm.position(self, level: Level) -> Position {

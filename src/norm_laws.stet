@@ -2,10 +2,10 @@
 part of norm
 
 // Listing the workers in another order gives the same norm.
-pub proof fn order_is_ignored(levels: [Level], reordered: [Level], margin: Margin) {
+pub proof fn order_is_ignored(levels: [Level], reordered: [Level], margin: Margin, view: View) {
   require levels.size > 0, is_permutation(levels, reordered)
 
-  claim Norm.of(levels, margin) == Norm.of(reordered, margin)
+  claim Norm.of(levels, margin, view) == Norm.of(reordered, margin, view)
 
   prove levels.sorted() == reordered.sorted()
 }
@@ -16,12 +16,14 @@ pub proof fn shared_change_is_ignored(
   after: [Level],
   change: Int,
   margin: Margin,
+  view: View,
 ) {
   require before.size > 0, is_shifted(before, after, change)
 
-  claim is_shifted_norm(Norm.of(before, margin), Norm.of(after, margin), change)
+  claim is_shifted_norm(Norm.of(before, margin, view), Norm.of(after, margin, view), change)
   claim every i in 0..before.size {
-    Norm.of(before, margin).position(before[i]) == Norm.of(after, margin).position(after[i])
+    Norm.of(before, margin, view).position(before[i])
+      == Norm.of(after, margin, view).position(after[i])
   }
 
   sorting_shifts(before, after, change)
@@ -100,15 +102,16 @@ proof fn split_shifts(before: [Level], after: [Level], change: Int, margin: Marg
 }
 
 // More than half of any group is normal.
-pub proof fn most_are_never_odd(levels: [Level], margin: Margin) {
+pub proof fn most_are_never_odd(levels: [Level], margin: Margin, view: View) {
   require levels.size > 0
 
-  claim 2 * levels.count(level => Norm.of(levels, margin).position(level).is_odd) < levels.size
+  claim 2 * levels.count(level => Norm.of(levels, margin, view).position(level).is_odd)
+    < levels.size
 
   spec sorted = levels.sorted()
-  spec norm = Norm.of(levels, margin)
+  spec norm = Norm.of(levels, margin, view)
   permutation_filter(sorted, levels, level => norm.position(level).is_odd)
-  if split_norm(sorted, margin) is none {
+  if view is :whole or split_norm(sorted, margin) is none {
     most_are_near(sorted, norm, margin)
   } else {
     spec at = widest_gap(sorted, smallest_camp(sorted.size))
@@ -144,12 +147,12 @@ proof fn few_are_greater(sorted: [Level], at: Int) {
 }
 
 // An odd level differs from some other level by more than the noise.
-pub proof fn odd_is_never_within_noise(levels: [Level], margin: Margin, level: Level) {
-  require levels.size > 0, Norm.of(levels, margin).position(level).is_odd
+pub proof fn odd_is_never_within_noise(levels: [Level], margin: Margin, view: View, level: Level) {
+  require levels.size > 0, Norm.of(levels, margin, view).position(level).is_odd
 
   claim any other in levels { (level - other).abs() > margin.noise }
 
-  spec norm = Norm.of(levels, margin)
+  spec norm = Norm.of(levels, margin, view)
   prove norm.tolerance >= margin.noise
 }
 
@@ -165,15 +168,21 @@ pub spec fn Span.far_side(self, level: Level, margin: Margin) -> Position? {
 }
 
 // A level that's far from all the others is odd, however they lie.
-pub proof fn far_level_is_odd(levels: [Level], others: Span, margin: Margin, level: Level) {
+pub proof fn far_level_is_odd(
+  levels: [Level],
+  others: Span,
+  margin: Margin,
+  view: View,
+  level: Level,
+) {
   require levels.size >= 3, levels.count(other => not others.has(other)) <= 1
   require others.far_side(level, margin) is not none
 
-  claim Norm.of(levels, margin).position(level) == others.far_side(level, margin)
+  claim Norm.of(levels, margin, view).position(level) == others.far_side(level, margin)
 
   spec sorted = levels.sorted()
   permutation_filter(sorted, levels, other => not others.has(other))
-  if split_norm(sorted, margin) is none {
+  if view is :whole or split_norm(sorted, margin) is none {
     one_stray_has_no_say(sorted, others, margin)
   } else {
     spec at = widest_gap(sorted, smallest_camp(sorted.size))
@@ -182,6 +191,40 @@ pub proof fn far_level_is_odd(levels: [Level], others: Span, margin: Margin, lev
     count_join(sorted[..at], sorted[at..], other => not others.has(other))
     one_stray_has_no_say(sorted[..at], others, margin)
     one_stray_has_no_say(sorted[at..], others, margin)
+  }
+}
+
+// A level that's far from over half of the group is odd in the whole group, however the rest lie.
+pub proof fn far_from_most_is_odd(levels: [Level], most: Span, margin: Margin, level: Level) {
+  require 2 * levels.count(other => most.has(other)) > levels.size
+  require most.far_side(level, margin) is not none
+
+  claim Norm.of(levels, margin, :whole).position(level) == most.far_side(level, margin)
+
+  spec sorted = levels.sorted()
+  permutation_filter(sorted, levels, other => most.has(other))
+  majority_holds_the_middle(sorted, most, (sorted.size - 1) / 2)
+  spec width = Span { low: 0, high: most.high - most.low }
+  spec distances = sorted.map(other => distance(other, median_of(sorted)))
+  prove distances.count(d => width.has(d)) >= sorted.count(other => most.has(other))
+  permutation_filter(distances.sorted(), distances, d => width.has(d))
+  majority_holds_the_middle(distances.sorted(), width, sorted.size / 2)
+  prove spread_of(sorted) <= most.high - most.low
+}
+
+proof fn majority_holds_the_middle(sorted: [Level], span: Span, at: Int) {
+  require (sorted.size - 1) / 2 <= at <= sorted.size / 2, sorted.is_sorted()
+  require 2 * sorted.count(level => span.has(level)) > sorted.size
+
+  claim span.has(sorted[at])
+
+  // If it were outside the span, so would be the whole half on that side of it.
+  if sorted[at] < span.low {
+    count_join(sorted[..at + 1], sorted[at + 1..], level => span.has(level))
+    prove sorted[..at + 1].count(level => span.has(level)) == 0
+  } else if sorted[at] > span.high {
+    count_join(sorted[..at], sorted[at..], level => span.has(level))
+    prove sorted[at..].count(level => span.has(level)) == 0
   }
 }
 

@@ -87,7 +87,7 @@ fn two_camps(levels: [Level], measure: Measure, rules: Rules) -> Shape? {
 // One measurement in one window. It's empty if the workers were too few to compare.
 data View { center: Center? = none, places: Map<WorkerId, Position> = Map() }
 
-fn view(readings: Readings, measure: Measure, rules: Rules) -> View {
+fn view(readings: Readings, measure: Measure, rules: Rules, sees_camps: Bool) -> View {
   warm = readings.filter((_, reading) => {
     reading.age >= rules.warm_up and reading.levels.has(measure)
   })
@@ -95,7 +95,8 @@ fn view(readings: Readings, measure: Measure, rules: Rules) -> View {
   if warm.size - 1 < rules.min_peers { return View {} }
 
   levels = warm.map((_, reading) => reading.levels[measure])
-  shape = two_camps(levels, measure, rules)
+  camps = if sees_camps { two_camps(levels, measure, rules) } else { none }
+  shape = camps
     else Shape { center: :one(median(levels)), tolerance: tolerance(levels, measure, rules) }
   places = warm.map((id, reading) => (id, shape.place(reading.levels[measure])))
   View { center: shape.center, places: Map.of_pairs(places) }
@@ -115,18 +116,49 @@ fn outlier(views: [View], now: Readings, id: WorkerId, measure: Measure, rules: 
   Outlier { worker: id, measure, position, level: now[id].levels[measure], center }
 }
 
-fn split(views: [View], workers: [WorkerId], measure: Measure, rules: Rules) -> Split? {
-  latest = views[views.size - 1]
-  :two(low_median, high_median) = try latest.center else return none
-  low = workers.filter(id => latest.places.get(id) == :low_camp)
-  high = workers.filter(id => latest.places.get(id) == :high_camp)
+// True if the smaller camp of `seen` has mostly been on its side, up to the latest window.
+fn has_lasted(seen: View, views: [View], rules: Rules) -> Bool {
+  low = seen.places.keys().filter(id => seen.places[id] == :low_camp)
+  high = seen.places.keys().filter(id => seen.places[id] == :high_camp)
   streaks = if high.size < low.size {
     high.map(id => streak(views, id, [:high_camp, :above]))
   } else {
     low.map(id => streak(views, id, [:low_camp, :below]))
   }
 
-  if streaks.count(n => n >= rules.persist) <= streaks.count(n => n < rules.persist) { return none }
+  streaks.count(n => n >= rules.persist) > streaks.count(n => n < rules.persist)
+}
+
+// `views` see a measurement's camps, and `wholes` are the same windows without them.
+fn flag(
+  views: [View],
+  wholes: [View],
+  now: Readings,
+  id: WorkerId,
+  measure: Measure,
+  rules: Rules,
+) -> Outlier? {
+  by_camps = outlier(views, now, id, measure, rules)
+  by_whole = outlier(wholes, now, id, measure, rules)
+  if by_camps == by_whole { return by_camps }
+  if views.last_items(rules.persist).any(seen => has_lasted(seen, views, rules)) { return by_camps }
+
+  compared = views[views.size - 1].places.keys()
+  normal = compared.count(other => {
+    streak(views, other, [:usual, :low_camp, :high_camp]) > 0
+      and streak(wholes, other, [:usual]) > 0
+  })
+
+  if by_whole is none and normal > compared.size - normal { by_camps } else { by_whole }
+}
+
+fn split(views: [View], workers: [WorkerId], measure: Measure, rules: Rules) -> Split? {
+  latest = views[views.size - 1]
+  :two(low_median, high_median) = try latest.center else return none
+  if not has_lasted(latest, views, rules) { return none }
+
+  low = workers.filter(id => latest.places.get(id) == :low_camp)
+  high = workers.filter(id => latest.places.get(id) == :high_camp)
   Split {
     measure,
     low: Camp { median: low_median, workers: low },
@@ -137,8 +169,10 @@ fn split(views: [View], workers: [WorkerId], measure: Measure, rules: Rules) -> 
 // What should be found after each of these windows.
 pub fn findings_of(windows: [Readings], rules: Rules) -> List<Findings> {
   var views = Map.of(Measure.all, measure => (measure, List<View>()))
+  var wholes = Map.of(Measure.all, measure => (measure, List<View>()))
   windows.map(now => {
-    for measure, edit seen in views { seen.push(view(now, measure, rules)) }
+    for measure, edit seen in views { seen.push(view(now, measure, rules, sees_camps: true)) }
+    for measure, edit seen in wholes { seen.push(view(now, measure, rules, sees_camps: false)) }
     workers = now.keys().sorted_by(id => (id.pid, id.start_tick))
     Findings {
       workers: now.size,
@@ -147,7 +181,9 @@ pub fn findings_of(windows: [Readings], rules: Rules) -> List<Findings> {
         views.any((_, seen) => streak(seen, id, Position.all) >= rules.persist)
       }),
       outliers: workers.flat_map(id => {
-        Measure.all.filter_map(measure => outlier(views[measure], now, id, measure, rules))
+        Measure.all.filter_map(
+          measure => flag(views[measure], wholes[measure], now, id, measure, rules)
+        )
       }),
       splits: Measure.all.filter_map(measure => split(views[measure], workers, measure, rules)),
     }
