@@ -55,8 +55,8 @@ that:
 - No measurement flags half of the workers that it compares, or a member of a camp that it reports.
 - A split is reported just when the group is in two camps now, and over half of the smaller camp has
   been on its side for `--persist` windows.
-- The values of `--window`, `--warm-up`, `--min-peers` and `--persist` are the ones that the workers
-  are judged by, and every window's findings reach the summary.
+- The workers are judged by the values of `--warm-up`, `--min-peers` and `--persist`, and by the
+  noise floors for `--window`. Every window's findings reach the summary.
 - The verdict is that the workers weren't alike just when some window had a flag or a split. Failing
   that, it's that nothing stood out just when some worker had enough peers for `--persist` windows
   in a row.
@@ -69,7 +69,7 @@ Only tested:
   from the code. Tests try each at its edge, and compare whole findings with a slow model that has
   its own copy of the rules and numbers in NOTES.md.
 - All that comes before the readings: parsing the options and their defaults, choosing the workers,
-  reading /proc, and working out rates and ages.
+  waiting out each window, reading /proc, and working out rates and ages.
 - All that comes after the findings and the verdict: what's printed, its counts, and the exit code.
 
 The tests run the whole program on a simulated /proc, and the scripts in test/ run it on real

@@ -183,7 +183,7 @@ test "--min-peers sets how many peers it takes" with scenarios {
 }
 
 test "a short --window raises the noise floor, to five ticks a window" with scenarios {
-  window = each(100ms, 500ms, 1s)
+  window = each(10ms, 100ms, 500ms, 1s)
   ticks = each(5, 6)
   with_loaders(() => {
     arguments = "--parent 100 --window {window} --persist 3 --windows 3"

@@ -19,6 +19,11 @@ test "a run is only called healthy if somebody could have been flagged" {
   expect healthy.text(rules) == "After 2 windows: nothing stood out among 6 workers.\n"
 }
 
+test "a healthy run only vouches for the workers that were judged" {
+  expect summary_of([Findings { workers: 9, warming_up: 3, judged: 6 }]).text(rules)
+    == "After 1 window: nothing stood out among 6 workers.\n"
+}
+
 test "either an outlier or a split makes the verdict, even once it's over" {
   found = each(Findings { ..calm, outliers: [idle(1)] }, Findings { ..calm, splits: [faulting()] })
   expect summary_of([found, calm]).verdict() == :different
