@@ -89,6 +89,8 @@ pub proof fn far_worker_is_odd(
     }
   } by {
     prove every peer, other in window.levels { peer == id or peers.has(other) }
+
+    // So the worker itself is the only stray.
     prove window.levels.values().count(other => not peers.has(other)) <= 1
     norm.far_level_is_odd(
       window.levels.values(),
@@ -177,7 +179,6 @@ pub proof fn shared_change_moves_nobody(
   claim a.agrees_with(b)
   claim if change == 0 { a.norm == b.norm and a.whole_norm == b.whole_norm }
 
-  prove every id: WorkerId { a.levels.has(id) == b.levels.has(id) }
   prove every id, level in a.levels { b.levels.get(id) is some(to) and to == level + change }
   same_ids_sort_alike(a.levels.keys(), b.levels.keys())
   if a.norm is not none {
@@ -185,7 +186,6 @@ pub proof fn shared_change_moves_nobody(
     norm_shifts(a.levels, b.levels, change, measure.margin(rules.window), :whole)
   }
 
-  prove every id: WorkerId, view: View { a.position(id, view) == b.position(id, view) }
   same_positions_agree(a, b)
 }
 
@@ -201,6 +201,7 @@ proof fn same_positions_agree(a: Comparison, b: Comparison) {
     same_members_sorted(a.workers_in(position), b.workers_in(position), (x, y) => x < y)
   }
 
+  // Each may list the workers in its own order, so both are counted in sorted order.
   spec ids = a.levels.keys().sorted()
   permutation_filter(ids, a.levels.keys(), id => a.is_odd(id, :camps) or a.is_odd(id, :whole))
   permutation_filter(ids, b.levels.keys(), id => b.is_odd(id, :camps) or b.is_odd(id, :whole))

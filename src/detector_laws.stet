@@ -106,10 +106,8 @@ pub proof fn most_are_never_flagged(
 
   spec history = detector.history(measure)
   spec window = Comparison.of(latest, measure, detector.rules)
-  prove identical(history.recent[history.recent.size - 1], window)
   prove every id in flagged { window.is_odd(id, history.view_of(id)) }
   prove latest.keys().all_distinct(id => id)
-  prove flagged.all_distinct(id => id)
   match history.basis {
     :only(view) => {
       spec odd = window.levels.keys().filter(id => window.is_odd(id, view))

@@ -37,21 +37,9 @@ proof fn camps_keep_alike(a: History, b: History, workers: [WorkerId], side: [Po
 
   claim have_kept_to(workers, side, a.recent) == have_kept_to(workers, side, b.recent)
 
-  prove every at in 0..a.recent.size {
-    every worker: WorkerId {
-      a.recent[at].position(worker) == b.recent[at].position(worker)
-    }
-  }
-
   prove every worker in workers {
     has_kept_to(worker, side, a.recent) == has_kept_to(worker, side, b.recent)
   }
-
-  count_same(
-    workers,
-    worker => has_kept_to(worker, side, a.recent),
-    worker => has_kept_to(worker, side, b.recent),
-  )
 }
 
 pub spec fn History.says_the_same_as(self, other: History) -> Bool {

@@ -202,13 +202,14 @@ pub proof fn far_from_most_is_odd(levels: [Level], most: Span, margin: Margin, l
   claim Norm.of(levels, margin, :whole).position(level) == most.far_side(level, margin)
 
   spec sorted = levels.sorted()
-  permutation_filter(sorted, levels, other => most.has(other))
   majority_holds_the_middle(sorted, most, (sorted.size - 1) / 2)
   spec width = Span { low: 0, high: most.high - most.low }
   spec distances = sorted.map(other => distance(other, median_of(sorted)))
   prove distances.count(d => width.has(d)) >= sorted.count(other => most.has(other))
   permutation_filter(distances.sorted(), distances, d => width.has(d))
   majority_holds_the_middle(distances.sorted(), width, sorted.size / 2)
+
+  // The median is in the span, so the spread is no wider than the span is.
   prove spread_of(sorted) <= most.high - most.low
 }
 
