@@ -4,7 +4,15 @@
 - **Is a change "shared equally" one of the same amount, or of the same factor?** It's taken to be
   the same amount, which never alters a finding. The same factor doesn't either, except that
   differences under a noise floor are ignored, and a factor can carry one across that floor. A rule
-  that was blind to both would have to flag a worker for one page of memory.
+  that was blind to both would have to flag a worker for one page of memory. So a worker at 13% of
+  a core among peers at 10% is flagged once they all work three times as hard, and so is one that's
+  20 MiB above peers of 2 GiB.
+- **Should a very uneven group get a verdict of its own?** Its spread is so wide that nobody is odd,
+  so the run says that nothing stood out, and exits with 0. That happens for three camps (0%, 30% and
+  60% of a core), for four workers in two pairs, and for idle workers whose peers range from 20% to
+  50%. The alternative is to say that they're too uneven to judge, which takes a fixed threshold.
+- **Should a worker's children count as part of it?** They don't, so a loader whose helper process
+  burns a core isn't flagged. The alternative is to add up each worker's whole tree.
 
 ## Rules that always hold
 1. A change that all workers share equally flags nobody.
