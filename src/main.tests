@@ -30,13 +30,14 @@ fn play_steps(
   length: Duration,
   steps: Int,
   at: fn(Int, Int) -> Process,
+  loaders: Int = 6,
 ) -> HostProcess {
   tool = start_command(arguments)
   _ = tasks.sleep(length / 2)
   for step in 1..=steps {
     uptime = (60s + length * step).ms()
     write_file("/proc/uptime", "{uptime / 1000}.{(uptime / 10 % 100).zero_pad(2)} 0.00\n")
-    for pid in 101..=106 { put(at(pid, step)) }
+    for pid in 101..101 + loaders { put(at(pid, step)) }
     _ = tasks.sleep(length)
   }
 
@@ -134,6 +135,51 @@ test "loaders that all stall together are alike" with scenarios {
     expect tool.wait_for_exit(1s) == 0
     expect undated(tool)
       == "watching 6 workers\n\nAfter 8 windows: nothing stood out among 6 workers.\n"
+  })
+}
+
+// Watches this many loaders by the default rules. Returns the exit code and the summary.
+fn outcome(
+  loaders: Int,
+  windows: Int,
+  at: fn(Int, Int) -> Process,
+  options: Str = "",
+) -> (Int?, Text) {
+  pids = List.filled_by(loaders, index => 101 + index)
+  for pid in pids { put(at(pid, 0)) }
+  listed = pids.map(pid => "{pid}").join(" ")
+  tool = play_steps("--windows {windows} {options} {listed}", 2s, windows, at, loaders)
+  (tool.wait_for_exit(1s), tool.stdout().cut_text("\n\n").1 else "")
+}
+
+// A loader that has used its own share of a core in each window of 2s.
+fn working(percents: [Int], pid: Int, window: Int) -> Process {
+  Process { pid, ticks: 2 * percents[pid - 101] * window }
+}
+
+const three_camps = [0, 0, 0, 30, 30, 30, 60, 60, 60]
+
+fn too_uneven(windows: Int, uneven: Int, levels: Str) -> (Int?, Text) {
+  summary = """
+    After {windows} windows: no verdict, since the workers were too uneven in {uneven} windows:
+      {levels}
+    If they work in bursts, try a longer --window.
+
+    """
+  (3, summary)
+}
+
+test "three camps are too uneven for a verdict" with scenarios {
+  with_loaders(() => {
+    expect outcome(9, 8, (pid, window) => working(three_camps, pid, window))
+      == too_uneven(8, 8, "processor use from 0.0% to 60.0%, with a median of 30.0%")
+  })
+}
+
+test "an idle loader among very uneven peers isn't given the all-clear" with scenarios {
+  with_loaders(() => {
+    expect outcome(8, 8, (pid, window) => working([0, 20, 25, 30, 35, 40, 45, 50], pid, window))
+      == too_uneven(8, 8, "processor use from 0.0% to 50.0%, with a median of 30.0%")
   })
 }
 
