@@ -1,4 +1,9 @@
-import ./made_up { bloated, faulting, idle, names, rules }
+import random
+import ./comparison { Comparison, Reading, Readings }
+import ./detector { Detector }
+import ./made_up { bloated, faulting, idle, names, rules, worker }
+import ./norm { Level }
+import ./slow_model
 
 const calm = Findings { workers: 6, judged: 6 }
 
@@ -61,4 +66,69 @@ test "the summary has a split's camps as they were last seen" {
   later.high.median = 950
   summary = summary_of([faulting(), later].map(split => Findings { ..calm, splits: [split] }))
   expect summary.text(rules).ends_with("  3 workers around 950/s: 2 4 6\n")
+}
+
+// A run in which measurements fan out for a while, by steps that often land exactly on a limit.
+// Now and then workers are young or missing, or all are replaced.
+fn fanning_run(seed: u64) -> List<Readings> {
+  var rng = random.new(seed), fans = Map<Measure, (Int, Int)>(), first_pid = 1
+  size = 5 + rng.below(5)
+  List.filled_by(rng.below(14), window => {
+    if window == 0 or rng.below(3) == 0 {
+      fans = Map.of(Measure.all, measure => {
+        step = if rng.below(3) == 0 { rng.below(5) } else { 0 }
+        (measure, (rng.below(2) * rng.below(1 + 4 * slow_model.spreads(measure)), step))
+      })
+    }
+
+    if rng.below(8) == 0 { first_pid += size }
+    var ranks = List.filled_by(size, rank => rank), readings = Map<WorkerId, Reading>()
+    rng.shuffle(edit ranks)
+    for index, rank in ranks {
+      levels = fans.map((measure, fan) => {
+        tenth = slow_model.noise_floor(measure).ceil_div(10)
+        (measure, Level((fan.0 + fan.1 * rank) * tenth))
+      })
+
+      age = if rng.below(30) == 0 { 1s } else { 1h }
+      if rng.below(30) > 0 {
+        readings[worker(first_pid + index)] = Reading { age, levels: Map.of_pairs(levels) }
+      }
+    }
+
+    readings
+  })
+}
+
+fn summary_after(run: [Readings], asked: Rules = rules) -> Summary {
+  var detector = Detector.new(asked), summary = Summary.new()
+  for readings in run {
+    summary.add(detector.observe(readings), Map.of(readings.keys(), id => (id, "loader")))
+  }
+
+  summary
+}
+
+// True if the group is busy by some steady measurement, and yet zero would pass for normal.
+fn would_miss_a_dead_worker(readings: Readings) -> Bool {
+  [Measure.processor, :reads, :memory].any(measure => {
+    Comparison.of(readings, measure, rules).whole_norm is some(whole)
+      and whole.center is :one(median)
+      and median > slow_model.noise_floor(measure)
+      and not whole.position(0).is_odd
+  })
+}
+
+// The harm: the user stops suspecting the workers, though a dead one would have gone unnoticed.
+test "an all-clear takes a stretch in which a dead worker would have stood out" (seed: u64) {
+  run = fanning_run(seed)
+  if summary_after(run).verdict() != :alike { return }
+
+  var streak = 0, longest = 0
+  for readings in run {
+    streak = if would_miss_a_dead_worker(readings) { 0 } else { streak + 1 }
+    longest = max(longest, streak)
+  }
+
+  expect longest >= rules.persist
 }
