@@ -7,10 +7,6 @@
   that was blind to both would have to flag a worker for one page of memory. So a worker at 13% of
   a core among peers at 10% is flagged once they all work three times as hard, and so is one that's
   20 MiB above peers of 2 GiB.
-- **Should a very uneven group get a verdict of its own?** Its spread is so wide that nobody is odd,
-  so the run says that nothing stood out, and exits with 0. That happens for three camps (0%, 30% and
-  60% of a core), for four workers in two pairs, and for idle workers whose peers range from 20% to
-  50%. The alternative is to say that they're too uneven to judge, which takes a fixed threshold.
 - **Should a worker's children count as part of it?** They don't, so a loader whose helper process
   burns a core isn't flagged. The alternative is to add up each worker's whole tree.
 
@@ -18,11 +14,14 @@
 1. A change that all workers share equally flags nobody.
 2. A worker is flagged only after differing for several windows in a row, and then it is flagged.
 3. Nobody is flagged against too few peers.
-4. Listing the workers in another order gives the same findings.
+4. Listing the workers in another order gives the same findings and the same verdict.
 5. A worker that is still warming up isn't flagged, and doesn't count as a peer.
 6. A measurement never has half of the group flagged at once. When the group splits into two camps,
    that's reported as a split and not as many odd workers.
 7. Watching the workers never disturbs them: the program only reads /proc.
+8. A run says that nothing stood out only if some worker had enough peers for `--persist` windows in
+   a row, none of them too uneven.
+9. Unevenness never flags a worker or hides a finding.
 
 ## Other rules
 - The median of an even number of workers is the lower of the middle two. The *spread* is the least
@@ -47,8 +46,17 @@
 - A flag needs the same measurement and the same side in each window, either always of the camps
   (where there are any) or always of the median. It ends with the first window that breaks the run,
   including one in which the worker isn't compared.
-- Sizes are rounded to one decimal place. Two in one finding that would then read the same are given
-  in whole MiB, or KiB/s.
+- A window is *too uneven* by processor use, reads or memory if that measurement has enough workers
+  to compare, and their tolerance as one group, without camps, is both more than the noise floor and
+  at least their median. The other five measurements don't count.
+- A run in which somebody was judged and nothing was found is too uneven for a verdict if `--persist`
+  windows in a row were each too uneven, by any of the three, or if every stretch of `--persist`
+  windows in which some worker could have been flagged had such a window. That isn't a flag, so a
+  change that all workers share may alter it.
+- That summary counts all of the run's too uneven windows. It gives each measurement that was ever
+  too uneven, with the lowest, highest and median level of the last window in which it was.
+- Sizes are rounded to one decimal place. Two in one finding or range that would then read the same,
+  though they're more than the noise floor apart, are given in whole MiB, or KiB/s.
 - A worker's age is its process's age at the start of the window.
 - A counter that is hidden or runs backward is left out for that worker, and isn't taken as zero.
 - Reads are the bytes that read calls returned. Reading a mapped file shows as faults and disk reads.

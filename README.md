@@ -26,6 +26,17 @@ as it happens, and a summary at Ctrl-C or when the workers have ended:
 
 If the group splits into two camps, it lists both camps, and only flags workers that fit neither.
 
+A group can be spread so widely in processor use, reads or memory that even a worker at zero
+wouldn't be odd. If nothing was found, and that lasted for `--persist` windows or broke into every
+stretch that could have been judged, there's no all-clear:
+
+    After 8 windows: no verdict, since the workers were too uneven in 8 windows:
+      processor use from 0.0% to 60.0%, with a median of 30.0%
+    If they work in bursts, try a longer --window.
+
+This blames no worker, and it can't tell a sick group from a healthy one that works in bursts. A
+longer window evens bursts out, so if the verdict stays, look at the workers yourself.
+
 | Option | Default | |
 |-|-|-|
 | `--window TIME` | 2s | Make it long enough for every worker to handle a few batches. |
@@ -35,7 +46,8 @@ If the group splits into two camps, it lists both camps, and only flags workers 
 | `--warm-up TIME` | 30s | Younger workers aren't judged, and aren't peers. Lower it for short epochs. |
 
 It exits with 0 if nothing stood out, 1 if a worker or a split was found, 2 for an error, and 3 if
-no worker had enough peers for long enough to tell. NOTES.md has the exact rules.
+there's no verdict, because the workers were too uneven or none had enough peers for long enough.
+NOTES.md has the exact rules.
 
 ## What's proved, and what's tested
 The proofs start at each window's *readings*, which are the workers' ages, rates and sizes. They end

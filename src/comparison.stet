@@ -94,6 +94,14 @@ pub fn Comparison.is_odd(self, id: WorkerId, view: View) -> Bool {
   @position(id, view)?.is_odd == true
 }
 
+// True if the group is spread so widely that even a worker at zero wouldn't be odd in it.
+pub fn Comparison.is_too_uneven(self, measure: Measure, rules: Rules) -> Bool {
+  measure.is_steady()
+    and @whole_norm is some(Norm { center: :one(median), tolerance })
+    and tolerance > measure.margin(rules.window).noise
+    and tolerance >= median
+}
+
 // Each view finds less than half of the group odd, but the two together may find more.
 pub fn Comparison.are_most_normal_in_both(self) -> Bool {
   2 * @levels.keys().count(id => @is_odd(id, :camps) or @is_odd(id, :whole)) < @levels.size

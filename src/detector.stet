@@ -5,7 +5,7 @@ import ./comparison {
   Comparison, Readings, Rules, WorkerId, differs_from_a_peer, is_far_from_peers, is_shared_change,
   peer_group_size,
 }
-import ./history { History, Outlier, Split }
+import ./history { History, Outlier, Split, Unevenness }
 import ./measure { Measure }
 import ./norm { Position, Span, View }
 
@@ -15,7 +15,12 @@ pub data Findings {
   judged: Size = 0,              // how many could have been flagged
   outliers: List<Outlier> = [],  // by worker, and then by measurement
   splits: List<Split> = [],
+  uneven: List<Unevenness> = [],
+  stretch: Stretch = :even,
 }
+
+// Whether none, some or all of the last `persist` windows were too uneven, by any measurement.
+pub type Stretch = even | mixed | uneven
 
 pub fn Findings.flagged(self) -> List<WorkerId> {
   Set.of(@outliers.map(outlier => outlier.worker)).keys()
@@ -110,7 +115,18 @@ fn Detector.findings(self, latest: Readings) -> Findings {
     judged: @count_judged(workers),
     outliers: @outliers_among(workers),
     splits: @histories.filter_map(history => history.split()),
+    uneven: @histories.filter_map(history => history.unevenness()),
+    stretch: @stretch(),
   }
+}
+
+fn Detector.stretch(self) -> Stretch {
+  var uneven = 0
+  for ago in 0..@histories[0].recent.size {
+    if @histories.any(history => history.was_too_uneven(ago)) { uneven += 1 }
+  }
+
+  if uneven == 0 { :even } else if uneven < @rules.persist { :mixed } else { :uneven }
 }
 
 fn Detector.count_judged(self, workers: [WorkerId]) -> Size {

@@ -128,6 +128,28 @@ test "in an uneven group, five spreads are the most that goes unflagged, or twel
   expect is_first_flagged([edge + side] + others, measure, 1s)
 }
 
+fn is_too_uneven(levels: [Int], measure: Measure, window: Duration) -> Bool {
+  readings = group(levels.map(level => Level(level)), measure)
+  not findings_of([readings], Rules { ..rules, window })[0].uneven.is_empty()
+}
+
+test "a steady measurement is too uneven once its tolerance is past the floor and at the median" {
+  measure = each(Measure.all)
+  window = each(250ms, 1s)
+  spread = slow_model.floor_in(window, measure) / slow_model.spreads(measure) + 1
+  tolerance = spread * slow_model.spreads(measure)
+  for (median, by, is_wide) in [
+    (tolerance, spread, true),
+    (tolerance + 1, spread, false),
+    (spread, spread, true),
+    (spread, spread - 1, false),
+  ] {
+    levels = [median - by, median - by, median, median + by, median + by]
+    expect is_too_uneven(levels, measure, window)
+      == (is_wide and measure is :processor | :reads | :memory)
+  }
+}
+
 fn any_rules(seed: u64) -> Rules {
   var rng = random.new(~seed)
   Rules {

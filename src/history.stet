@@ -19,6 +19,9 @@ pub data Split { measure: Measure, low: Camp, high: Camp }
 
 pub data Camp { median: Level, workers: List<WorkerId> }
 
+// The levels of a group that's too uneven to judge, in the latest window.
+pub data Unevenness { measure: Measure, lowest: Level, highest: Level, median: Level }
+
 // The views of the group in which a worker can be flagged.
 pub type Basis = only(View) | both
 
@@ -211,4 +214,19 @@ pub fn History.has_judged(self, worker: WorkerId) -> Bool {
   claim result == @was_compared(worker)
 
   @recent.size == @rules.persist and @recent.all(window => window.position(worker) is not none)
+}
+
+// Returns none unless the latest window is too uneven.
+pub fn History.unevenness(self) -> Unevenness? {
+  latest = try @recent.last()
+  if not latest.is_too_uneven(@measure, @rules) { return none }
+
+  :one(median) = (try latest.whole_norm).center else return none
+  levels = latest.levels.values()
+  Unevenness { measure: @measure, lowest: try levels.min(), highest: try levels.max(), median }
+}
+
+// True if the window that many before the latest was too uneven.
+pub fn History.was_too_uneven(self, ago: Int) -> Bool {
+  0 <= ago < @recent.size and @recent[@recent.size - 1 - ago].is_too_uneven(@measure, @rules)
 }

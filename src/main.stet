@@ -14,7 +14,7 @@ import ./sample { Samples, readings_between }
 import ./summary { Summary }
 
 // Compares workers that should be identical, and picks out those that behave differently.
-// Exits with 0 if none did, 1 if some did, 2 for an error, and 3 if too few could be compared.
+// Exits with 0 if none did, 1 if some did, 2 for an error, and 3 if they're too few or too uneven.
 data Options {
   pids: List<Pid>,         // the workers
   parents: List<Pid>,      // watch this process's children, as they come and go
@@ -113,7 +113,7 @@ fn run(options: Options) -> u8 {
   match summary.verdict() {
     :alike => 0
     :different => 1
-    :unknown => 3
+    :uneven | :unknown => 3
   }
 }
 

@@ -15,6 +15,10 @@ pub table Measure | label: Str           | unit: Unit  | spreads: Spreads | nois
   preemptions     | "forced switches"    | :event_rate | 5                | 50
 }
 
+// The other measurements come in bursts even in a healthy group, so they may be as uneven as they
+// like.
+pub fn Measure.is_steady(self) -> Bool { self is :processor | :reads | :memory }
+
 // A share of a core is in thousandths, and a rate is per second.
 pub type Unit = core_share | bytes | byte_rate | event_rate
 

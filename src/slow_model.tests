@@ -1,10 +1,11 @@
 // A slow version of the rules in NOTES.md. It has its own margins and calls none of the program's
 // functions, so that a slip there isn't repeated here.
 import ./comparison { Readings, Rules, WorkerId }
-import ./detector { Findings }
-import ./history { Camp, Outlier, Split }
+import ./detector { Findings, Stretch }
+import ./history { Camp, Outlier, Split, Unevenness }
 import ./measure { Measure }
 import ./norm { Center, Level, Position }
+import ./summary { Verdict }
 
 // For a window of a second or more.
 pub table noise_floor(measure: Measure) -> Int {
@@ -166,11 +167,38 @@ fn split(views: [View], workers: [WorkerId], measure: Measure, rules: Rules) -> 
   }
 }
 
+fn unevenness(readings: Readings, rules: Rules) -> List<Unevenness> {
+  [Measure.processor, :reads, :memory].filter_map(measure => {
+    levels = readings
+      .filter((_, reading) => reading.age >= rules.warm_up and reading.levels.has(measure))
+      .map((_, reading) => reading.levels[measure])
+    if levels.size - 1 < rules.min_peers { return none }
+
+    wide = tolerance(levels, measure, rules)
+    if wide <= floor_in(rules.window, measure) or wide < median(levels) { return none }
+    Unevenness {
+      measure,
+      lowest: nth(levels, 0),
+      highest: nth(levels, levels.size - 1),
+      median: median(levels),
+    }
+  })
+}
+
+fn stretch(are_uneven: [Bool], rules: Rules) -> Stretch {
+  latest = are_uneven.last_items(rules.persist)
+  if not latest.has(true) { return :even }
+  if latest.size == rules.persist and not latest.has(false) { :uneven } else { :mixed }
+}
+
 // What should be found after each of these windows.
 pub fn findings_of(windows: [Readings], rules: Rules) -> List<Findings> {
   var views = Map.of(Measure.all, measure => (measure, List<View>()))
   var wholes = Map.of(Measure.all, measure => (measure, List<View>()))
+  var are_uneven = List<Bool>()
   windows.map(now => {
+    uneven = unevenness(now, rules)
+    are_uneven.push(not uneven.is_empty())
     for measure, edit seen in views { seen.push(view(now, measure, rules, sees_camps: true)) }
     for measure, edit seen in wholes { seen.push(view(now, measure, rules, sees_camps: false)) }
     workers = now.keys().sorted_by(id => (id.pid, id.start_tick))
@@ -186,6 +214,22 @@ pub fn findings_of(windows: [Readings], rules: Rules) -> List<Findings> {
         )
       }),
       splits: Measure.all.filter_map(measure => split(views[measure], workers, measure, rules)),
+      uneven,
+      stretch: stretch(are_uneven, rules),
     }
   })
+}
+
+pub fn verdict_of(windows: [Readings], rules: Rules) -> Verdict {
+  found = findings_of(windows, rules)
+  if found.any(one => one.outliers.size + one.splits.size > 0) { return :different }
+  if found.all(one => one.judged == 0) { return :unknown }
+
+  stretches =
+    List.filled_by(found.size - rules.persist + 1, at => copy found[at..at + rules.persist])
+  has_lasted = stretches.any(each => each.all(one => one.uneven.size > 0))
+  was_never_clear = stretches
+    .filter(each => each[rules.persist - 1].judged > 0)
+    .all(each => each.any(one => one.uneven.size > 0))
+  if has_lasted or was_never_clear { :uneven } else { :alike }
 }

@@ -1,13 +1,14 @@
 // Remembers all that was found during a run, including workers that have since recovered or gone.
 import ./comparison { Rules, WorkerId }
 import ./detector { Findings }
-import ./history { Outlier, Split }
+import ./history { Outlier, Split, Unevenness }
 import ./measure { Measure }
 import ./news { Names }
 import ./wording
 
-// A run that never had enough workers for long enough says nothing about their health.
-pub type Verdict = alike | different | unknown
+// A run that never had enough workers for long enough says nothing about their health, and nor does
+// one in which they were too uneven.
+pub type Verdict = alike | different | uneven | unknown
 
 // How many windows a worker was flagged in, and the last that each measurement had to say.
 data OddWorker { name: Text, windows: Int = 0, latest: Map<Measure, Outlier> = Map() }
@@ -19,24 +20,41 @@ pub type Summary {
   most_judged: Size = 0,
   workers: Map<WorkerId, OddWorker> = Map(),
   splits: Map<Measure, SplitSeen> = Map(),
+  uneven_windows: Int = 0,
+  uneven: Map<Measure, Unevenness> = Map(),  // as last seen
+  has_judged_even_stretch: Bool = false,
+  has_uneven_stretch: Bool = false,
+  seen: ProofOnly<List<Findings>> = proof_only([]),  // every window so far
+}
+  // A finding is never forgotten, and unevenness neither makes one nor hides one.
+  claim (@verdict() == :different) == any found in @seen { has_finding(found) }
+
+  // Failing that, there's no verdict until somebody has been judged.
+  claim (@verdict() == :unknown)
+    == every found in @seen { not has_finding(found) and found.judged == 0 }
+
+  // A run is healthy if that was in an even stretch, and no stretch was uneven throughout.
+  claim (@verdict() == :alike)
+    == ((any found in @seen { found.judged > 0 and found.stretch == :even })
+      and every found in @seen { not has_finding(found) and found.stretch != :uneven })
+
+  claim @has_judged_even_stretch
+    == any found in @seen { found.judged > 0 and found.stretch == :even }
+
+  claim @has_uneven_stretch == any found in @seen { found.stretch == :uneven }
+
+spec fn has_finding(findings: Findings) -> Bool {
+  findings.outliers.size > 0 or findings.splits.size > 0
 }
 
 pub fn Summary.new() -> Summary {
-  claim result.verdict() == :unknown
+  claim result.verdict() == :unknown and result.seen.size == 0
 
   Summary {}
 }
 
 pub fn Summary.add(edit self, findings: Findings, names: Names) {
-  // A finding is never forgotten, and a run isn't called healthy until somebody has been judged.
-  claim @verdict()
-    == if not findings.outliers.is_empty() or not findings.splits.is_empty() {
-      :different
-    } else if (old self).verdict() == :unknown and findings.judged > 0 {
-      :alike
-    } else {
-      (old self).verdict()
-    }
+  claim identical(@seen, old @seen + [findings])
 
   // The summary names the workers that were ever flagged, and no others.
   claim every id: WorkerId {
@@ -57,20 +75,34 @@ pub fn Summary.add(edit self, findings: Findings, names: Names) {
     seen.windows += 1
     seen.latest = split
   }
+
+  if not findings.uneven.is_empty() { @uneven_windows += 1 }
+  for found in findings.uneven { @uneven[found.measure] = found }
+  if findings.judged > 0 and findings.stretch is :even { @has_judged_even_stretch = true }
+  if findings.stretch is :uneven { @has_uneven_stretch = true }
+  @seen = proof_only(@seen + [findings])
 }
 
 pub fn Summary.verdict(self) -> Verdict {
   if not @workers.is_empty() or not @splits.is_empty() { return :different }
-  if @most_judged == 0 { :unknown } else { :alike }
+  if @most_judged == 0 { return :unknown }
+  if @has_judged_even_stretch and not @has_uneven_stretch { :alike } else { :uneven }
 }
 
 fn count_of_windows(count: Int) -> Text { count.with_noun("window", "windows") }
+
+fn Summary.why_uneven(self) -> Text {
+  levels = Measure.all.filter_map(measure => wording.unevenness(try @uneven.get(measure))).join("")
+  "no verdict, since the workers were too uneven in {count_of_windows(@uneven_windows)}:\n"
+    + "{levels}If they work in bursts, try a longer --window.\n"
+}
 
 // The worker that was flagged for longest comes first.
 pub fn Summary.text(self, rules: Rules) -> Text {
   var text = "After {count_of_windows(@windows)}: " + match @verdict() {
     :alike => "nothing stood out among {@most_judged.with_noun("worker", "workers")}.\n"
     :different => "the workers weren't all alike.\n"
+    :uneven => @why_uneven()
     :unknown => "no verdict, which takes a warmed-up worker with {rules.min_peers} warmed-up peers "
       + "for {rules.persist} windows in a row.\n"
   }

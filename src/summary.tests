@@ -68,11 +68,35 @@ test "the summary has a split's camps as they were last seen" {
   expect summary.text(rules).ends_with("  3 workers around 950/s: 2 4 6\n")
 }
 
+test "an uneven run's summary has each measurement as it last was, in the usual order" {
+  memory = Unevenness { measure: :memory, lowest: 1 << 20, highest: 1 << 30, median: 1 << 28 }
+  reads = Unevenness { measure: :reads, lowest: 0, highest: 3 << 20, median: 1 << 20 }
+  mixed = Findings { ..calm, stretch: :mixed }
+  summary = summary_of([
+    Findings { stretch: :mixed, uneven: [memory] },
+    Findings { ..mixed, uneven: [reads, Unevenness { ..memory, median: 1 << 29 }] },
+    Findings { ..mixed, uneven: [Unevenness { ..reads, highest: 2 << 20 }] },
+    mixed,
+  ])
+  expect summary.text(rules) == """
+    After 4 windows: no verdict, since the workers were too uneven in 3 windows:
+      reads from 0 B/s to 2.0 MiB/s, with a median of 1.0 MiB/s
+      memory from 1.0 MiB to 1.0 GiB, with a median of 512.0 MiB
+    If they work in bursts, try a longer --window.
+
+    """
+}
+
+test "an uneven stretch counts even if nobody was judged in it" {
+  expect summary_of([Findings { stretch: :uneven }, calm]).verdict() == :uneven
+}
+
 // A run in which measurements fan out for a while, by steps that often land exactly on a limit.
-// Now and then workers are young or missing, or all are replaced.
+// Now and then workers are young or missing, or all are replaced. In some runs one is bloated.
 fn fanning_run(seed: u64) -> List<Readings> {
   var rng = random.new(seed), fans = Map<Measure, (Int, Int)>(), first_pid = 1
   size = 5 + rng.below(5)
+  has_bloated = rng.below(6) == 0
   List.filled_by(rng.below(14), window => {
     if window == 0 or rng.below(3) == 0 {
       fans = Map.of(Measure.all, measure => {
@@ -94,6 +118,10 @@ fn fanning_run(seed: u64) -> List<Readings> {
       if rng.below(30) > 0 {
         readings[worker(first_pid + index)] = Reading { age, levels: Map.of_pairs(levels) }
       }
+    }
+
+    if has_bloated and edit readings.get(worker(first_pid)) is some(first) {
+      first.levels[:memory] = 1 << 40
     }
 
     readings
@@ -131,4 +159,33 @@ test "an all-clear takes a stretch in which a dead worker would have stood out" 
   }
 
   expect longest >= rules.persist
+}
+
+test "the verdict is a slow model's, whatever the rules" (seed: u64) {
+  var rng = random.new(~seed)
+  asked = Rules {
+    ..rules,
+    window: [500ms, 1s, 5s][rng.below(3)],
+    min_peers: 3 + rng.below(3),
+    persist: 2 + rng.below(3),
+  }
+
+  run = fanning_run(seed)
+  expect summary_after(run, asked).verdict() == slow_model.verdict_of(run, asked)
+}
+
+test "listing the workers in another order, in each window, gives the same summary" (seed: u64) {
+  var rng = random.new(~seed)
+  shuffled = fanning_run(seed).map(readings => {
+    var entries = readings.map((id, reading) => (id, reading))
+    rng.shuffle(edit entries)
+    Map.of_pairs(entries)
+  })
+
+  expect summary_after(shuffled).text(rules) == summary_after(fanning_run(seed)).text(rules)
+}
+
+test "the fanning runs have every verdict" {
+  verdicts = List.filled_by(100, seed => summary_after(fanning_run(u64(seed))).verdict())
+  for verdict in Verdict.all { expect verdicts.count(one => one == verdict) >= 3 }
 }

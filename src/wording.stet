@@ -2,8 +2,9 @@
 import printf
 import ./comparison { Rules, WorkerId }
 import ./detector { Findings }
-import ./history { Camp, Outlier, Split }
+import ./history { Camp, Outlier, Split, Unevenness }
 import ./measure { Measure }
+import ./norm { Level }
 
 // A process chooses its own name, which mustn't reach the terminal as an escape or a new line.
 pub fn worker(id: WorkerId, name: Str) -> Text {
@@ -33,6 +34,18 @@ fn camp(measure: Measure, found: Camp, other: Camp) -> Text {
 
 pub fn camps(split: Split) -> Text {
   camp(split.measure, split.low, split.high) + camp(split.measure, split.high, split.low)
+}
+
+// Unlike a finding's levels, these may be within the noise of each other, and so read the same.
+fn one_of(levels: [Level], level: Level, measure: Measure) -> Text {
+  measure.show_beside(level, levels.filter(other => (other - level).abs() > measure.noise))
+}
+
+pub fn unevenness(found: Unevenness) -> Text {
+  Unevenness { measure, lowest, highest, median } = found
+  levels = [lowest, highest, median]
+  "  {measure.label} from {one_of(levels, lowest, measure)} to {one_of(levels, highest, measure)}, "
+    + "with a median of {one_of(levels, median, measure)}\n"
 }
 
 pub fn head_count(findings: Findings, rules: Rules) -> Text {

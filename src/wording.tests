@@ -7,6 +7,13 @@ test "a large worker's memory doesn't read the same as the median that it's abov
   expect outlier(found) == "  memory 2,075 MiB, above the median of 2,055 MiB\n"
 }
 
+test "a range's ends don't read the same, though its median may read as one of them" {
+  low = Unevenness { measure: :memory, lowest: 1076 << 20, highest: 3 << 30, median: 1077 << 20 }
+  expect unevenness(low) == "  memory from 1.1 GiB to 3.0 GiB, with a median of 1.1 GiB\n"
+  expect unevenness(Unevenness { ..low, highest: 1170 << 20 })
+    == "  memory from 1,076 MiB to 1,170 MiB, with a median of 1,077 MiB\n"
+}
+
 // The levels that a reader would take from these words.
 fn levels_in(text: Str) -> List<F64> {
   words =
