@@ -384,6 +384,47 @@ test "a signal ends the run with its summary" with scenarios {
   })
 }
 
+// One idle loader among five at 30%, in windows of 2s.
+fn one_idle(pid: Int, window: Int) -> Process { working([30, 30, 0, 30, 30, 30], pid, window) }
+
+fn idle_summary(windows: Int, flagged: Int) -> Text {
+  """
+
+    After {windows} windows: the workers weren't all alike.
+    worker 103 (loader) was flagged in {flagged} windows:
+      processor use 0.0%, below the median of 30.0%
+
+    """
+}
+
+test "a hang-up keeps what was found" with scenarios {
+  with_loaders(() => {
+    tool = play_steps("--parent 100", 2s, 7, one_idle)
+    tool.signal(:hup)
+    expect tool.wait_for_exit(100ms) == 1
+    expect tool.stdout().ends_with(idle_summary(7, 3))
+  })
+}
+
+const garbled_io = "odd-worker: /proc/105/io isn't in the form that Linux gives it\n"
+
+test "a garbled file keeps what was found" with scenarios {
+  with_loaders(() => {
+    tool = play_steps("--parent 100", 2s, 6, one_idle)
+    write_file("/proc/105/io", "?\n")
+    expect tool.wait_for_exit(2s) == 2 and tool.stderr() == garbled_io
+    expect tool.stdout().ends_with(idle_summary(6, 2))
+  })
+}
+
+test "an error in the first window has no summary" with scenarios {
+  with_loaders(() => {
+    tool = play_steps("--parent 100", 2s, 0, one_idle)
+    write_file("/proc/105/io", "?\n")
+    expect tool.wait_for_exit(2s) == 2 and tool.stderr() == garbled_io and tool.stdout() == ""
+  })
+}
+
 test "the run ends when the parent does" with scenarios {
   with_loaders(() => {
     tool = play("--parent 100", 3, one_stuck)
