@@ -101,6 +101,9 @@ fn watch(group: Group, options: Options, edit summary: Summary) {
 }
 
 fn run(options: Options) -> u8 {
+  // Once a window is in the summary, no failure skips the summary.
+  claim after Summary.add returned _ { Summary.text called }
+
   group = Group.find(options.pids, options.parents, options.name)
   var summary = Summary.new()
 

@@ -1,6 +1,7 @@
 // These tests run the real main on a simulated machine, whose /proc they keep up to date.
 import sim
 import tasks
+import unix
 import server/scenarios {
   CommandResult, HostProcess, main_host, run_command, start_command, write_file,
 }
@@ -414,6 +415,40 @@ test "a garbled file keeps what was found" with scenarios {
     write_file("/proc/105/io", "?\n")
     expect tool.wait_for_exit(2s) == 2 and tool.stderr() == garbled_io
     expect tool.stdout().ends_with(idle_summary(6, 2))
+  })
+}
+
+type Mishap = signal(unix.SignalKind) | garbled(Text) | unreadable(Text)
+
+// The harm: hours of watching are lost to the way in which the run ended.
+test "however a run is cut short, its summary is that of its whole windows" with scenarios {
+  mishap: Mishap = each(
+    :signal(each(:int, :term, :hup)),
+    :garbled(each("uptime", "100/stat", "101/stat", "103/io", "106/task/106/status")),
+    :unreadable("uptime"),
+  )
+  windows = each(1, 3, 4)
+  is_stuck = each(false, true)
+  with_loaders(() => {
+    undisturbed = start_command("{quick} --parent 100 --windows {windows}")
+    tool = play("--parent 100", windows, (pid, second) => {
+      if is_stuck { one_stuck(pid, second) } else { healthy(pid, second) }
+    })
+
+    match mishap {
+      :signal(kind) => tool.signal(kind)
+      :garbled(path) => write_file("/proc/{path}", "?\n")
+      :unreadable(path) => main_host().edit_disk(disk => { disk.denied = ["/proc/{path}"] })
+    }
+
+    exit_code = tool.wait_for_exit(1s)
+    expect tool.stdout().contains("After {windows} window")
+      and undated(tool) == undated(undisturbed)
+    match mishap {
+      :signal(_) => expect exit_code == undisturbed.exit_code() and tool.stderr() == ""
+      :garbled(path) | :unreadable(path) =>
+        expect exit_code == 2 and tool.stderr().contains("/proc/{path}")
+    }
   })
 }
 
