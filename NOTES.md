@@ -22,6 +22,7 @@
 8. A run says that nothing stood out only if some worker had enough peers for `--persist` windows in
    a row, none of them too uneven.
 9. Unevenness never flags a worker or hides a finding.
+10. What was found before a hang-up or a read error is in the summary.
 
 ## Other rules
 - The median of an even number of workers is the lower of the middle two. The *spread* is the least
@@ -67,5 +68,9 @@
   narrows. By itself `--name` searches all processes. It matches the first 15 bytes of the name.
 - A listed ID has to be a running process at the start, and stays tied to that process. The run ends
   when all listed workers and parents have. With only `--name`, it waits for workers to appear.
+- SIGHUP and SIGTERM end a run as Ctrl-C does. A window that's cut short, by a signal or an error,
+  doesn't count.
+- A summary that can't be written, as to a terminal that has hung up, is an error with exit code 2.
+  If another error ended the run, only that one is given.
 - A stopped process is still a worker. A zombie isn't, and nor is odd-worker itself.
 - `--persist` and `--min-peers` are at least 2, and `--window` is at least 10ms. Times are in UTC.

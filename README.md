@@ -49,6 +49,10 @@ It exits with 0 if nothing stood out, 1 if a worker or a split was found, 2 for 
 there's no verdict, because the workers were too uneven or none had enough peers for long enough.
 NOTES.md has the exact rules.
 
+A hang-up ends a run as Ctrl-C does, unless it's under `nohup`. Send the output to a file if the
+terminal may go away. If reading /proc fails after at least one whole window, it prints the summary
+so far and then the error, and exits with 2.
+
 ## What's proved, and what's tested
 The proofs start at each window's *readings*, which are the workers' ages, rates and sizes. They end
 at the findings, and at the verdict that the summary keeps. For all eight measurements, it's proved

@@ -100,6 +100,10 @@ fn watch(group: Group, options: Options, edit summary: Summary) {
   }
 }
 
+fn print_summary(summary: Summary, options: Options) {
+  io.write_stdout("\n{summary.text(options.rules())}")
+}
+
 fn run(options: Options) -> u8 {
   // Once a window is in the summary, no failure skips the summary.
   claim after Summary.add returned _ { Summary.text called }
@@ -108,11 +112,18 @@ fn run(options: Options) -> u8 {
   var summary = Summary.new()
 
   // A signal is the usual way to end a run, so it gets the summary and the verdict's exit code.
-  _ = sockets.until_signal([:int, :term], 5s, () => {
+  _ = sockets.until_signal([:int, :term, :hup], 5s, () => {
     watch(group, options, edit summary) catch io.Error { reason: :canceled, .. } {}
-  })
+  }) catch e {
+    // `e` is the failure to report, even if the summary can't be written either.
+    if not summary.is_empty() {
+      print_summary(summary, options) catch _ {}
+    }
 
-  io.write_stdout("\n{summary.text(options.rules())}")
+    fail e
+  }
+
+  print_summary(summary, options)
   match summary.verdict() {
     :alike => 0
     :different => 1

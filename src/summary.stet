@@ -16,7 +16,7 @@ data OddWorker { name: Text, windows: Int = 0, latest: Map<Measure, Outlier> = M
 data SplitSeen { windows: Int = 0, latest: Split }
 
 pub type Summary {
-  windows: Int = 0,
+  windows: Size = 0,
   most_judged: Size = 0,
   workers: Map<WorkerId, OddWorker> = Map(),
   splits: Map<Measure, SplitSeen> = Map(),
@@ -82,6 +82,8 @@ pub fn Summary.add(edit self, findings: Findings, names: Names) {
   if findings.stretch is :uneven { @has_uneven_stretch = true }
   @seen = proof_only(@seen + [findings])
 }
+
+pub fn Summary.is_empty(self) -> Bool { @windows == 0 }
 
 pub fn Summary.verdict(self) -> Verdict {
   if not @workers.is_empty() or not @splits.is_empty() { return :different }

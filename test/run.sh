@@ -46,5 +46,25 @@ expect_text out "^worker $reader (cat) was flagged"
 expect_text out '  reads .*/s, above the median of 0 B/s'
 [ "$(grep -c 'was flagged' out)" = 1 ]
 
+# Starts the program through the given command, and hangs up on it once the reader is flagged.
+hang_up() {
+  : > out
+  "$@" --window 300ms --warm-up 0s --persist 3 $sleepers $reader > out 2> err &
+  tool=$!
+  while ! grep -q 'is odd' out && kill -0 $tool; do sleep 0.05; done
+  kill -HUP $tool
+  code=0
+  wait $tool || code=$?
+  [ "$code" = 1 ] || { echo "$*: exit code $code after SIGHUP"; cat out err; exit 1; }
+  expect_text out "^worker $reader (cat) was flagged"
+}
+
+# This script may itself have been started with SIGHUP ignored.
+hang_up env --default-signal=HUP "$PROGRAM" --windows 100
+expect_text out '^After [0-9]\{1,2\} windows'
+
+hang_up nohup "$PROGRAM" --windows 12
+expect_text out '^After 12 windows'
+
 expect_exit 2 $quick 99999999
 expect_text err 'no process 99999999 is running'
