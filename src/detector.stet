@@ -95,6 +95,8 @@ fn Detector.findings(self, latest: Readings) -> Findings {
   claim (result.judged > 0)
     == any worker: WorkerId, measure: Measure { @history(measure).was_compared(worker) }
 
+  claim result.stretch == @stretch()
+
   workers = latest.keys().sorted()
   prove every worker: WorkerId, measure: Measure {
     if @history(measure).was_compared(worker) { workers.has(worker) }
@@ -120,10 +122,21 @@ fn Detector.findings(self, latest: Readings) -> Findings {
   }
 }
 
+fn Detector.was_too_uneven(self, ago: Int) -> Bool {
+  @histories.any(history => history.was_too_uneven(ago))
+}
+
 fn Detector.stretch(self) -> Stretch {
+  claim (result == :even) == every ago in 0..@rules.persist { not @was_too_uneven(ago) }
+  claim (result == :uneven) == every ago in 0..@rules.persist { @was_too_uneven(ago) }
+
   var uneven = 0
   for ago in 0..@histories[0].recent.size {
-    if @histories.any(history => history.was_too_uneven(ago)) { uneven += 1 }
+    invariant 0 <= uneven <= ago
+    invariant (uneven == 0) == every done in 0..ago { not @was_too_uneven(done) }
+    invariant (uneven == ago) == every done in 0..ago { @was_too_uneven(done) }
+
+    if @was_too_uneven(ago) { uneven += 1 }
   }
 
   if uneven == 0 { :even } else if uneven < @rules.persist { :mixed } else { :uneven }

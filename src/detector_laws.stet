@@ -148,6 +148,7 @@ pub proof fn order_is_ignored(a: Detector, b: Detector, a_latest: Readings, b_la
   young_are_counted_by_id(b_latest, a.rules)
   count_same(workers, id => is_young(a_latest, id, a.rules), id => is_young(b_latest, id, a.rules))
   gathering_matches(a, b, workers)
+  unevenness_matches(a, b)
 }
 
 // If all of a window's levels of a measurement move by the same amount, which may be another in
@@ -211,7 +212,7 @@ proof fn reordered_histories_match(a: History, b: History, a_seen: [Readings], b
   require a.measure == b.measure, a.rules == b.rules, a_seen == b_seen
   require is_up_to_date(a, a_seen), is_up_to_date(b, b_seen)
 
-  claim a.says_the_same_as(b)
+  claim a.says_the_same_as(b) and a.is_as_uneven_as(b)
 
   prove every i in 0..a.recent.size {
     a.recent[i].agrees_with(b.recent[i]) and a.recent[i] == b.recent[i]
@@ -221,6 +222,7 @@ proof fn reordered_histories_match(a: History, b: History, a_seen: [Readings], b
   }
 
   history.equal_histories_say_the_same(a, b)
+  history.equal_histories_are_as_uneven(a, b)
 }
 
 proof fn gathering_matches(a: Detector, b: Detector, workers: [WorkerId]) {
@@ -255,6 +257,21 @@ proof fn gathering_matches(a: Detector, b: Detector, workers: [WorkerId]) {
     workers,
     id => b.histories.filter_map(history => history.outlier(id)),
   )
+}
+
+proof fn unevenness_matches(a: Detector, b: Detector) {
+  require a.rules == b.rules, a.seen == b.seen
+
+  claim a.stretch() == b.stretch()
+  claim a.histories.filter_map(history => history.unevenness())
+    == b.histories.filter_map(history => history.unevenness())
+
+  prove every i in 0..a.histories.size { a.histories[i].is_as_uneven_as(b.histories[i]) } by {
+    reordered_histories_match(a.histories[i], b.histories[i], a.seen, b.seen)
+  }
+
+  lists_match(a.histories, b.histories, history => history.unevenness())
+  prove every ago: Int { a.was_too_uneven(ago) == b.was_too_uneven(ago) }
 }
 
 proof fn lists_match<T: Exact>(a: [History], b: [History], find: fn(History) -> T?) {

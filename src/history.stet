@@ -218,6 +218,16 @@ pub fn History.has_judged(self, worker: WorkerId) -> Bool {
 
 // Returns none unless the latest window is too uneven.
 pub fn History.unevenness(self) -> Unevenness? {
+  claim (result is not none) == @was_too_uneven(0)
+  claim if result is some(found) {
+    now = @recent[@recent.size - 1]
+    found.measure == @measure
+      and now.whole_norm?.center == :one(found.median)
+      and (any _, level in now.levels { level == found.lowest })
+      and (any _, level in now.levels { level == found.highest })
+      and every _, level in now.levels { found.lowest <= level <= found.highest }
+  }
+
   latest = try @recent.last()
   if not latest.is_too_uneven(@measure, @rules) { return none }
 

@@ -58,3 +58,17 @@ pub proof fn equal_histories_say_the_same(a: History, b: History) {
   prove every worker: WorkerId { a.outlier(worker) == b.outlier(worker) }
   prove every worker: WorkerId { a.has_judged(worker) == b.has_judged(worker) }
 }
+
+pub spec fn History.is_as_uneven_as(self, other: History) -> Bool {
+  @unevenness() == other.unevenness()
+    and every ago: Int { @was_too_uneven(ago) == other.was_too_uneven(ago) }
+}
+
+pub proof fn equal_histories_are_as_uneven(a: History, b: History) {
+  require a.measure == b.measure, a.rules == b.rules, a.recent == b.recent
+
+  claim a.is_as_uneven_as(b)
+
+  prove every ago: Int { a.was_too_uneven(ago) == b.was_too_uneven(ago) }
+  prove a.unevenness() == b.unevenness()
+}

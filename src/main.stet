@@ -77,6 +77,7 @@ fn watch(group: Group, options: Options, edit summary: Summary) {
   claim Detector.observe.calls.size == readings_between.calls.size
   claim Summary.add.calls.size == Detector.observe.calls.size
   claim News.next.calls.size == Detector.observe.calls.size
+  claim not Summary.add called or not summary.is_empty()
 
   var detector = Detector.new(options.rules()), news = News.new(options.rules())
   var starts = group.sample(unix.Process.pid()), windows = 0, has_warned = false

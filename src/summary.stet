@@ -54,7 +54,7 @@ pub fn Summary.new() -> Summary {
 }
 
 pub fn Summary.add(edit self, findings: Findings, names: Names) {
-  claim identical(@seen, old @seen + [findings])
+  claim identical(@seen, old @seen + [findings]) and not @is_empty()
 
   // The summary names the workers that were ever flagged, and no others.
   claim every id: WorkerId {
@@ -64,13 +64,24 @@ pub fn Summary.add(edit self, findings: Findings, names: Names) {
 
   @windows += 1
   @most_judged = max(@most_judged, findings.judged)
-  for id in findings.flagged() {
+  flagged = findings.flagged()
+  prove if findings.outliers.size > 0 { flagged.has(findings.outliers[0].worker) }
+  prove flagged.is_empty() == findings.outliers.is_empty()
+  for at, id in flagged {
+    invariant every other: WorkerId {
+      @workers.has(other) == ((old @workers).has(other) or flagged[..at].has(other))
+    }
+
+    invariant @workers.is_empty() == ((old @workers).is_empty() and at == 0)
+
     edit worker = @workers.get_or_insert(id, OddWorker { name: names[id] })
     worker.windows += 1
     for outlier in findings.outliers_of(id) { worker.latest[outlier.measure] = outlier }
   }
 
-  for split in findings.splits {
+  for at, split in findings.splits {
+    invariant @splits.is_empty() == ((old @splits).is_empty() and at == 0)
+
     edit seen = @splits.get_or_insert(split.measure, SplitSeen { latest: split })
     seen.windows += 1
     seen.latest = split
