@@ -57,7 +57,8 @@ so far and then the error, and exits with 2.
 The proofs start at each window's *readings*, which are the workers' ages, rates and sizes. They end
 at the findings, and at the verdict that the summary keeps. For all eight measurements, it's proved
 that:
-- Listing the workers in another order, in any window, gives the same findings.
+- Listing the workers in another order, in any window, gives the same findings, and so the same
+  verdict.
 - Adding the same amount to every worker's value, even another amount in each window, flags the
   same workers on the same sides, and reports the same camps.
 - A worker is flagged just when it was odd on the same side in each of the last `--persist` windows,
@@ -75,7 +76,11 @@ that:
   noise floors for `--window`. Every window's findings reach the summary.
 - The verdict is that the workers weren't alike just when some window had a flag or a split. Failing
   that, it's that nothing stood out just when some worker had enough peers for `--persist` windows
-  in a row.
+  in a row, none of them too uneven, and no `--persist` windows in a row were all too uneven. If
+  neither holds but some worker had enough peers for that long, it's that they were too uneven.
+- In each window that an all-clear rests on, zero is odd against the whole group by processor use,
+  reads and memory, wherever those are compared and their median is over the noise floor. A window
+  is only too uneven if zero isn't odd by one of the three, whose tolerance is over the floor.
 
 The compiler also checks that the program changes no file and starts or signals no process.
 
@@ -86,7 +91,10 @@ Only tested:
   its own copy of the rules and numbers in NOTES.md.
 - All that comes before the readings: parsing the options and their defaults, choosing the workers,
   waiting out each window, reading /proc, and working out rates and ages.
-- All that comes after the findings and the verdict: what's printed, its counts, and the exit code.
+- Whether a window is too uneven when its median is within the noise floor.
+- All that comes after the findings and the verdict: what's printed, its counts and ranges, and the
+  exit code. It's proved that no error after a whole window skips making the summary, but writing it
+  out and catching signals are only tested.
 
 The tests run the whole program on a simulated /proc, and the scripts in test/ run it on real
 processes. Counters that Linux hides are only tested in simulation. Arithmetic and indexes that the

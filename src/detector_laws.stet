@@ -91,6 +91,48 @@ pub proof fn worker_far_from_most_is_flagged(
   }
 }
 
+// The harm: an all-clear rests on windows in which a dead worker would have passed for normal.
+pub proof fn even_stretch_would_show_a_dead_worker(
+  detector: Detector,
+  latest: Readings,
+  measure: Measure,
+  ago: Int,
+) {
+  spec rules = detector.rules
+
+  require detector.has_just_seen(latest), measure is :processor | :reads | :memory
+  require detector.findings(latest).judged > 0, detector.findings(latest).stretch == :even
+  require 0 <= ago < rules.persist
+
+  claim ago < detector.seen.size and {
+    window = Comparison.of(detector.seen[detector.seen.size - 1 - ago], measure, rules)
+    not window.is_too_uneven(measure, rules)
+      and if window.whole_norm is some(whole) {
+        whole.center is :one(median)
+          and (median <= measure.margin(rules.window).noise or whole.position(0) == :below)
+      }
+  }
+
+  prove not detector.was_too_uneven(ago)
+  prove not detector.history(measure).was_too_uneven(ago)
+}
+
+// The opposite harm: the verdict is withheld from a group that's even enough to judge.
+pub proof fn uneven_window_would_hide_a_dead_worker(detector: Detector, ago: Int) {
+  spec rules = detector.rules
+
+  require detector.was_too_uneven(ago)
+
+  claim 0 <= ago < min(rules.persist, detector.seen.size) and any measure: Measure {
+    readings = detector.seen[detector.seen.size - 1 - ago]
+    measure is :processor | :reads | :memory
+      and peer_group_size(readings, measure, rules) - 1 >= rules.min_peers
+      and Comparison.of(readings, measure, rules).whole_norm is some(whole)
+      and whole.tolerance > measure.margin(rules.window).noise
+      and whole.position(0) == :usual
+  }
+}
+
 // No measurement flags half of the workers that it compares.
 pub proof fn most_are_never_flagged(
   detector: Detector,
