@@ -1,17 +1,7 @@
 # Notes
 
-## Open questions
-- **Is a change "shared equally" one of the same amount, or of the same factor?** It's taken to be
-  the same amount, which never alters a finding. The same factor doesn't either, except that
-  differences under a noise floor are ignored, and a factor can carry one across that floor. A rule
-  that was blind to both would have to flag a worker for one page of memory. So a worker at 13% of
-  a core among peers at 10% is flagged once they all work three times as hard, and so is one that's
-  20 MiB above peers of 2 GiB.
-- **Should a worker's children count as part of it?** They don't, so a loader whose helper process
-  burns a core isn't flagged. The alternative is to add up each worker's whole tree.
-
 ## Rules that always hold
-1. A change that all workers share equally flags nobody.
+1. A change that all workers share equally, which means by the same amount, flags nobody.
 2. A worker is flagged only after differing for several windows in a row, and then it is flagged.
 3. Nobody is flagged against too few peers.
 4. Listing the workers in another order gives the same findings and the same verdict.
@@ -32,6 +22,8 @@
 - The noise floors are 5% of a core, 64 KiB/s of reads, 256 KiB/s of disk reads, 500 minor and 5
   major faults a second, 16 MiB of memory, and 20 voluntary and 50 forced switches a second. In a
   window of under a second, the rates' floors grow in proportion.
+- A change by the same factor can carry a difference across a noise floor. So a worker at 13% of a
+  core among peers at 10% is flagged once they all work three times as hard.
 - A camp has at least three workers and at least a quarter of the group. The camps' medians are more
   than the wider camp's tolerance apart, with over half a tolerance of empty space between the camps.
 - In a group of six, each camp needs all of its three. If the space between them is over 5 times (12

@@ -5,6 +5,8 @@ names those that behave differently. In each window it compares their processor 
 reads, minor and major faults, memory, and voluntary and forced context switches with the group's
 median. The group's own spread decides what counts as far, so there are no thresholds to set.
 
+A worker's children aren't part of it, so a loader whose helper process burns a core isn't flagged.
+
 ## Running it
 Build it with `stet build -o tmp/odd-worker`. Run it as the workers' user or as root, since Linux
 hides a process's reads from anyone else. To try it on six idle workers and a busy one:
