@@ -201,8 +201,9 @@ proof fn same_positions_agree(a: Comparison, b: Comparison) {
     same_members_sorted(a.workers_in(position), b.workers_in(position), (x, y) => x < y)
   }
 
-  // Each may list the workers in its own order, so both are counted in sorted order.
   spec ids = a.levels.keys().sorted()
+
+  // Each may list the workers in its own order, so both are counted in sorted order.
   permutation_filter(ids, a.levels.keys(), id => a.is_odd(id, :camps) or a.is_odd(id, :whole))
   permutation_filter(ids, b.levels.keys(), id => b.is_odd(id, :camps) or b.is_odd(id, :whole))
   count_same(
