@@ -68,3 +68,13 @@ expect_text out '^After 12 windows'
 
 expect_exit 2 $quick 99999999
 expect_text err 'no process 99999999 is running'
+
+# Nine workers in three camps of memory. Each fills one buffer, and waits on a pipe that's full.
+for size in 30 30 30 60 60 60 90 90 90; do
+  dd if=/dev/zero bs=${size}M count=1 2> /dev/null | sleep 120 &
+  started="$started $!"
+done
+sleep 2
+expect_exit 3 $quick --parent $$ --name dd
+expect_text out 'no verdict, since the workers were too uneven in'
+expect_text out '^  memory from 3[0-9.]* MiB to 9[0-9.]* MiB, with a median of 6[0-9.]* MiB$'
