@@ -42,10 +42,10 @@
 - A window is *too uneven* by processor use, reads or memory if that measurement has enough workers
   to compare, and their tolerance as one group, without camps, is both more than the noise floor and
   at least their median. The other five measurements don't count.
-- A run in which somebody was judged and nothing was found is too uneven for a verdict if `--persist`
-  windows in a row were each too uneven, by any of the three, or if every stretch of `--persist`
-  windows in which some worker could have been flagged had such a window. That isn't a flag, so a
-  change that all workers share may alter it.
+- A run in which somebody was judged and nothing was found is too uneven for a verdict if
+  `--persist` windows in a row were each too uneven, by any of the three, or if every stretch of
+  `--persist` windows in which some worker could have been flagged had such a window. That isn't a
+  flag, so a change that all workers share may alter it.
 - That summary counts all of the run's too uneven windows. It gives each measurement that was ever
   too uneven, with the lowest, highest and median level of the last window in which it was.
 - Sizes are rounded to one decimal place. Two in one finding or range that would then read the same,

@@ -91,9 +91,9 @@ Only tested:
   whether the camps or the median count. The proofs take the noise floors and the numbers of spreads
   from the code. Tests try each at its edge, and compare whole findings with a slow model that has
   its own copy of the rules and numbers in NOTES.md.
+- That a widely spread window is too uneven even if its median is within the noise floor.
 - All that comes before the readings: parsing the options and their defaults, choosing the workers,
   waiting out each window, reading /proc, and working out rates and ages.
-- Whether a window is too uneven when its median is within the noise floor.
 - All that comes after the findings and the verdict: what's printed, its counts and ranges, and the
   exit code. It's proved that no error after a whole window skips making the summary, but writing it
   out and catching signals are only tested.
