@@ -13,6 +13,11 @@
    a row, none of them too uneven.
 9. Unevenness never flags a worker or hides a finding.
 10. What was found before a hang-up or a read error is in the summary.
+11. A worker whose place is hidden is never flagged by a place, and is nobody's peer in one.
+12. Places never remove or change a finding by the eight counters.
+
+A *measurement* is one of the eight counters, or the time spent waiting in one place. So each of
+these rules holds for every place too.
 
 ## Other rules
 - The median of an even number of workers is the lower of the middle two. The *spread* is the least
@@ -20,8 +25,8 @@
 - A worker is odd if it's further from the median than the *tolerance*: 5 spreads (12 for memory),
   or the noise floor if that's more.
 - The noise floors are 5% of a core, 64 KiB/s of reads, 256 KiB/s of disk reads, 500 minor and 5
-  major faults a second, 16 MiB of memory, and 20 voluntary and 50 forced switches a second. In a
-  window of under a second, the rates' floors grow in proportion.
+  major faults a second, 16 MiB of memory, 20 voluntary and 50 forced switches a second, and 25% of
+  the looks for a place. In a window of under a second, all but memory's grow in proportion.
 - A change by the same factor can carry a difference across a noise floor. So a worker at 13% of a
   core among peers at 10% is flagged once they all work three times as hard.
 - A camp has at least three workers and at least a quarter of the group. The camps' medians are more
@@ -41,7 +46,7 @@
   including one in which the worker isn't compared.
 - A window is *too uneven* by processor use, reads or memory if that measurement has enough workers
   to compare, and their tolerance as one group, without camps, is both more than the noise floor and
-  at least their median. The other five measurements don't count.
+  at least their median. The other five counters don't count, and nor do places.
 - A run in which somebody was judged and nothing was found is too uneven for a verdict if
   `--persist` windows in a row were each too uneven, by any of the three, or if every stretch of
   `--persist` windows in which some worker could have been flagged had such a window. That isn't a
@@ -56,6 +61,18 @@
   Memory is the resident size, with shared pages counted in full.
 - Switches are summed over a worker's threads, less those that ended during the window. A worker's
   own children aren't measured, except that Linux adds their reads to its own when it reaps them.
+- A worker's *place* is its main thread's wait channel, by whatever name Linux gives. `0` means that
+  it's running, which isn't a place. Its level in a place is the share of the window's looks that
+  found it there, rounded down to a tenth of a percent. That's 0.0% if none did, even for a place
+  that nobody had been seen in yet.
+- A window is cut into `--looks` equal parts, and every worker is looked at once in each, at a
+  moment that's drawn anew each time. A look that runs past its part puts the rest back, so the
+  window grows and no look is skipped or rushed. `--looks` is 0, for none, or from 10 to 1000.
+- A worker is left out of every place in a window if its reads can't be seen at the start or the
+  end, if it came during the window, or if any look at it got no answer. A wait channel that's
+  empty, or can't be read for whatever reason, is no answer, and never an error.
+- Places are listed after the counters, in byte order of their names. The count of workers in an
+  all-clear, and whether anybody was judged, go by the counters alone.
 - Listed processes and the direct children of every `--parent` make one group, which `--name`
   narrows. By itself `--name` searches all processes. It matches the first 15 bytes of the name.
 - A listed ID has to be a running process at the start, and stays tied to that process. The run ends
