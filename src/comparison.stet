@@ -1,7 +1,7 @@
 // Compares the workers of one window by one measurement.
 part comparison_laws
 
-import ./measure { Measure, Window }
+import ./measure { Counter, Measure, Window }
 import ./norm { Level, Margin, Norm, Position, Span, View }
 
 // Linux reuses process IDs, so it takes the start time as well to name one process.
@@ -12,7 +12,23 @@ pub WorkerId is Ordered
 // What one worker did in one window. A measurement that couldn't be taken is left out.
 pub data Reading {
   age: Duration,  // when the window began
-  levels: Map<Measure, Level>,
+  levels: Map<Counter, Level>,
+  places: Map<Text, Level>? = none,  // those that it was found in, or none if they're hidden
+}
+
+// A worker that could be seen, and was never found in a place, spent no time there.
+fn Reading.level(self, measure: Measure) -> Level? {
+  match measure {
+    :counter(counter) => @levels.get(counter)
+    :place(name) => (try @places).get(name) else 0
+  }
+}
+
+spec fn Reading.has(self, measure: Measure) -> Bool {
+  match measure {
+    :counter(counter) => @levels.has(counter)
+    :place(_) => @places is not none
+  }
 }
 
 pub type Readings = Map<WorkerId, Reading>
@@ -39,12 +55,17 @@ pub spec fn level_that_counts(
   rules: Rules,
 ) -> Level? {
   reading = try readings.get(id)
-  if reading.age < rules.warm_up { none } else { reading.levels.get(measure) }
+  if reading.age < rules.warm_up or not reading.has(measure) { return none }
+
+  match measure {
+    :counter(counter) => reading.levels.get(counter)
+    :place(name) => reading.places?.get(name) else 0
+  }
 }
 
 // How many workers have warmed up and have this measurement.
 pub spec fn peer_group_size(readings: Readings, measure: Measure, rules: Rules) -> Int {
-  readings.count((_, reading) => reading.age >= rules.warm_up and reading.levels.has(measure))
+  readings.count((_, reading) => reading.age >= rules.warm_up and reading.has(measure))
 }
 
 pub fn Comparison.of(readings: Readings, measure: Measure, rules: Rules) -> Comparison {
@@ -69,10 +90,10 @@ pub fn Comparison.of(readings: Readings, measure: Measure, rules: Rules) -> Comp
     invariant levels.size + _rest.size() <= readings.size
     invariant every done, _ in levels { not _rest.has(done) }
     invariant levels.size == readings.count(
-      (other, its) => not _rest.has(other) and its.age >= rules.warm_up and its.levels.has(measure)
+      (other, its) => not _rest.has(other) and its.age >= rules.warm_up and its.has(measure)
     )
 
-    if reading.is_warm(rules) and reading.levels.get(measure) is some(level) { levels[id] = level }
+    if reading.is_warm(rules) and reading.level(measure) is some(level) { levels[id] = level }
   }
 
   if levels.size <= rules.min_peers { return Comparison { levels, norm: none, whole_norm: none } }

@@ -1,7 +1,7 @@
-import ./made_up { group, rules, worker }
+import ./made_up { group, rules, waiting_in, worker }
 
-fn position_of(pid: Int, readings: Readings) -> Position? {
-  Comparison.of(readings, :processor, rules).position(worker(pid))
+fn position_of(pid: Int, readings: Readings, measure: Measure = :counter(:processor)) -> Position? {
+  Comparison.of(readings, measure, rules).position(worker(pid))
 }
 
 test "a worker is compared once it has enough peers" {
@@ -29,4 +29,16 @@ test "a worker that is young, or lacks the measurement, isn't a peer" (is_young:
   var readings = group([0, 500, 500, 500, 500])
   if is_young { readings[worker(5)].age = 1s } else { readings[worker(5)].levels.clear() }
   expect position_of(1, readings) is none
+}
+
+test "a worker that was never found in a place is at zero there" {
+  readings = waiting_in(["0", "pipe", "pipe", "pipe", "pipe"])
+  expect position_of(1, readings, :place("pipe")) == :below
+  expect position_of(1, readings, :place("sleep")) == :usual
+}
+
+test "a worker whose place is hidden isn't compared in one, and isn't a peer" {
+  expect position_of(1, waiting_in(["?", "pipe", "pipe", "pipe", "pipe", "pipe"]), :place("pipe"))
+    is none
+  expect position_of(1, waiting_in(["0", "pipe", "pipe", "pipe", "?"]), :place("pipe")) is none
 }

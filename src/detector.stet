@@ -6,7 +6,7 @@ import ./comparison {
   peer_group_size,
 }
 import ./history { History, Outlier, Split, Unevenness }
-import ./measure { Measure }
+import ./measure { Counter, Measure }
 import ./norm { Position, Span, View }
 
 pub data Findings {
@@ -46,9 +46,11 @@ pub type Detector {
   seen: ProofOnly<List<Readings>> = proof_only([]),  // every window so far
 }
   // Each measurement has a history, which holds its comparisons of the latest windows.
-  claim @histories.size == Measure.all.size
+  claim @histories.size == Counter.all.size
   claim every at, history in @histories {
-    Int(history.measure) == at and history.rules == @rules and is_up_to_date(history, @seen)
+    history.measure == :counter(Counter.all[at])
+      and history.rules == @rules
+      and is_up_to_date(history, @seen)
   }
 
 spec fn is_up_to_date(history: History, seen: [Readings]) -> Bool {
@@ -59,12 +61,14 @@ spec fn is_up_to_date(history: History, seen: [Readings]) -> Bool {
     }
 }
 
-spec fn Detector.history(self, measure: Measure) -> History { @histories[Int(measure)] }
+spec fn Detector.history(self, measure: Measure) -> History {
+  @histories.first_where(history => history.measure == measure) else History.new(measure, @rules)
+}
 
 pub fn Detector.new(rules: Rules) -> Detector {
   claim result.rules == rules and result.seen.size == 0
 
-  Detector { rules, histories: Measure.all.map(measure => History.new(measure, rules)) }
+  Detector { rules, histories: Counter.all.map(counter => History.new(:counter(counter), rules)) }
 }
 
 pub fn Detector.observe(edit self, readings: Readings) -> Findings {

@@ -1,6 +1,6 @@
 import random
 import ./comparison { Reading, WorkerId }
-import ./made_up { group, rules, worker }
+import ./made_up { group, measures, rules, worker }
 import ./norm { Level, Position }
 import ./slow_model { noise_floor }
 
@@ -10,19 +10,19 @@ fn story(seed: u64) -> List<Readings> {
   var rng = random.new(seed)
   size = 3 + rng.below(12)
   sick_percent = 10 + 15 * rng.below(3)
-  var habits = Map<(Int, Measure), Int>(), windows = List<Readings>()
+  var habits = Map<(Int, Counter), Int>(), windows = List<Readings>()
   for window in 0..12 {
     var readings = Map<WorkerId, Reading>()
     for pid in 1..=size {
-      var levels = Map<Measure, Level>()
-      for measure in Measure.all {
+      var levels = Map<Counter, Level>()
+      for counter in Counter.all {
         if window == 0 or rng.below(10) == 0 {
-          habits[(pid, measure)] = if rng.below(100) < sick_percent { 4 * rng.below(5) } else { 4 }
+          habits[(pid, counter)] = if rng.below(100) < sick_percent { 4 * rng.below(5) } else { 4 }
         }
 
-        unit = noise_floor(measure)
+        unit = noise_floor(:counter(counter))
         if rng.below(40) > 0 {
-          levels[measure] = habits[(pid, measure)] * unit + rng.below(unit / 2)
+          levels[counter] = habits[(pid, counter)] * unit + rng.below(unit / 2)
         }
       }
 
@@ -54,7 +54,7 @@ test "the stories have every kind of finding" {
   outliers = all.flat_map(findings => findings.outliers)
   expect outliers.any(outlier => outlier.position == :between)
   expect all.count(findings => not findings.splits.is_empty()) > 20
-  for measure in Measure.all {
+  for measure in measures {
     for side in [Position.below, :above] {
       expect outliers.any(outlier => outlier.measure == measure and outlier.position == side)
     }
@@ -77,10 +77,10 @@ test "listing the workers in another order, in each window, gives the same findi
 test "changes that all share, up or down in each window, alter no finding" (seed: u64) {
   var rng = random.new(~seed), changed = story(seed)
   for edit readings in changed {
-    for measure in Measure.all {
-      change = rng.below(1000) * noise_floor(measure)
+    for counter in Counter.all {
+      change = rng.below(1000) * noise_floor(:counter(counter))
       for _, edit reading in readings {
-        if edit reading.levels.get(measure) is some(level) { level += change }
+        if edit reading.levels.get(counter) is some(level) { level += change }
       }
     }
   }
@@ -94,7 +94,7 @@ test "what a young worker does makes no difference to anyone" (seed: u64, wild: 
   for edit readings in changed {
     for _, edit reading in readings {
       if reading.age < 30s {
-        reading.levels = Map.of(Measure.all, measure => (measure, wild))
+        reading.levels = Map.of(Counter.all, counter => (counter, wild))
       }
     }
   }
@@ -109,7 +109,7 @@ fn is_first_flagged(levels: [Int], measure: Measure, window: Duration) -> Bool {
 }
 
 test "in an even group, each measurement's noise floor is the most that goes unflagged" {
-  measure = each(Measure.all)
+  measure = each(measures)
   window = each(10ms, 250ms, 999ms, 1s, 1m)
   side = each(-1, 1)
   median = 1 << 40
@@ -119,7 +119,7 @@ test "in an even group, each measurement's noise floor is the most that goes unf
 }
 
 test "in an uneven group, five spreads are the most that goes unflagged, or twelve for memory" {
-  measure = each(Measure.all)
+  measure = each(measures)
   side = each(-1, 1)
   (median, spread) = (1 << 40, 1 << 30)
   others = [median - spread, median, median, median + spread]
@@ -134,7 +134,7 @@ fn is_too_uneven(levels: [Int], measure: Measure, window: Duration) -> Bool {
 }
 
 test "a steady measurement is too uneven once its tolerance is past the floor and at the median" {
-  measure = each(Measure.all)
+  measure = each(measures)
   window = each(250ms, 1s)
   spread = slow_model.floor_in(window, measure) / slow_model.spreads(measure) + 1
   tolerance = spread * slow_model.spreads(measure)
@@ -146,7 +146,7 @@ test "a steady measurement is too uneven once its tolerance is past the floor an
   ] {
     levels = [median - by, median - by, median, median + by, median + by]
     expect is_too_uneven(levels, measure, window)
-      == (is_wide and measure is :processor | :reads | :memory)
+      == (is_wide and measure is :counter(:processor | :reads | :memory))
   }
 }
 
@@ -169,7 +169,7 @@ test "the findings are a slow model's, whatever the rules" (seed: u64) {
 // often land exactly on one.
 test "the findings are the model's when levels tie, or lie exactly at a limit" (seed: u64) {
   var rng = random.new(seed)
-  measure = Measure.all[rng.below(Measure.all.size)]
+  measure = measures[rng.below(measures.size)]
   unit = noise_floor(measure).ceil_div(2)
   for _ in 0..10 {
     steps = List.filled_by(2 + rng.below(5), _ => rng.below(1 + rng.below(16)))
@@ -182,7 +182,7 @@ test "the findings are the model's when levels tie, or lie exactly at a limit" (
 // The harm: part of the group lives in another world, and nothing tells the two parts apart.
 test "two bunches that are far apart are a split, or the smaller one is flagged" (seed: u64) {
   var rng = random.new(seed)
-  measure = Measure.all[rng.below(Measure.all.size)]
+  measure = measures[rng.below(measures.size)]
   width = noise_floor(measure) * (1 + rng.below(20))
   far = (slow_model.spreads(measure) + 1) * width + 1
   for lows in 1..=8 {
@@ -212,6 +212,6 @@ test "a stuck worker is flagged, though other workers rest in pairs now and then
   })
 
   for found in findings_of(windows)[2..] {
-    expect flagged(found) == [(worker(1), :processor, :below)] and found.splits.is_empty()
+    expect flagged(found) == [(worker(1), :counter(:processor), :below)] and found.splits.is_empty()
   }
 }

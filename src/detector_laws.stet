@@ -100,7 +100,7 @@ pub proof fn even_stretch_would_show_a_dead_worker(
 ) {
   spec rules = detector.rules
 
-  require detector.has_just_seen(latest), measure is :processor | :reads | :memory
+  require detector.has_just_seen(latest), measure is :counter(:processor | :reads | :memory)
   require detector.findings(latest).judged > 0, detector.findings(latest).stretch == :even
   require 0 <= ago < rules.persist
 
@@ -125,7 +125,7 @@ pub proof fn uneven_window_would_hide_a_dead_worker(detector: Detector, ago: Int
 
   claim 0 <= ago < min(rules.persist, detector.seen.size) and any measure: Measure {
     readings = detector.seen[detector.seen.size - 1 - ago]
-    measure is :processor | :reads | :memory
+    measure is :counter(:processor | :reads | :memory)
       and peer_group_size(readings, measure, rules) - 1 >= rules.min_peers
       and Comparison.of(readings, measure, rules).whole_norm is some(whole)
       and whole.tolerance > measure.margin(rules.window).noise

@@ -6,7 +6,7 @@ const fast: List<Level> = [990, 500, 510, 490, 500]
 
 // Has an X for each window after which worker 1 is flagged.
 fn flags(windows: [List<Level>]) -> Text {
-  var history = History.new(:processor, rules), marks = ""
+  var history = History.new(:counter(:processor), rules), marks = ""
   for levels in windows {
     history.add(group(levels))
     marks.add(if history.outlier(worker(1)) is none { "." } else { "X" })
@@ -32,7 +32,7 @@ test "a window with too few peers starts the count again" {
 }
 
 test "a new process with an old process ID starts its own count" {
-  var history = History.new(:processor, rules), readings = group(slow)
+  var history = History.new(:counter(:processor), rules), readings = group(slow)
   history.add(readings)
   history.add(readings)
 
@@ -43,11 +43,11 @@ test "a new process with an old process ID starts its own count" {
 }
 
 test "an outlier has its latest level, and the group's" {
-  var history = History.new(:processor, rules)
+  var history = History.new(:counter(:processor), rules)
   for levels in [slow, slow, [30, 600, 610, 590, 600]] { history.add(group(levels)) }
   expect history.outlier(worker(1)) == Outlier {
     worker: worker(1),
-    measure: :processor,
+    measure: :counter(:processor),
     position: :below,
     level: 30,
     center: :one(600),
@@ -55,7 +55,7 @@ test "an outlier has its latest level, and the group's" {
 }
 
 test "a worker has only been judged after three windows in a row with enough peers" {
-  var history = History.new(:processor, rules), marks = ""
+  var history = History.new(:counter(:processor), rules), marks = ""
   for levels in [even, even, even, [500, 500, 500, 500], even, slow, fast] {
     history.add(group(levels))
     marks.add(if history.has_judged(worker(1)) { "X" } else { "." })
@@ -68,7 +68,7 @@ const halves: List<Level> = [100, 110, 100, 110, 900, 910, 900, 910]
 
 // Has an X for each window after which a split is reported.
 fn splits(windows: [List<Level>]) -> Text {
-  var history = History.new(:processor, rules), marks = ""
+  var history = History.new(:counter(:processor), rules), marks = ""
   for levels in windows {
     history.add(group(levels))
     marks.add(if history.split() is none { "." } else { "X" })
@@ -129,7 +129,7 @@ test "if the camps and the whole group's median would blame half, only the media
   // Workers 1 to 5 are far from the median, 6 to 10 only from their camp, and the rest take turns.
   steady: List<Level> = [4000, 4000, 4000, 5000, 5000, 9100, 9200, 9300, 9400, 9500]
   turns = List.filled(3, Level(5000)) + List.filled(7, Level(9000))
-  var history = History.new(:processor, rules)
+  var history = History.new(:counter(:processor), rules)
   for rest in [turns, turns.reversed(), turns] { history.add(group(steady + rest)) }
   for pid in 1..=20 {
     expect (history.outlier(worker(pid)) is not none) == (pid <= 5)
@@ -137,10 +137,10 @@ test "if the camps and the whole group's median would blame half, only the media
 }
 
 test "a split lists each camp, without a worker that fits neither" {
-  var history = History.new(:processor, rules)
+  var history = History.new(:counter(:processor), rules)
   for _ in 0..3 { history.add(group([900, 100, 910, 110, 500, 920, 120])) }
   expect history.split() == Split {
-    measure: :processor,
+    measure: :counter(:processor),
     low: Camp { median: 110, workers: [worker(2), worker(4), worker(7)] },
     high: Camp { median: 910, workers: [worker(1), worker(3), worker(6)] },
   }

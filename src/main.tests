@@ -6,7 +6,7 @@ import server/scenarios {
   CommandResult, HostProcess, main_host, run_command, start_command, write_file,
 }
 import ./fake_proc { Process }
-import ./measure { Measure }
+import ./measure { Counter }
 
 const quick = "--window 1s --persist 3"
 
@@ -81,8 +81,8 @@ test "a stuck loader is named, in whatever way the workers are listed" with scen
 }
 
 // A loader that has one counter run away, and what should be said of it.
-fn runaway(measure: Measure, pid: Int, second: Int) -> (Process, Text) {
-  match measure {
+fn runaway(counter: Counter, pid: Int, second: Int) -> (Process, Text) {
+  match counter {
     :processor => (Process { pid, ticks: 6 * second }, "processor use 6.0%")
     :reads => (Process { pid, read_bytes: 65 * 1024 * second }, "reads 65.0 KiB/s")
     :disk_reads => (Process { pid, disk_bytes: 257 * 1024 * second }, "disk reads 257.0 KiB/s")
@@ -95,15 +95,15 @@ fn runaway(measure: Measure, pid: Int, second: Int) -> (Process, Text) {
 }
 
 test "any one counter in /proc can set a loader apart, from just over its floor" with scenarios {
-  measure = each(Measure.all)
+  counter = each(Counter.all)
   with_loaders(() => {
     tool = play("--parent 100 --windows 3", 3, (pid, second) => {
-      if pid == 103 { runaway(measure, pid, second).0 } else { Process { pid } }
+      if pid == 103 { runaway(counter, pid, second).0 } else { Process { pid } }
     })
 
     expect tool.wait_for_exit(1s) == 1
     reasons = tool.stdout().lines().filter(line => line.starts_with("  "))
-    said = "  {runaway(measure, 103, 3).1}"
+    said = "  {runaway(counter, 103, 3).1}"
     expect reasons.map(line => "{line.cut_text(", above the median of ").0}") == [said, said]
   })
 }

@@ -2,10 +2,13 @@
 import printf
 import ./norm { Level, Margin, Spreads }
 
+// A place is where in the kernel a worker's main thread waits, by the name of its wait channel.
+pub type Measure = counter(Counter) | place(Text)
+
 // A rate that strays by chance seldom does so for several windows running. Memory stays where it
 // is, so it needs a wider margin.
-pub table Measure | label: Str           | unit: Unit  | spreads: Spreads | noise: Level {
-  processor       | "processor use"      | :core_share | 5                | 50
+pub table Counter | label: Str           | unit: Unit  | spreads: Spreads | noise: Level {
+  processor       | "processor use"      | :share      | 5                | 50
   reads           | "reads"              | :byte_rate  | 5                | 65_536
   disk_reads      | "disk reads"         | :byte_rate  | 5                | 262_144
   minor_faults    | "minor faults"       | :event_rate | 5                | 500
@@ -15,16 +18,38 @@ pub table Measure | label: Str           | unit: Unit  | spreads: Spreads | nois
   preemptions     | "forced switches"    | :event_rate | 5                | 50
 }
 
+// The counters come first, and then the places in byte order.
+pub fn in_order(measures: [Measure]) -> List<Measure> {
+  measures.sorted_by(measure => match measure {
+    :counter(counter) => (Int(counter), "")
+    :place(name) => (Counter.all.size, name[..])
+  })
+}
+
+pub fn Measure.label(self) -> Text {
+  match self {
+    :counter(counter) => counter.label
+    :place(name) => "time waiting in {name}"
+  }
+}
+
+fn Measure.unit(self) -> Unit {
+  match self {
+    :counter(counter) => counter.unit
+    :place(_) => :share
+  }
+}
+
 // The other measurements come in bursts even in a healthy group, so they may be as uneven as they
 // like.
-pub fn Measure.is_steady(self) -> Bool { self is :processor | :reads | :memory }
+pub fn Measure.is_steady(self) -> Bool { self is :counter(:processor | :reads | :memory) }
 
-// A share of a core is in thousandths, and a rate is per second.
-pub type Unit = core_share | bytes | byte_rate | event_rate
+// A share, of a core or of a window's looks, is in thousandths, and a rate is per second.
+pub type Unit = share | bytes | byte_rate | event_rate
 
 pub fn Measure.show(self, level: Level) -> Text {
-  match @unit {
-    :core_share => "{level / 10}.{level % 10}%"
+  match @unit() {
+    :share => "{level / 10}.{level % 10}%"
     :bytes => printf.format_size(level, :binary)
     :byte_rate => "{printf.format_size(level, :binary)}/s"
     :event_rate => "{level.with_commas()}/s"
@@ -37,27 +62,38 @@ pub fn Measure.show_beside(self, level: Level, others: [Level]) -> Text {
   rounded = @show(level)
   if others.all(other => @show(other) != rounded) { return rounded }
 
-  match @unit {
+  match @unit() {
     :bytes => "{(level >> 20).with_commas()} MiB"
     :byte_rate => "{(level >> 10).with_commas()} KiB/s"
-    :core_share | :event_rate => rounded
+    :share | :event_rate => rounded
+  }
+}
+
+// For a window of a second or more.
+pub fn Measure.usual_margin(self) -> Margin {
+  match self {
+    :counter(counter) => Margin { spreads: counter.spreads, noise: counter.noise }
+    :place(_) => Margin { spreads: 5, noise: 250 }
   }
 }
 
 // The kernel counts in whole ticks and events. In a window of under a second, one more or less
 // moves a rate further, so the noise grows to match.
 pub fn Measure.margin(self, window: Window) -> Margin {
-  if self is :memory or window >= 1s { return Margin { spreads: @spreads, noise: @noise } }
-  Margin { spreads: @spreads, noise: @noise * 1000 / window.ms() }
+  usual = @usual_margin()
+  if self is :counter(:memory) or window >= 1s { return usual }
+  Margin { ..usual, noise: usual.noise * 1000 / window.ms() }
 }
 
 // The kernel counts processor time in ticks of 10 ms, so a shorter window would measure nothing.
 pub type Window = Duration where it >= 10ms, "has to be at least 10ms, the kernel's clock tick"
 
-expect Measure.processor.margin(2s).noise == 50
-expect Measure.processor.margin(250ms).noise == 200
-expect Measure.memory.margin(250ms) == Measure.memory.margin(2s)
-expect Measure.processor.show(1875) == "187.5%"
-expect Measure.memory.show(3 << 29) == "1.5 GiB"
-expect Measure.reads.show(0) == "0 B/s"
-expect Measure.waits.show(12_000) == "12,000/s"
+expect Measure.counter(:processor).margin(2s).noise == 50
+expect Measure.counter(:processor).margin(250ms).noise == 200
+expect Measure.counter(:memory).margin(250ms) == Measure.counter(:memory).margin(2s)
+expect Measure.counter(:processor).show(1875) == "187.5%"
+expect Measure.counter(:memory).show(3 << 29) == "1.5 GiB"
+expect Measure.counter(:reads).show(0) == "0 B/s"
+expect Measure.counter(:waits).show(12_000) == "12,000/s"
+expect Measure.place("do_wait").margin(2s) == Margin { spreads: 5, noise: 250 }
+expect Measure.place("do_wait").margin(500ms) == Margin { spreads: 5, noise: 500 }

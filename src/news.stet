@@ -40,11 +40,11 @@ pub fn News.next(edit self, take now: Findings, take names: Names) -> List<Text>
   }
 
   for split in before.splits.filter(split => not now.is_split_by(split.measure)) {
-    items.push("the split by {split.measure.label} is over\n")
+    items.push("the split by {split.measure.label()} is over\n")
   }
 
   for split in now.splits.filter(split => not before.is_split_by(split.measure)) {
-    items.push("the group has split by {split.measure.label}:\n{wording.camps(split)}")
+    items.push("the group has split by {split.measure.label()}:\n{wording.camps(split)}")
   }
 
   @last = now

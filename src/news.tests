@@ -59,7 +59,11 @@ test "a split is announced when it begins and when it ends" {
 
 test "one measurement's split doesn't hide another's" {
   by_faults = Findings { ..calm, splits: [faulting()] }
-  by_waits = Findings { ..calm, splits: [history.Split { ..faulting(), measure: :waits }] }
+  by_waits = Findings {
+    ..calm,
+    splits: [history.Split { ..faulting(), measure: :counter(:waits) }],
+  }
+
   expect change(by_faults, by_waits)
     .starts_with("the split by major faults is over\nthe group has split by voluntary switches:\n")
 }

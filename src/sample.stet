@@ -1,6 +1,6 @@
 // Turns a worker's counters at the start and the end of a window into its levels for that window.
 import ./comparison { Reading, Readings, WorkerId }
-import ./measure { Measure }
+import ./measure { Counter }
 import ./norm { Level }
 import ./proc_text { Count, Io, Stat, Status, tick }
 
@@ -39,9 +39,9 @@ fn switches(start: Sample, end: Sample, count: fn(Status) -> Count) -> Int? {
   total
 }
 
-// Returns how much a counter gained, in the measurement's unit.
-fn gain(measure: Measure, start: Sample, end: Sample) -> Int? {
-  match measure {
+// Returns how much a counter gained, in its unit.
+fn gain(counter: Counter, start: Sample, end: Sample) -> Int? {
+  match counter {
     :processor => (end.stat.processor_ticks - start.stat.processor_ticks).checked_mul(tick.ms())
     :reads => (try end.io).read_bytes - (try start.io).read_bytes
     :disk_reads => (try end.io).disk_bytes - (try start.io).disk_bytes
@@ -54,12 +54,12 @@ fn gain(measure: Measure, start: Sample, end: Sample) -> Int? {
 }
 
 // Returns none for a counter that's hidden, or that ran backward.
-fn level(measure: Measure, start: Sample, end: Sample) -> Level? {
-  if measure is :memory { return end.memory() }
+fn level(counter: Counter, start: Sample, end: Sample) -> Level? {
+  if counter is :memory { return end.memory() }
 
   // Each worker is timed by itself, so that a slow pass over /proc doesn't skew the last ones.
   elapsed = end.taken - start.taken
-  Level.of(try (try gain(measure, start, end)).mul_div(1_000_000, elapsed.micros(), :floor))
+  Level.of(try (try gain(counter, start, end)).mul_div(1_000_000, elapsed.micros(), :floor))
 }
 
 // Returns a reading for each worker that is there at the end. One that came during the window has
@@ -72,7 +72,7 @@ pub fn readings_between(starts: Samples, ends: Samples) -> Readings {
       continue
     }
 
-    levels = Measure.all.filter_map(measure => (measure, try level(measure, start, end)))
+    levels = Counter.all.filter_map(counter => (counter, try level(counter, start, end)))
     readings[id] = Reading { age: start.age, levels: Map.of_pairs(levels) }
   }
 

@@ -27,7 +27,7 @@ test "counters become rates, whatever the window's length, and memory is its lat
   seconds = each(1, 2, 60)
   start = Map.of_pairs([(worker(1), steady(10))])
   end = Map.of_pairs([(worker(1), steady(10 + seconds))])
-  levels: Map<Measure, Level> = Map.of_pairs([
+  levels: Map<Counter, Level> = Map.of_pairs([
     (:processor, 750),
     (:reads, 9000),
     (:disk_reads, 512),
@@ -59,14 +59,14 @@ test "a counter that's hidden or runs backward is missing, and not zero" {
 }
 
 test "switches are missing if no thread could be read, at either end of the window" {
-  measure = each(Measure.waits, Measure.preemptions)
-  expect level(measure, Sample { ..steady(1), threads: Map() }, steady(2)) is none
-  expect level(measure, steady(1), Sample { ..steady(2), threads: Map() }) is none
+  counter = each(Counter.waits, Counter.preemptions)
+  expect level(counter, Sample { ..steady(1), threads: Map() }, steady(2)) is none
+  expect level(counter, steady(1), Sample { ..steady(2), threads: Map() }) is none
 }
 
 test "a thread that slept all through the window adds no switches, however many it once had" {
   asleep = Sample { ..steady(2), threads: steady(1).threads }
-  expect level(each(Measure.waits, Measure.preemptions), steady(1), asleep) == 0
+  expect level(each(Counter.waits, Counter.preemptions), steady(1), asleep) == 0
 }
 
 test "memory comes from a thread that's still running" {

@@ -3,29 +3,46 @@
 import ./comparison { Readings, Rules, WorkerId }
 import ./detector { Findings, Stretch }
 import ./history { Camp, Outlier, Split, Unevenness }
-import ./measure { Measure }
+import ./measure { Counter, Measure }
 import ./norm { Center, Level, Position }
 import ./summary { Verdict }
 
 // For a window of a second or more.
 pub table noise_floor(measure: Measure) -> Int {
-  :processor    => 5 * 10  // in thousandths of a core
-  :reads        => 64 * 1024
-  :disk_reads   => 256 * 1024
-  :minor_faults => 500
-  :major_faults => 5
-  :memory       => 16 * 1024 * 1024
-  :waits        => 20
-  :preemptions  => 50
+  :counter(:processor)    => 5 * 10  // in thousandths of a core
+  :counter(:reads)        => 64 * 1024
+  :counter(:disk_reads)   => 256 * 1024
+  :counter(:minor_faults) => 500
+  :counter(:major_faults) => 5
+  :counter(:memory)       => 16 * 1024 * 1024
+  :counter(:waits)        => 20
+  :counter(:preemptions)  => 50
+  :place(_)               => 25 * 10  // in thousandths of the looks
 }
 
 pub fn spreads(measure: Measure) -> Int {
-  if measure is :memory { 12 } else { 5 }
+  if measure is :counter(:memory) { 12 } else { 5 }
 }
 
 pub fn floor_in(window: Duration, measure: Measure) -> Int {
-  if measure is :memory { return noise_floor(measure) }
+  if measure is :counter(:memory) { return noise_floor(measure) }
   noise_floor(measure) * 1000 / min(window.ms(), 1000)
+}
+
+const counters = Counter.all.map(counter => Measure.counter(counter))
+
+// The levels of the workers that have warmed up, and can be measured.
+fn warm_levels(readings: Readings, measure: Measure, rules: Rules) -> Map<WorkerId, Level> {
+  var levels = Map<WorkerId, Level>()
+  for id, reading in readings {
+    if reading.age < rules.warm_up { continue }
+    levels[id] = match measure {
+      :counter(counter) => reading.levels.get(counter) else continue
+      :place(name) => (reading.places else continue).get(name) else 0
+    }
+  }
+
+  levels
 }
 
 // The nth least of some numbers, found by counting.
@@ -89,17 +106,14 @@ fn two_camps(levels: [Level], measure: Measure, rules: Rules) -> Shape? {
 data View { center: Center? = none, places: Map<WorkerId, Position> = Map() }
 
 fn view(readings: Readings, measure: Measure, rules: Rules, sees_camps: Bool) -> View {
-  warm = readings.filter((_, reading) => {
-    reading.age >= rules.warm_up and reading.levels.has(measure)
-  })
-
+  warm = warm_levels(readings, measure, rules)
   if warm.size - 1 < rules.min_peers { return View {} }
 
-  levels = warm.map((_, reading) => reading.levels[measure])
+  levels = warm.values()
   camps = if sees_camps { two_camps(levels, measure, rules) } else { none }
   shape = camps
     else Shape { center: :one(median(levels)), tolerance: tolerance(levels, measure, rules) }
-  places = warm.map((id, reading) => (id, shape.place(reading.levels[measure])))
+  places = warm.map((id, level) => (id, shape.place(level)))
   View { center: shape.center, places: Map.of_pairs(places) }
 }
 
@@ -114,7 +128,7 @@ fn outlier(views: [View], now: Readings, id: WorkerId, measure: Measure, rules: 
     side => streak(views, id, [side]) >= rules.persist
   )
   center = try views[views.size - 1].center
-  Outlier { worker: id, measure, position, level: now[id].levels[measure], center }
+  Outlier { worker: id, measure, position, level: warm_levels(now, measure, rules)[id], center }
 }
 
 // True if the smaller camp of `seen` has mostly been on its side, up to the latest window.
@@ -168,10 +182,9 @@ fn split(views: [View], workers: [WorkerId], measure: Measure, rules: Rules) -> 
 }
 
 fn unevenness(readings: Readings, rules: Rules) -> List<Unevenness> {
-  [Measure.processor, :reads, :memory].filter_map(measure => {
-    levels = readings
-      .filter((_, reading) => reading.age >= rules.warm_up and reading.levels.has(measure))
-      .map((_, reading) => reading.levels[measure])
+  [Counter.processor, :reads, :memory].filter_map(counter => {
+    measure = Measure.counter(counter)
+    levels = warm_levels(readings, measure, rules).values()
     if levels.size - 1 < rules.min_peers { return none }
 
     wide = tolerance(levels, measure, rules)
@@ -193,8 +206,8 @@ fn stretch(are_uneven: [Bool], rules: Rules) -> Stretch {
 
 // What should be found after each of these windows.
 pub fn findings_of(windows: [Readings], rules: Rules) -> List<Findings> {
-  var views = Map.of(Measure.all, measure => (measure, List<View>()))
-  var wholes = Map.of(Measure.all, measure => (measure, List<View>()))
+  var views = Map.of(counters, measure => (measure, List<View>()))
+  var wholes = Map.of(counters, measure => (measure, List<View>()))
   var are_uneven = List<Bool>()
   windows.map(now => {
     uneven = unevenness(now, rules)
@@ -209,11 +222,11 @@ pub fn findings_of(windows: [Readings], rules: Rules) -> List<Findings> {
         views.any((_, seen) => streak(seen, id, Position.all) >= rules.persist)
       }),
       outliers: workers.flat_map(id => {
-        Measure.all.filter_map(
+        counters.filter_map(
           measure => flag(views[measure], wholes[measure], now, id, measure, rules)
         )
       }),
-      splits: Measure.all.filter_map(measure => split(views[measure], workers, measure, rules)),
+      splits: counters.filter_map(measure => split(views[measure], workers, measure, rules)),
       uneven,
       stretch: stretch(are_uneven, rules),
     }

@@ -2,7 +2,7 @@
 import ./comparison { Rules, WorkerId }
 import ./detector { Findings }
 import ./history { Outlier, Split, Unevenness }
-import ./measure { Measure }
+import ./measure { Measure, in_order }
 import ./news { Names }
 import ./wording
 
@@ -105,7 +105,7 @@ pub fn Summary.verdict(self) -> Verdict {
 fn count_of_windows(count: Int) -> Text { count.with_noun("window", "windows") }
 
 fn Summary.why_uneven(self) -> Text {
-  levels = Measure.all.filter_map(measure => wording.unevenness(try @uneven.get(measure))).join("")
+  levels = in_order(@uneven.keys()).map(measure => wording.unevenness(@uneven[measure])).join("")
   "no verdict, since the workers were too uneven in {count_of_windows(@uneven_windows)}:\n"
     + "{levels}If they work in bursts, try a longer --window.\n"
 }
@@ -123,14 +123,14 @@ pub fn Summary.text(self, rules: Rules) -> Text {
   for id in @workers.keys().sorted_by(id => (-@workers[id].windows, id)) {
     worker = @workers[id]
     text += "{wording.worker(id, worker.name)} was flagged in {count_of_windows(worker.windows)}:\n"
-    for measure in Measure.all {
-      if worker.latest.get(measure) is some(outlier) { text += wording.outlier(outlier) }
+    for measure in in_order(worker.latest.keys()) {
+      text += wording.outlier(worker.latest[measure])
     }
   }
 
-  for measure in Measure.all {
-    seen = @splits.get(measure) else continue
-    text += "the group was split by {measure.label} in {count_of_windows(seen.windows)}:\n"
+  for measure in in_order(@splits.keys()) {
+    seen = @splits[measure]
+    text += "the group was split by {measure.label()} in {count_of_windows(seen.windows)}:\n"
     text += wording.camps(seen.latest)
   }
 

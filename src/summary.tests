@@ -3,6 +3,7 @@ import ./comparison { Comparison, Reading, Readings }
 import ./detector { Detector }
 import ./made_up { bloated, faulting, idle, names, rules, worker }
 import ./norm { Level }
+import ./measure { Counter }
 import ./slow_model
 
 const calm = Findings { workers: 6, judged: 6 }
@@ -55,6 +56,32 @@ test "the summary has every finding's last values, and the longest flagged worke
     """
 }
 
+test "places follow the counters in byte order, whichever was found first" {
+  summary = summary_of(
+    ["pipe", "__lock", "Z", "pipe2"].map(name => Findings {
+      ..calm,
+      outliers: [Outlier { ..idle(1), measure: :place(name) }],
+      splits: [Split { ..faulting(), measure: :place(name) }],
+    }) + [Findings { ..calm, outliers: [bloated(1)], splits: [faulting()] }]
+  )
+  lines = summary.text(rules).lines()
+  expect lines[1..7] == [
+    "worker 1 (loader) was flagged in 5 windows:",
+    "  memory 4.0 GiB, above the camps at 1.0 MiB and 1.0 GiB",
+    "  time waiting in Z 2.0%, below the median of 50.0%",
+    "  time waiting in __lock 2.0%, below the median of 50.0%",
+    "  time waiting in pipe 2.0%, below the median of 50.0%",
+    "  time waiting in pipe2 2.0%, below the median of 50.0%",
+  ]
+  expect lines.filter_map(line => line.strip_prefix("the group was split by ")) == [
+    "major faults in 1 window:",
+    "time waiting in Z in 1 window:",
+    "time waiting in __lock in 1 window:",
+    "time waiting in pipe in 1 window:",
+    "time waiting in pipe2 in 1 window:",
+  ]
+}
+
 test "workers that were flagged for equally long are listed by process ID" {
   summary = summary_of([3, 1].map(pid => Findings { ..calm, outliers: [idle(pid)] }))
   expect summary.text(rules).lines().filter_map(line => line.strip_prefix("worker "))
@@ -69,8 +96,14 @@ test "the summary has a split's camps as they were last seen" {
 }
 
 test "an uneven run's summary has each measurement as it last was, in the usual order" {
-  memory = Unevenness { measure: :memory, lowest: 1 << 20, highest: 1 << 30, median: 1 << 28 }
-  reads = Unevenness { measure: :reads, lowest: 0, highest: 3 << 20, median: 1 << 20 }
+  memory = Unevenness {
+    measure: :counter(:memory),
+    lowest: 1 << 20,
+    highest: 1 << 30,
+    median: 1 << 28,
+  }
+
+  reads = Unevenness { measure: :counter(:reads), lowest: 0, highest: 3 << 20, median: 1 << 20 }
   mixed = Findings { ..calm, stretch: :mixed }
   summary = summary_of([
     Findings { stretch: :mixed, uneven: [memory] },
@@ -94,14 +127,14 @@ test "an uneven stretch counts even if nobody was judged in it" {
 // A run in which measurements fan out for a while, by steps that often land exactly on a limit.
 // Now and then workers are young or missing, or all are replaced. In some runs one is bloated.
 fn fanning_run(seed: u64) -> List<Readings> {
-  var rng = random.new(seed), fans = Map<Measure, (Int, Int)>(), first_pid = 1
+  var rng = random.new(seed), fans = Map<Counter, (Int, Int)>(), first_pid = 1
   size = 5 + rng.below(5)
   has_bloated = rng.below(6) == 0
   List.filled_by(rng.below(14), window => {
     if window == 0 or rng.below(3) == 0 {
-      fans = Map.of(Measure.all, measure => {
+      fans = Map.of(Counter.all, counter => {
         step = if rng.below(3) == 0 { rng.below(5) } else { 0 }
-        (measure, (rng.below(2) * rng.below(1 + 4 * slow_model.spreads(measure)), step))
+        (counter, (rng.below(2) * rng.below(1 + 4 * slow_model.spreads(:counter(counter))), step))
       })
     }
 
@@ -109,9 +142,9 @@ fn fanning_run(seed: u64) -> List<Readings> {
     var ranks = List.filled_by(size, rank => rank), readings = Map<WorkerId, Reading>()
     rng.shuffle(edit ranks)
     for index, rank in ranks {
-      levels = fans.map((measure, fan) => {
-        tenth = slow_model.noise_floor(measure).ceil_div(10)
-        (measure, Level((fan.0 + fan.1 * rank) * tenth))
+      levels = fans.map((counter, fan) => {
+        tenth = slow_model.noise_floor(:counter(counter)).ceil_div(10)
+        (counter, Level((fan.0 + fan.1 * rank) * tenth))
       })
 
       age = if rng.below(30) == 0 { 1s } else { 1h }
@@ -139,7 +172,8 @@ fn summary_after(run: [Readings], asked: Rules = rules) -> Summary {
 
 // True if the group is busy by some steady measurement, and yet zero would pass for normal.
 fn would_miss_a_dead_worker(readings: Readings) -> Bool {
-  [Measure.processor, :reads, :memory].any(measure => {
+  [Counter.processor, :reads, :memory].any(counter => {
+    measure = Measure.counter(counter)
     Comparison.of(readings, measure, rules).whole_norm is some(whole)
       and whole.center is :one(median)
       and median > slow_model.noise_floor(measure)

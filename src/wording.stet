@@ -23,7 +23,7 @@ pub fn outlier(found: Outlier) -> Text {
     )
   }
 
-  "  {measure.label} {shown}, {found.position.name} {against}\n"
+  "  {measure.label()} {shown}, {found.position.name} {against}\n"
 }
 
 fn camp(measure: Measure, found: Camp, other: Camp) -> Text {
@@ -38,13 +38,16 @@ pub fn camps(split: Split) -> Text {
 
 // Unlike a finding's levels, these may be within the noise of each other, and so read the same.
 fn one_of(levels: [Level], level: Level, measure: Measure) -> Text {
-  measure.show_beside(level, levels.filter(other => (other - level).abs() > measure.noise))
+  measure.show_beside(
+    level,
+    levels.filter(other => (other - level).abs() > measure.usual_margin().noise),
+  )
 }
 
 pub fn unevenness(found: Unevenness) -> Text {
   Unevenness { measure, lowest, highest, median } = found
   levels = [lowest, highest, median]
-  "  {measure.label} from {one_of(levels, lowest, measure)} to {one_of(levels, highest, measure)}, "
+  "  {measure.label()} from {one_of(levels, lowest, measure)} to {one_of(levels, highest, measure)}, "
     + "with a median of {one_of(levels, median, measure)}\n"
 }
 

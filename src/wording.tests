@@ -8,7 +8,13 @@ test "a large worker's memory doesn't read the same as the median that it's abov
 }
 
 test "a range's ends don't read the same, though its median may read as one of them" {
-  low = Unevenness { measure: :memory, lowest: 1076 << 20, highest: 3 << 30, median: 1077 << 20 }
+  low = Unevenness {
+    measure: :counter(:memory),
+    lowest: 1076 << 20,
+    highest: 3 << 30,
+    median: 1077 << 20,
+  }
+
   expect unevenness(low) == "  memory from 1.1 GiB to 3.0 GiB, with a median of 1.1 GiB\n"
   expect unevenness(Unevenness { ..low, highest: 1170 << 20 })
     == "  memory from 1,076 MiB to 1,170 MiB, with a median of 1,077 MiB\n"
@@ -40,11 +46,13 @@ fn expect_to_read_as(text: Str, levels: [Level]) {
 }
 
 test "a finding's levels read true and in their order, however large and close they are" (
-  measure: Measure,
+  kind: Measure,
   base: u16,
   scale: u8,
   gaps: [u32; 2],
 ) {
+  // The name is left out, since one that's a number would read as a level.
+  measure = if kind is :place(_) { Measure.place("pipe") } else { kind }
   low = Level(Int(base) << (Int(scale) % 36))
   middle = Level(low + noise_floor(measure) + 1 + gaps[0])
   high = Level(middle + noise_floor(measure) + 1 + gaps[1])
