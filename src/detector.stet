@@ -6,13 +6,13 @@ import ./comparison {
   peer_group_size,
 }
 import ./history { History, Outlier, Split, Unevenness }
-import ./measure { Counter, Measure }
+import ./measure { Counter, Measure, counters }
 import ./norm { Position, Span, View }
 
 pub data Findings {
   workers: Size = 0,
   warming_up: Size = 0,
-  judged: Size = 0,              // how many could have been flagged
+  judged: Size = 0,              // how many could have been flagged by a counter
   outliers: List<Outlier> = [],  // by worker, and then by measurement
   splits: List<Split> = [],
   uneven: List<Unevenness> = [],
@@ -42,15 +42,13 @@ pub spec fn Findings.flags(self, worker: WorkerId, measure: Measure, position: P
 
 pub type Detector {
   rules: Rules,
-  histories: List<History>,
+  histories: Map<Measure, History>,
   seen: ProofOnly<List<Readings>> = proof_only([]),  // every window so far
 }
   // Each measurement has a history, which holds its comparisons of the latest windows.
-  claim @histories.size == Counter.all.size
-  claim every at, history in @histories {
-    history.measure == :counter(Counter.all[at])
-      and history.rules == @rules
-      and is_up_to_date(history, @seen)
+  claim every counter: Counter { @histories.has(:counter(counter)) }
+  claim every measure, history in @histories {
+    history.measure == measure and history.rules == @rules and is_up_to_date(history, @seen)
   }
 
 spec fn is_up_to_date(history: History, seen: [Readings]) -> Bool {
@@ -62,20 +60,37 @@ spec fn is_up_to_date(history: History, seen: [Readings]) -> Bool {
 }
 
 spec fn Detector.history(self, measure: Measure) -> History {
-  @histories.first_where(history => history.measure == measure) else History.new(measure, @rules)
+  @histories.get(measure) else History.new(measure, @rules)
 }
 
 pub fn Detector.new(rules: Rules) -> Detector {
   claim result.rules == rules and result.seen.size == 0
 
-  Detector { rules, histories: Counter.all.map(counter => History.new(:counter(counter), rules)) }
+  Detector { rules, histories: Map.of(counters, measure => (measure, History.new(measure, rules))) }
+}
+
+// The counters, and then each place that some worker was found in.
+fn measures_in(readings: Readings) -> List<Measure> {
+  var names = Set<Text>()
+  for _, reading in readings {
+    if reading.places is some(places) { names.extend(places.keys()) }
+  }
+
+  counters + names.keys().sorted().map(name => Measure.place(name))
 }
 
 pub fn Detector.observe(edit self, readings: Readings) -> Findings {
   claim @rules == old @rules and identical(@seen, old @seen + [readings])
   claim result == @findings(readings)
 
-  for edit history in @histories { history.add(readings) }
+  // A window that finds nobody in a place has everybody at zero there, which ends every flag and
+  // split by it. So a place's history only has to go back to the last such window.
+  measures = measures_in(readings)
+  @histories.retain((measure, _) => measures.has(measure))
+  for measure in measures {
+    @histories.get_or_insert(measure, History.new(measure, @rules)).add(readings)
+  }
+
   @seen = proof_only(@seen + [readings])
   @findings(readings)
 }
@@ -97,11 +112,12 @@ fn Detector.findings(self, latest: Readings) -> Findings {
 
   claim every found in result.splits { @history(found.measure).split() == found }
   claim (result.judged > 0)
-    == any worker: WorkerId, measure: Measure { @history(measure).was_compared(worker) }
+    == any worker: WorkerId, counter: Counter { @history(:counter(counter)).was_compared(worker) }
 
   claim result.stretch == @stretch()
 
   workers = latest.keys().sorted()
+  measures = measures_in(latest)
   prove every worker: WorkerId, measure: Measure {
     if @history(measure).was_compared(worker) { workers.has(worker) }
   } by {
@@ -119,15 +135,15 @@ fn Detector.findings(self, latest: Readings) -> Findings {
     workers: workers.size,
     warming_up: latest.count((_, reading) => not reading.is_warm(@rules)),
     judged: @count_judged(workers),
-    outliers: @outliers_among(workers),
-    splits: @histories.filter_map(history => history.split()),
-    uneven: @histories.filter_map(history => history.unevenness()),
+    outliers: @outliers_among(workers, measures),
+    splits: measures.filter_map(measure => @histories[measure].split()),
+    uneven: counters.filter_map(measure => @histories[measure].unevenness()),
     stretch: @stretch(),
   }
 }
 
 fn Detector.was_too_uneven(self, ago: Int) -> Bool {
-  @histories.any(history => history.was_too_uneven(ago))
+  counters.any(measure => @histories[measure].was_too_uneven(ago))
 }
 
 fn Detector.stretch(self) -> Stretch {
@@ -135,7 +151,7 @@ fn Detector.stretch(self) -> Stretch {
   claim (result == :uneven) == every ago in 0..@rules.persist { @was_too_uneven(ago) }
 
   var uneven = 0
-  for ago in 0..@histories[0].recent.size {
+  for ago in 0..@histories[counters[0]].recent.size {
     invariant 0 <= uneven <= ago
     invariant (uneven == 0) == every done in 0..ago { not @was_too_uneven(done) }
     invariant (uneven == ago) == every done in 0..ago { @was_too_uneven(done) }
@@ -148,19 +164,19 @@ fn Detector.stretch(self) -> Stretch {
 
 fn Detector.count_judged(self, workers: [WorkerId]) -> Size {
   claim (result > 0) == any worker in workers {
-    any measure: Measure { @history(measure).was_compared(worker) }
+    any counter: Counter { @history(:counter(counter)).was_compared(worker) }
   }
 
-  workers.count(id => @histories.any(history => history.has_judged(id)))
+  workers.count(id => counters.any(measure => @histories[measure].has_judged(id)))
 }
 
-fn Detector.outliers_among(self, workers: [WorkerId]) -> List<Outlier> {
+fn Detector.outliers_among(self, workers: [WorkerId], measures: [Measure]) -> List<Outlier> {
   claim every found in result { @history(found.measure).outlier(found.worker) == found }
   claim every worker in workers {
-    every measure: Measure {
+    every measure in measures {
       if @history(measure).outlier(worker) is some(found) { result.has(found) }
     }
   }
 
-  workers.flat_map(id => @histories.filter_map(history => history.outlier(id)))
+  workers.flat_map(id => measures.filter_map(measure => @histories[measure].outlier(id)))
 }

@@ -1,12 +1,12 @@
 import random
 import ./comparison { Reading, WorkerId }
-import ./made_up { group, measures, rules, worker }
+import ./made_up { group, measures, rules, waiting_in, worker }
 import ./norm { Level, Position }
 import ./slow_model { noise_floor }
 
 // Twelve windows of a group in which some workers are sick, young, missing or in another camp.
 // Habits last for a few windows, since pure noise would never flag anybody.
-fn story(seed: u64) -> List<Readings> {
+fn story_of_counters(seed: u64) -> List<Readings> {
   var rng = random.new(seed)
   size = 3 + rng.below(12)
   sick_percent = 10 + 15 * rng.below(3)
@@ -31,6 +31,34 @@ fn story(seed: u64) -> List<Readings> {
     }
 
     windows.push(readings)
+  }
+
+  windows
+}
+
+const places = ["pipe", "__lock", "sleep"]
+
+// The same story, with places. In some windows a place is empty, or a worker's places are hidden.
+fn story(seed: u64) -> List<Readings> {
+  var rng = random.stream(seed, 1), windows = story_of_counters(seed)
+  var habits = Map<(Int, Text), Int>()
+  sick_percent = 10 + 15 * rng.below(3)
+  for edit readings in windows {
+    visited = places.filter(_ => rng.below(6) > 0)
+    for id, edit reading in readings {
+      var shares = Map<Text, Level>()
+      for at, name in places {
+        if not habits.has((id.pid, name)) or rng.below(10) == 0 {
+          usual = if at == 0 { 1 } else { 0 }
+          habits[(id.pid, name)] = if rng.below(100) < sick_percent { rng.below(3) } else { usual }
+        }
+
+        share = 450 * habits[(id.pid, name)] + 25 * rng.below(3)
+        if share > 0 and visited.has(name) { shares[name] = share }
+      }
+
+      if rng.below(20) > 0 { reading.places = shares }
+    }
   }
 
   windows
@@ -83,6 +111,15 @@ test "changes that all share, up or down in each window, alter no finding" (seed
         if edit reading.levels.get(counter) is some(level) { level += change }
       }
     }
+
+    for name in places {
+      change = rng.below(3) * 300
+      for _, edit reading in readings {
+        if change > 0 and edit reading.places is some(shares) {
+          shares.get_or_insert(name, 0) += change
+        }
+      }
+    }
   }
 
   expect findings_of(changed).map(flagged) == findings_of(story(seed)).map(flagged)
@@ -95,11 +132,46 @@ test "what a young worker does makes no difference to anyone" (seed: u64, wild: 
     for _, edit reading in readings {
       if reading.age < 30s {
         reading.levels = Map.of(Counter.all, counter => (counter, wild))
+        reading.places = Map.of(["pipe", "elsewhere"], name => (copy name, wild))
       }
     }
   }
 
   expect findings_of(changed) == findings_of(story(seed))
+}
+
+fn by_counters(findings: Findings) -> Findings {
+  Findings {
+    ..findings,
+    outliers: findings.outliers.filter(found => found.measure is :counter(_)),
+    splits: findings.splits.filter(found => found.measure is :counter(_)),
+  }
+}
+
+test "places add findings of their own, and change nothing else" (seed: u64) {
+  expect findings_of(story(seed)).map(by_counters) == findings_of(story_of_counters(seed))
+}
+
+test "to the places, a hidden worker might as well not be there" (seed: u64) {
+  seen = story(seed).map(readings => readings.filter((_, reading) => reading.places is not none))
+  without = findings_of(seen)
+  for at, found in findings_of(story(seed)) {
+    expect found.outliers.filter(one => one.measure is :place(_))
+      == without[at].outliers.filter(one => one.measure is :place(_))
+    expect found.splits.filter(one => one.measure is :place(_))
+      == without[at].splits.filter(one => one.measure is :place(_))
+  }
+}
+
+test "a place that empties starts its count again, and isn't remembered meanwhile" {
+  var detector = Detector.new(rules), marks = ""
+  for place in ["a", "a", "a", "0", "a", "a", "b", "a", "a", "a"] {
+    found = detector.observe(waiting_in([place, "0", "0", "0", "0"]))
+    marks.add(if found.outliers.is_empty() { "." } else { "X" })
+    expect detector.histories.size == if place == "0" { 8 } else { 9 }
+  }
+
+  expect marks == "..X......X"
 }
 
 // True if worker 1 is flagged once these levels have lasted.

@@ -178,10 +178,6 @@ pub proof fn order_is_ignored(a: Detector, b: Detector, a_latest: Readings, b_la
     reordered_histories_match(a.history(measure), b.history(measure), a.seen, b.seen)
   }
 
-  prove every i in 0..a.histories.size { a.histories[i].says_the_same_as(b.histories[i]) } by {
-    prove a.history(a.histories[i].measure).says_the_same_as(b.history(a.histories[i].measure))
-  }
-
   prove a_latest == b_latest
 
   comparison.same_ids_sort_alike(a_latest.keys(), b_latest.keys())
@@ -189,8 +185,8 @@ pub proof fn order_is_ignored(a: Detector, b: Detector, a_latest: Readings, b_la
   young_are_counted_by_id(a_latest, a.rules)
   young_are_counted_by_id(b_latest, a.rules)
   count_same(workers, id => is_young(a_latest, id, a.rules), id => is_young(b_latest, id, a.rules))
-  gathering_matches(a, b, workers)
-  unevenness_matches(a, b)
+  gathering_matches(a, b, workers, measures_in(a_latest))
+  counters_match(a, b, workers)
 }
 
 // If all of a window's levels of a measurement move by the same amount, which may be another in
@@ -267,61 +263,76 @@ proof fn reordered_histories_match(a: History, b: History, a_seen: [Readings], b
   history.equal_histories_are_as_uneven(a, b)
 }
 
-proof fn gathering_matches(a: Detector, b: Detector, workers: [WorkerId]) {
-  require every i in 0..a.histories.size { a.histories[i].says_the_same_as(b.histories[i]) }
-
-  claim a.count_judged(workers) == b.count_judged(workers)
-  claim a.outliers_among(workers) == b.outliers_among(workers)
-  claim a.histories.filter_map(history => history.split())
-    == b.histories.filter_map(history => history.split())
-
-  lists_match(a.histories, b.histories, history => history.split())
-  prove every id in workers {
-    a.histories.any(history => history.has_judged(id))
-      == b.histories.any(history => history.has_judged(id))
+proof fn gathering_matches(a: Detector, b: Detector, workers: [WorkerId], measures: [Measure]) {
+  require every measure in measures {
+    a.histories.has(measure)
+      and b.histories.has(measure)
+      and a.histories[measure].says_the_same_as(b.histories[measure])
   }
 
-  count_same(
-    workers,
-    id => a.histories.any(history => history.has_judged(id)),
-    id => b.histories.any(history => history.has_judged(id)),
-  )
+  claim a.outliers_among(workers, measures) == b.outliers_among(workers, measures)
+  claim measures.filter_map(measure => a.histories[measure].split())
+    == measures.filter_map(measure => b.histories[measure].split())
+
+  lists_match(a, b, measures, history => history.split())
   prove every id in workers {
-    a.histories.filter_map(history => history.outlier(id))
-      == b.histories.filter_map(history => history.outlier(id))
+    measures.filter_map(measure => a.histories[measure].outlier(id))
+      == measures.filter_map(measure => b.histories[measure].outlier(id))
   } by {
-    lists_match(a.histories, b.histories, history => history.outlier(id))
+    lists_match(a, b, measures, history => history.outlier(id))
   }
 
   flat_map_same(
     workers,
-    id => a.histories.filter_map(history => history.outlier(id)),
+    id => measures.filter_map(measure => a.histories[measure].outlier(id)),
     workers,
-    id => b.histories.filter_map(history => history.outlier(id)),
+    id => measures.filter_map(measure => b.histories[measure].outlier(id)),
   )
 }
 
-proof fn unevenness_matches(a: Detector, b: Detector) {
-  require a.rules == b.rules, a.seen == b.seen
+proof fn counters_match(a: Detector, b: Detector, workers: [WorkerId]) {
+  require a.rules == b.rules,
+    every measure in counters {
+      a.histories[measure].says_the_same_as(b.histories[measure])
+        and a.histories[measure].is_as_uneven_as(b.histories[measure])
+    }
 
-  claim a.stretch() == b.stretch()
-  claim a.histories.filter_map(history => history.unevenness())
-    == b.histories.filter_map(history => history.unevenness())
+  claim a.count_judged(workers) == b.count_judged(workers) and a.stretch() == b.stretch()
+  claim counters.filter_map(measure => a.histories[measure].unevenness())
+    == counters.filter_map(measure => b.histories[measure].unevenness())
 
-  prove every i in 0..a.histories.size { a.histories[i].is_as_uneven_as(b.histories[i]) } by {
-    reordered_histories_match(a.histories[i], b.histories[i], a.seen, b.seen)
+  prove every id in workers {
+    counters.any(measure => a.histories[measure].has_judged(id))
+      == counters.any(measure => b.histories[measure].has_judged(id))
   }
 
-  lists_match(a.histories, b.histories, history => history.unevenness())
+  count_same(
+    workers,
+    id => counters.any(measure => a.histories[measure].has_judged(id)),
+    id => counters.any(measure => b.histories[measure].has_judged(id)),
+  )
+  lists_match(a, b, counters, history => history.unevenness())
   prove every ago: Int { a.was_too_uneven(ago) == b.was_too_uneven(ago) }
 }
 
-proof fn lists_match<T: Exact>(a: [History], b: [History], find: fn(History) -> T?) {
-  require a.size == b.size, every i in 0..a.size { identical(find(a[i]), find(b[i])) }
+proof fn lists_match<T: Exact>(
+  a: Detector,
+  b: Detector,
+  measures: [Measure],
+  find: fn(History) -> T?,
+) {
+  require every measure in measures {
+    a.histories.has(measure)
+      and b.histories.has(measure)
+      and identical(find(a.histories[measure]), find(b.histories[measure]))
+  }
 
-  claim identical(a.filter_map(find), b.filter_map(find))
+  claim identical(
+    measures.filter_map(measure => find(a.histories[measure])),
+    measures.filter_map(measure => find(b.histories[measure])),
+  )
 
-  if a.size > 0 { lists_match(a[..a.size - 1], b[..b.size - 1], find) }
+  if measures.size > 0 { lists_match(a, b, measures[..measures.size - 1], find) }
 }
 
 spec fn is_young(readings: Readings, id: WorkerId, rules: Rules) -> Bool {

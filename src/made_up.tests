@@ -1,14 +1,15 @@
 // Made-up workers for the tests.
 import ./comparison { Reading, Readings, Rules, WorkerId }
 import ./history { Camp, Outlier, Split }
-import ./measure { Counter, Measure }
+import ./measure { Measure, counters }
 import ./norm { Level }
 
 pub const rules = Rules { window: 1s, warm_up: 30s, min_peers: 4, persist: 3 }
 
 pub fn worker(pid: Int) -> WorkerId { WorkerId { pid, start_tick: 0 } }
 
-pub const measures = Counter.all.map(counter => Measure.counter(counter))
+// Every counter, and one place.
+pub const measures = counters + [Measure.place("pipe")]
 
 // Workers 1, 2, 3 and so on, all warmed up, with these levels of one measurement.
 pub fn group(levels: [Level], measure: Measure = :counter(:processor)) -> Readings {

@@ -18,6 +18,8 @@ pub table Counter | label: Str           | unit: Unit  | spreads: Spreads | nois
   preemptions     | "forced switches"    | :event_rate | 5                | 50
 }
 
+pub const counters = Counter.all.map(counter => Measure.counter(counter))
+
 // The counters come first, and then the places in byte order.
 pub fn in_order(measures: [Measure]) -> List<Measure> {
   measures.sorted_by(measure => match measure {

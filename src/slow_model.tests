@@ -204,10 +204,17 @@ fn stretch(are_uneven: [Bool], rules: Rules) -> Stretch {
   if latest.size == rules.persist and not latest.has(false) { :uneven } else { :mixed }
 }
 
+// Every place of the whole run is measured in every window, even before anybody is found there.
+fn places_of(windows: [Readings]) -> List<Measure> {
+  names = windows.flat_map(now => now.values().flat_map(reading => reading.places?.keys() else []))
+  Set.of(names).keys().sorted_by(name => copy name.bytes).map(name => Measure.place(name))
+}
+
 // What should be found after each of these windows.
 pub fn findings_of(windows: [Readings], rules: Rules) -> List<Findings> {
-  var views = Map.of(counters, measure => (measure, List<View>()))
-  var wholes = Map.of(counters, measure => (measure, List<View>()))
+  measures = counters + places_of(windows)
+  var views = Map.of(measures, measure => (measure, List<View>()))
+  var wholes = Map.of(measures, measure => (measure, List<View>()))
   var are_uneven = List<Bool>()
   windows.map(now => {
     uneven = unevenness(now, rules)
@@ -219,14 +226,14 @@ pub fn findings_of(windows: [Readings], rules: Rules) -> List<Findings> {
       workers: now.size,
       warming_up: now.count((_, reading) => reading.age < rules.warm_up),
       judged: workers.count(id => {
-        views.any((_, seen) => streak(seen, id, Position.all) >= rules.persist)
+        counters.any(measure => streak(views[measure], id, Position.all) >= rules.persist)
       }),
       outliers: workers.flat_map(id => {
-        counters.filter_map(
+        measures.filter_map(
           measure => flag(views[measure], wholes[measure], now, id, measure, rules)
         )
       }),
-      splits: counters.filter_map(measure => split(views[measure], workers, measure, rules)),
+      splits: measures.filter_map(measure => split(views[measure], workers, measure, rules)),
       uneven,
       stretch: stretch(are_uneven, rules),
     }
