@@ -92,7 +92,7 @@ fn watch(group: Group, options: Options, edit summary: Summary) {
       has_warned = true
     }
 
-    findings = detector.observe(readings_between(starts, ends))
+    findings = detector.observe(readings_between(starts, ends, Map()))
     names = Map.of_pairs(ends.map((id, end) => (id, end.stat.name)))
     summary.add(findings, names)
     announce(news.next(findings, names))

@@ -2,6 +2,7 @@
 import io
 import ./proc_text { Stat, Status, tick }
 import ./sample { Sample }
+import ./tally { Look }
 
 // A file in /proc that isn't in the form that Linux gives it.
 pub data Garbled { path: Text }
@@ -45,6 +46,16 @@ pub fn thread_status(pid: Int, thread: Int) -> Status? {
   folder: Path = "/proc/{pid}/task/{thread}"
   text = try unless_gone(folder, () => io.read("{folder}/status"))
   proc_text.parse_status(text) else fail Garbled { path: "{pid}/task/{thread}/status" }
+}
+
+// Looks at the process's main thread. This only fails if the task is canceled.
+pub fn look(pid: Int) -> Look {
+  text = io.read("/proc/{pid}/wchan") catch e {
+    if e.reason is :canceled { fail e }
+    return :unanswered
+  }
+
+  proc_text.parse_wait_channel(text)
 }
 
 // Returns none unless the process that started at `start_tick` is still running.

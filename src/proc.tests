@@ -67,6 +67,24 @@ test "a garbled uptime doesn't make every worker young" {
   expect uptime() fails Garbled { path: "uptime" }
 }
 
+test "a look is at the main thread" {
+  Fs.write_file("/proc/7/wchan", "do_wait")
+  Fs.write_file("/proc/7/task/8/wchan", "pipe_read")
+  expect look(7) == :waiting("do_wait")
+}
+
+test "a wait channel that can't be read is no answer, and no error" {
+  expect look(7) == :unanswered and look(9) == :unanswered
+  Fs.write_file("/proc/7/wchan", "do_wait")
+  Fs.read.answer_next(each(:failed(:denied), :failed(:other), :timed_out))
+  expect look(7) == :unanswered
+}
+
+test "a look that's canceled doesn't pass for one without an answer" {
+  Fs.read.answer_next(:canceled)
+  expect look(7) fails io.Error { reason: :canceled, .. }
+}
+
 // A /proc in which thread 8, and then all of process 7, ends after so many calls. On Linux a call
 // that is under way then may break with ESRCH, and later ones find nothing.
 type Ending { thread_calls: Int, process_calls: Int, breaks: Bool, calls: Int = 0 }

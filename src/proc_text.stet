@@ -1,6 +1,7 @@
 // Parses the files that Linux has in /proc. See proc(5). They're bytes and not text, since a
 // process can give itself any name.
 import ./norm { Level }
+import ./tally { Look }
 
 pub type Count = Int where it >= 0
 
@@ -72,6 +73,12 @@ pub fn parse_status(text: [u8]) -> Status? {
     waits: try labeled(text, "voluntary_ctxt_switches:"),
     preemptions: try labeled(text, "nonvoluntary_ctxt_switches:"),
   }
+}
+
+// From /proc/PID/wchan.
+pub fn parse_wait_channel(text: [u8]) -> Look {
+  name = text.trim().utf8_lossy()
+  if name == "" { :unanswered } else if name == "0" { :running } else { :waiting(name) }
 }
 
 // Returns the time since boot, from /proc/uptime.

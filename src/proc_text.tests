@@ -51,3 +51,8 @@ expect parse_uptime("407 1497\n") is none
 expect parse_stat("2128 (loader) S 2124") is none
 expect parse_io("rchar: -1\nread_bytes: 0\n") is none
 expect parse_io("rchar: 99999999999999999999\nread_bytes: 0\n") is none
+expect parse_wait_channel("do_wait") == :waiting("do_wait")
+expect parse_wait_channel("do_poll.constprop.0") == :waiting("do_poll.constprop.0")
+expect parse_wait_channel("0") == :running
+expect parse_wait_channel("0\n") == :running
+expect parse_wait_channel("") == :unanswered

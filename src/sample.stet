@@ -3,6 +3,7 @@ import ./comparison { Reading, Readings, WorkerId }
 import ./measure { Counter }
 import ./norm { Level }
 import ./proc_text { Count, Io, Stat, Status, tick }
+import ./tally { Tallies, Tally }
 
 // A worker's counters at one moment.
 pub data Sample {
@@ -62,9 +63,15 @@ fn level(counter: Counter, start: Sample, end: Sample) -> Level? {
   Level.of(try (try gain(counter, start, end)).mul_div(1_000_000, elapsed.micros(), :floor))
 }
 
+// To a user who may not see a worker, Linux says that it's running. Only its hidden reads show
+// that.
+fn places(start: Sample, end: Sample, tally: Tally) -> Map<Text, Level>? {
+  if start.io is none or end.io is none { none } else { tally.shares() }
+}
+
 // Returns a reading for each worker that is there at the end. One that came during the window has
 // no levels yet.
-pub fn readings_between(starts: Samples, ends: Samples) -> Readings {
+pub fn readings_between(starts: Samples, ends: Samples, tallies: Tallies) -> Readings {
   var readings = Map<WorkerId, Reading>()
   for id, end in ends {
     start = starts.get(id) else {
@@ -73,7 +80,11 @@ pub fn readings_between(starts: Samples, ends: Samples) -> Readings {
     }
 
     levels = Counter.all.filter_map(counter => (counter, try level(counter, start, end)))
-    readings[id] = Reading { age: start.age, levels: Map.of_pairs(levels) }
+    readings[id] = Reading {
+      age: start.age,
+      levels: Map.of_pairs(levels),
+      places: if tallies.get(id) is some(tally) { places(start, end, tally) } else { none },
+    }
   }
 
   readings

@@ -37,13 +37,33 @@ test "counters become rates, whatever the window's length, and memory is its lat
     (:waits, 20),
     (:preemptions, 3),
   ])
-  expect readings_between(start, end) == Map.of_pairs([(worker(1), Reading { age: 10s, levels })])
+  expect readings_between(start, end, Map())
+    == Map.of_pairs([(worker(1), Reading { age: 10s, levels })])
 }
 
 test "a worker that went during the window has no reading, and one that came has no levels" {
   start = Map.of_pairs([(worker(1), steady(10))])
-  expect readings_between(start, Map.of_pairs([(worker(2), steady(11))]))
+  expect readings_between(start, Map.of_pairs([(worker(2), steady(11))]), Map())
     == Map.of_pairs([(worker(2), Reading { age: 0s, levels: Map() })])
+}
+
+// The places of a worker that was found running at every look.
+fn places_between(start: Sample?, end: Sample) -> Map<Text, Level>? {
+  var starts = Map<WorkerId, Sample>(), tally = Tally.new()
+  if start is some(sample) { starts[worker(1)] = sample }
+  tally.add(:running)
+  ends = Map.of_pairs([(worker(1), end)])
+  readings_between(starts, ends, Map.of_pairs([(worker(1), tally)]))[worker(1)].places
+}
+
+test "a worker only has places if it was there, with its reads in sight, at both ends" {
+  expect places_between(steady(1), steady(2)) == Map<Text, Level>()
+  expect places_between(none, steady(2)) is none
+
+  // Its threads may be hidden as well.
+  hidden = Sample { ..steady(2), io: none, threads: each(steady(2).threads, Map()) }
+  expect places_between(hidden, steady(3)) is none
+  expect places_between(steady(1), hidden) is none
 }
 
 test "switches add up over threads that go on, end, begin or reuse an ID" {
