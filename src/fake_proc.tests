@@ -14,6 +14,7 @@ pub data Process {
   memory_kib: Int = 204_800,
   waits: Int = 0,
   preemptions: Int = 0,
+  wait_channel: Text = "0",
 }
 
 pub fn Process.stat(self) -> Text {
@@ -31,5 +32,6 @@ pub fn Process.files(self) -> List<(Text, Text)> {
     ("/proc/{@pid}/stat", @stat()),
     ("/proc/{@pid}/io", "rchar: {@read_bytes}\nread_bytes: {@disk_bytes}\n"),
     ("/proc/{@pid}/task/{@pid}/status", @status()),
+    ("/proc/{@pid}/wchan", @wait_channel),
   ]
 }

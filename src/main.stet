@@ -2,12 +2,12 @@
 import cli
 import io
 import sockets
-import tasks
 import time
 import unix
 import ./comparison { Rules, Several }
 import ./detector { Detector }
 import ./group { Group }
+import ./looks { LookCount }
 import ./measure { Window }
 import ./news { News }
 import ./sample { Samples, readings_between }
@@ -24,6 +24,7 @@ data Options {
   persist: Several = 5,    // flag a worker once it has differed for this many windows in a row
   min_peers: Several = 4,  // compare a worker only if it has this many peers
   warm_up: WarmUp = 30s,   // leave out workers younger than this
+  looks: LookCount = 20,   // see where each worker is waiting this many times in a window, or 0
 }
   where not pids.is_empty() or not parents.is_empty() or name is not none,
     "say which workers to watch, by their process IDs, --parent or --name"
@@ -82,17 +83,16 @@ fn watch(group: Group, options: Options, edit summary: Summary) {
   var detector = Detector.new(options.rules()), news = News.new(options.rules())
   var starts = group.sample(unix.Process.pid()), windows = 0, has_warned = false
 
-  // Each sleep is a whole window. Catching up after a pause would make short, noisy ones.
-  while options.windows != windows
-      and not group.has_ended()
-      and tasks.sleep(options.window) is :woke {
+  // Each wait is a whole window. Catching up after a pause would make short, noisy ones.
+  while options.windows != windows and not group.has_ended() {
+    tallies = looks.take_during(options.window, options.looks, starts.keys()) else break
     ends = group.sample(unix.Process.pid())
     if not has_warned and ends.any((_, end) => end.hides_reads()) {
       io.print_error(hidden_reads)
       has_warned = true
     }
 
-    findings = detector.observe(readings_between(starts, ends, Map()))
+    findings = detector.observe(readings_between(starts, ends, tallies))
     names = Map.of_pairs(ends.map((id, end) => (id, end.stat.name)))
     summary.add(findings, names)
     announce(news.next(findings, names))

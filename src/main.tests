@@ -482,6 +482,10 @@ test "a wrong command line is refused" with scenarios {
       "101 --windows 0",
       "101 --warm-up=-1s",
       "101 --window 9ms --windows 1",
+      "101 --looks 1 --windows 1",
+      "101 --looks 9 --windows 1",
+      "101 --looks 1001 --windows 1",
+      "101 --looks=-1 --windows 1",
     ] {
       refused = run_command(arguments)
       expect refused.exit_code == 2 and refused.stdout == "" and refused.stderr != ""

@@ -74,8 +74,7 @@ test "a look is at the main thread" {
 }
 
 test "a wait channel that can't be read is no answer, and no error" {
-  expect look(7) == :unanswered and look(9) == :unanswered
-  Fs.write_file("/proc/7/wchan", "do_wait")
+  expect look(7) == :running and look(9) == :unanswered
   Fs.read.answer_next(each(:failed(:denied), :failed(:other), :timed_out))
   expect look(7) == :unanswered
 }

@@ -1,0 +1,157 @@
+// These tests run the real main on a simulated machine, and move its workers between looks.
+import sim
+import tasks
+import server/scenarios { CommandResult, main_host, start_command, write_file }
+import ./fake_proc { Process }
+import ./main
+
+// Puts each look in the middle of its part of the window, well clear of the scene's changes.
+type Midway {}
+
+Midway is Random {
+  fn below(self, n: Int) -> Int { max(n / 2, 0) }
+
+  forward bytes
+}
+
+fn midway_main() -> u8 {
+  with Random = Midway {} { main.main() }
+}
+
+const pipe = "anon_pipe_read"
+const sleep = "hrtimer_nanosleep"
+
+data Run {
+  workers: Int,
+  options: Text = "",
+  windows: Int = 8,
+  looks: Int = 20,  // this and `window` are what the scene expects, and have to match the options
+  window: Duration = 2s,
+  denied: List<Text> = [],
+}
+
+// Each look finds workers 1, 2, 3 and so on as `at(pid, window, look)`. Windows count from 1.
+fn Run.play(self, at: fn(Int, Int, Int) -> Process) -> CommandResult {
+  var result = CommandResult {}
+  sim.set_max_delay(0ms)
+  scenarios.run(midway_main, autostart: false, files: [("/proc/uptime", "60.00 0.00\n")], () => {
+    var shown = Map<Text, Text>()
+    for pid in 1..=@workers { show(at(pid, 0, 0), edit shown) }
+    main_host().edit_disk(disk => { disk.denied = @denied })
+    tool = start_command("--name python3 --windows {@windows} {@options}")
+    start = Clock.monotonic()
+    for window in 1..=@windows {
+      for look in 0..@looks {
+        due = start + @window * (window - 1) + @window * (4 * look + 1) / (4 * @looks)
+        _ = tasks.sleep(due - Clock.monotonic())
+        main_host().edit_disk(disk => { disk.denied = [] })
+        for pid in 1..=@workers { show(at(pid, window, look), edit shown) }
+        main_host().edit_disk(disk => { disk.denied = @denied })
+      }
+    }
+
+    exit_code = tool.wait_for_exit(@window) else panic("the run should have ended")
+    stdout = tool.stdout().lines().map(line => "{line.cut_text("Z ").1 else line}\n").join("")
+    result = CommandResult { exit_code, stdout, stderr: tool.stderr() }
+  })
+
+  result
+}
+
+// Writes the process's files that have changed.
+fn show(process: Process, edit shown: Map<Text, Text>) {
+  for (path, text) in process.files() {
+    if shown.put(path, text) != text { write_file(path, text) }
+  }
+}
+
+// The exit code and the summary of a run that has no warning or error.
+fn Run.outcome(self, at: fn(Int, Int, Int) -> Process) -> (Int, Text) {
+  result = @play(at)
+  expect result.stderr == ""
+  (result.exit_code, result.stdout.cut_text("\n\n").1 else "")
+}
+
+fn found_in(place: Str, pid: Int) -> Process {
+  Process { pid, name: "python3", memory_kib: 100 << 10, wait_channel: place }
+}
+
+fn all_clear(workers: Int, windows: Int = 8) -> (Int, Text) {
+  (0, "After {windows} windows: nothing stood out among {workers} workers.\n")
+}
+
+fn flagged(pid: Int, how_long: Str, reasons: [Str], windows: Int = 8) -> (Int, Text) {
+  lines = reasons.map(reason => "  {reason}\n").join("")
+  heading = "After {windows} windows: the workers weren't all alike.\n"
+  (1, "{heading}worker {pid} (python3) was flagged in {how_long}:\n{lines}")
+}
+
+const out_of_pipe = "time waiting in anon_pipe_read 0.0%, below the median of 100.0%"
+const asleep = "time waiting in hrtimer_nanosleep 100.0%, above the median of 0.0%"
+
+fn one_stalled(pid: Int) -> Process {
+  found_in(if pid == 3 { sleep } else { pipe }, pid)
+}
+
+with scenarios
+
+test "a stalled loader is named by where it waits, during the run and in the summary" {
+  stdout = """
+    watching 12 workers
+    worker 3 (python3) is odd:
+      time waiting in anon_pipe_read 0.0%, below the median of 100.0%
+      time waiting in hrtimer_nanosleep 100.0%, above the median of 0.0%
+
+    After 8 windows: the workers weren't all alike.
+    worker 3 (python3) was flagged in 4 windows:
+      time waiting in anon_pipe_read 0.0%, below the median of 100.0%
+      time waiting in hrtimer_nanosleep 100.0%, above the median of 0.0%
+
+    """
+  expect Run { workers: 12 }.play((pid, _, _) => one_stalled(pid))
+    == CommandResult { exit_code: 1, stdout }
+}
+
+test "--looks 0 compares no places" {
+  expect Run { workers: 12, options: "--looks 0" }.outcome((pid, _, _) => one_stalled(pid))
+    == all_clear(12)
+}
+
+test "a counter's line comes before the places" {
+  expect Run { workers: 12 }.outcome((pid, _, _) => {
+    Process { ..one_stalled(pid), memory_kib: if pid == 3 { 900 << 10 } else { 100 << 10 } }
+  })
+    == flagged(3, "4 windows", [
+      "memory 900.0 MiB, above the median of 100.0 MiB",
+      out_of_pipe,
+      asleep,
+    ])
+}
+
+fn sixth_running(pid: Int) -> Process {
+  found_in(if pid == 6 { "0" } else { pipe }, pid)
+}
+
+test "a worker whose reads are hidden isn't taken to be running" {
+  expect Run { workers: 6, denied: ["/proc/6/io"] }.play((pid, _, _) => sixth_running(pid))
+    == CommandResult {
+      stdout: "watching 6 workers\n\n{all_clear(6).1}",
+      stderr: "odd-worker: can't see the reads of some workers, so those aren't compared. "
+        + "Run it as the workers' user, or as root.\n",
+    }
+
+  expect Run { workers: 6 }.outcome((pid, _, _) => sixth_running(pid))
+    == flagged(6, "4 windows", [out_of_pipe])
+}
+
+test "a hidden worker isn't a peer in any place" {
+  (options, (exit_code, summary)) =
+    each(("", all_clear(5)), ("--min-peers 3", flagged(3, "4 windows", [out_of_pipe, asleep])))
+  result = Run { workers: 5, options, denied: ["/proc/5/io"] }.play((pid, _, _) => if pid == 5 {
+    found_in("0", pid)
+  } else {
+    one_stalled(pid)
+  })
+
+  expect result.exit_code == exit_code and result.stdout.ends_with("\n\n{summary}")
+}
