@@ -14,6 +14,12 @@ done
 "$PROGRAM" --window 200ms --warm-up 0s --persist 3 --windows 8 $started > out || { cat out; exit 1; }
 grep -q 'nothing stood out among 500 workers' out || { cat out; exit 1; }
 
+# A signal cuts a window short, even while its looks are far behind and leave no time to rest.
+code=0
+timeout --preserve-status --kill-after 2 1 "$PROGRAM" --window 10ms --looks 1000 $started > out \
+  || code=$?
+[ "$code" = 3 ] && grep -q '^After 0 windows' out || { echo "exit code $code"; cat out; exit 1; }
+
 kill $started
 wait
 
