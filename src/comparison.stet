@@ -31,7 +31,19 @@ spec fn Reading.has(self, measure: Measure) -> Bool {
   }
 }
 
+pub spec fn Reading.was_found_in(self, place: Text) -> Bool {
+  @places is some(places) and places.has(place)
+}
+
 pub type Readings = Map<WorkerId, Reading>
+
+// True of every counter, and of a place that some worker was found in.
+pub spec fn is_in_play(measure: Measure, readings: Readings) -> Bool {
+  match measure {
+    :counter(_) => true
+    :place(name) => any _, reading in readings { reading.was_found_in(name) }
+  }
+}
 
 pub data Rules { window: Window, warm_up: Duration, min_peers: Several, persist: Several }
 

@@ -139,6 +139,25 @@ pub proof fn far_from_most_is_odd(
   }
 }
 
+// True if nobody is odd, and nobody is in a camp.
+pub spec fn Comparison.is_calm(self) -> Bool {
+  every id: WorkerId, view: View { @position(id, view) is none or @position(id, view) == :usual }
+}
+
+pub proof fn empty_place_is_calm(readings: Readings, measure: Measure, rules: Rules) {
+  spec window = Comparison.of(readings, measure, rules)
+
+  require not is_in_play(measure, readings)
+
+  claim window.is_calm()
+
+  prove every _, level in window.levels { level == 0 }
+  if window.norm is not none {
+    norm.equal_levels_are_usual(window.levels.values(), 0, measure.margin(rules.window), :camps)
+    norm.equal_levels_are_usual(window.levels.values(), 0, measure.margin(rules.window), :whole)
+  }
+}
+
 // True if the same workers take part, in any order, and each one's level has moved by `change`.
 pub spec fn is_shared_change(
   before: Readings,

@@ -2,8 +2,8 @@
 part detector_laws
 
 import ./comparison {
-  Comparison, Readings, Rules, WorkerId, differs_from_a_peer, is_far_from_peers, is_shared_change,
-  peer_group_size,
+  Comparison, Readings, Rules, WorkerId, differs_from_a_peer, is_far_from_peers, is_in_play,
+  is_shared_change, peer_group_size,
 }
 import ./history { History, Outlier, Split, Unevenness }
 import ./measure { Counter, Measure, counters }
@@ -45,21 +45,32 @@ pub type Detector {
   histories: Map<Measure, History>,
   seen: ProofOnly<List<Readings>> = proof_only([]),  // every window so far
 }
-  // Each measurement has a history, which holds its comparisons of the latest windows.
-  claim every counter: Counter { @histories.has(:counter(counter)) }
+  // Each counter has a history, and so has each place that somebody was in during the last window.
+  claim every measure: Measure {
+    @histories.has(measure)
+      == (measure is :counter(_) or @seen.size > 0 and is_in_play(measure, @seen[@seen.size - 1]))
+  }
+
   claim every measure, history in @histories {
     history.measure == measure and history.rules == @rules and is_up_to_date(history, @seen)
   }
 
+// True if it holds its comparisons of the latest windows, as far back as it has been in play.
 spec fn is_up_to_date(history: History, seen: [Readings]) -> Bool {
-  history.recent.size == min(seen.size, history.rules.persist)
+  first = seen.size - history.recent.size
+  first >= 0
+    and (history.recent.size == history.rules.persist
+      or first == 0
+      or not is_in_play(history.measure, seen[first - 1]))
     and every at, window in history.recent {
-      readings = seen[seen.size - history.recent.size + at]
-      identical(window, Comparison.of(readings, history.measure, history.rules))
+      is_in_play(history.measure, seen[first + at])
+        and identical(window, Comparison.of(seen[first + at], history.measure, history.rules))
     }
 }
 
 spec fn Detector.history(self, measure: Measure) -> History {
+  claim result.measure == measure and result.rules == @rules and is_up_to_date(result, @seen)
+
   @histories.get(measure) else History.new(measure, @rules)
 }
 
@@ -69,14 +80,29 @@ pub fn Detector.new(rules: Rules) -> Detector {
   Detector { rules, histories: Map.of(counters, measure => (measure, History.new(measure, rules))) }
 }
 
-// The counters, and then each place that some worker was found in.
-fn measures_in(readings: Readings) -> List<Measure> {
+// Each place that some worker was found in, in byte order.
+fn places_in(readings: Readings) -> List<Text> {
+  claim every name: Text { result.has(name) == is_in_play(:place(name), readings) }
+  claim every i in 1..result.size { result[i - 1] < result[i] }
+
   var names = Set<Text>()
   for _, reading in readings {
+    invariant every name: Text {
+      names.has(name) == any id, done in readings { not _rest.has(id) and done.was_found_in(name) }
+    }
+
     if reading.places is some(places) { names.extend(places.keys()) }
   }
 
-  counters + names.keys().sorted().map(name => Measure.place(name))
+  names.keys().sorted()
+}
+
+fn measures_in(readings: Readings) -> List<Measure> {
+  claim every measure: Measure { result.has(measure) == is_in_play(measure, readings) }
+  claim result.all_distinct(measure => measure)
+  claim result == counters + places_in(readings).map(name => Measure.place(name))
+
+  counters + places_in(readings).map(name => Measure.place(name))
 }
 
 pub fn Detector.observe(edit self, readings: Readings) -> Findings {
@@ -87,8 +113,28 @@ pub fn Detector.observe(edit self, readings: Readings) -> Findings {
   // split by it. So a place's history only has to go back to the last such window.
   measures = measures_in(readings)
   @histories.retain((measure, _) => measures.has(measure))
-  for measure in measures {
-    @histories.get_or_insert(measure, History.new(measure, @rules)).add(readings)
+  for at, measure in measures {
+    invariant @rules == old @rules and identical(@seen, old @seen)
+    invariant every other: Measure {
+      @histories.has(other)
+        == (measures[..at].has(other) or measures.has(other) and (old @histories).has(other))
+    }
+
+    invariant every other, history in @histories {
+      history.measure == other
+        and history.rules == @rules
+        and if measures[..at].has(other) {
+          is_up_to_date(history, @seen + [readings])
+        } else {
+          is_up_to_date(history, @seen)
+        }
+    }
+
+    edit history = @histories.get_or_insert(measure, History.new(measure, @rules))
+    prove not measures[..at].has(measure)
+    prove is_up_to_date(history, @seen) and is_in_play(measure, readings)
+    history.add(readings)
+    prove is_up_to_date(history, @seen + [readings])
   }
 
   @seen = proof_only(@seen + [readings])
@@ -118,6 +164,8 @@ fn Detector.findings(self, latest: Readings) -> Findings {
 
   workers = latest.keys().sorted()
   measures = measures_in(latest)
+  prove every measure: Measure { measures.has(measure) == @histories.has(measure) }
+  prove every measure: Measure { measures.has(measure) or @history(measure).recent.size == 0 }
   prove every worker: WorkerId, measure: Measure {
     if @history(measure).was_compared(worker) { workers.has(worker) }
   } by {
@@ -127,7 +175,30 @@ fn Detector.findings(self, latest: Readings) -> Findings {
   // A worker that has been odd all along was compared all along, so it's among those looked at.
   prove every worker: WorkerId, measure: Measure, position: Position {
     if @history(measure).flags(worker, position) {
-      workers.has(worker) and @history(measure).outlier(worker)?.position == position
+      workers.has(worker)
+        and measures.has(measure)
+        and @history(measure).outlier(worker)?.position == position
+    }
+  }
+
+  outliers = @outliers_among(workers, measures)
+  prove every worker: WorkerId, measure: Measure, position: Position {
+    if @history(measure).flags(worker, position) {
+      @history(measure).outlier(worker) is some(found)
+        and outliers.has(found)
+        and found.worker == worker
+        and found.measure == measure
+        and found.position == position
+    }
+  }
+
+  splits = @splits_by(measures)
+  prove every measure: Measure {
+    if @history(measure).has_lasting_split() {
+      measures.has(measure)
+        and @history(measure).split() is some(found)
+        and splits.has(found)
+        and found.measure == measure
     }
   }
 
@@ -135,11 +206,15 @@ fn Detector.findings(self, latest: Readings) -> Findings {
     workers: workers.size,
     warming_up: latest.count((_, reading) => not reading.is_warm(@rules)),
     judged: @count_judged(workers),
-    outliers: @outliers_among(workers, measures),
-    splits: measures.filter_map(measure => @histories[measure].split()),
-    uneven: counters.filter_map(measure => @histories[measure].unevenness()),
+    outliers,
+    splits,
+    uneven: @unevenness(),
     stretch: @stretch(),
   }
+}
+
+fn Detector.unevenness(self) -> List<Unevenness> {
+  counters.filter_map(measure => @histories[measure].unevenness())
 }
 
 fn Detector.was_too_uneven(self, ago: Int) -> Bool {
@@ -149,6 +224,12 @@ fn Detector.was_too_uneven(self, ago: Int) -> Bool {
 fn Detector.stretch(self) -> Stretch {
   claim (result == :even) == every ago in 0..@rules.persist { not @was_too_uneven(ago) }
   claim (result == :uneven) == every ago in 0..@rules.persist { @was_too_uneven(ago) }
+
+  prove every counter: Counter {
+    @histories[:counter(counter)].recent.size == min(@seen.size, @rules.persist)
+  }
+
+  prove not @was_too_uneven(min(@seen.size, @rules.persist))
 
   var uneven = 0
   for ago in 0..@histories[counters[0]].recent.size {
@@ -167,10 +248,30 @@ fn Detector.count_judged(self, workers: [WorkerId]) -> Size {
     any counter: Counter { @history(:counter(counter)).was_compared(worker) }
   }
 
-  workers.count(id => counters.any(measure => @histories[measure].has_judged(id)))
+  workers.count(id => @has_judged(id))
+}
+
+fn Detector.has_judged(self, worker: WorkerId) -> Bool {
+  claim result == any counter: Counter { @history(:counter(counter)).was_compared(worker) }
+
+  counters.any(measure => @histories[measure].has_judged(worker))
+}
+
+fn Detector.splits_by(self, measures: [Measure]) -> List<Split> {
+  proved require every measure in measures { @histories.has(measure) }
+
+  claim every found in result { @history(found.measure).split() == found }
+  claim every measure in measures {
+    if @history(measure).split() is some(found) { result.has(found) }
+  }
+
+  measures.filter_map(measure => @histories[measure].split())
 }
 
 fn Detector.outliers_among(self, workers: [WorkerId], measures: [Measure]) -> List<Outlier> {
+  proved require every measure in measures { @histories.has(measure) }
+
+  claim result == workers.flat_map(id => @outliers_of(id, measures))
   claim every found in result { @history(found.measure).outlier(found.worker) == found }
   claim every worker in workers {
     every measure in measures {
@@ -178,5 +279,11 @@ fn Detector.outliers_among(self, workers: [WorkerId], measures: [Measure]) -> Li
     }
   }
 
-  workers.flat_map(id => measures.filter_map(measure => @histories[measure].outlier(id)))
+  workers.flat_map(id => @outliers_of(id, measures))
+}
+
+fn Detector.outliers_of(self, worker: WorkerId, measures: [Measure]) -> List<Outlier> {
+  proved require every measure in measures { @histories.has(measure) }
+
+  measures.filter_map(measure => @histories[measure].outlier(worker))
 }

@@ -33,6 +33,21 @@ pub proof fn blame_is_fair(detector: Detector, latest: Readings, found: Outlier,
   )
 }
 
+// The harm: forgetting a place that was empty for a window loses a finding. No flag or split can
+// reach back over a calm window.
+pub proof fn only_a_calm_window_cuts_a_history_short(detector: Detector, measure: Measure) {
+  spec kept = detector.history(measure).recent.size
+  spec seen = detector.seen
+
+  claim kept == min(seen.size, detector.rules.persist)
+    or (kept < seen.size
+      and Comparison.of(seen[seen.size - kept - 1], measure, detector.rules).is_calm())
+
+  if kept != min(seen.size, detector.rules.persist) {
+    comparison.empty_place_is_calm(seen[seen.size - kept - 1], measure, detector.rules)
+  }
+}
+
 // The opposite harm: a worker stays far from all of its peers, and nothing is said.
 pub proof fn far_worker_is_flagged(
   detector: Detector,
@@ -53,6 +68,13 @@ pub proof fn far_worker_is_flagged(
   claim detector.findings(latest).flags(worker, measure, side)
 
   spec history = detector.history(measure)
+  only_a_calm_window_cuts_a_history_short(detector, measure)
+  if history.recent.size < rules.persist {
+    spec before = detector.seen[detector.seen.size - history.recent.size - 1]
+    comparison.far_worker_is_odd(before, worker, measure, rules, side, :whole)
+  }
+
+  prove history.recent.size == rules.persist
   prove every at in 0..rules.persist {
     history.recent[at].position(worker, history.view_of(worker)) == side and side.is_odd
   } by {
@@ -83,12 +105,21 @@ pub proof fn worker_far_from_most_is_flagged(
   claim detector.findings(latest).flags(worker, measure, side)
     or any window in recent { history.has_lasting_camp(window, recent) }
 
+  only_a_calm_window_cuts_a_history_short(detector, measure)
+  if recent.size < rules.persist {
+    spec before = detector.seen[detector.seen.size - recent.size - 1]
+    comparison.far_from_most_is_odd(before, worker, measure, rules, side)
+  }
+
+  prove recent.size == rules.persist
   prove every at in 0..rules.persist {
     recent[at].position(worker, :whole) == side and side.is_odd
   } by {
     spec readings = detector.seen[detector.seen.size - rules.persist + at]
     comparison.far_from_most_is_odd(readings, worker, measure, rules, side)
   }
+
+  history.whole_view_counts_unless_a_camp_lasts(detector.history(measure), worker, side)
 }
 
 // The harm: an all-clear rests on windows in which a dead worker would have passed for normal.
@@ -174,11 +205,16 @@ pub proof fn order_is_ignored(a: Detector, b: Detector, a_latest: Readings, b_la
 
   claim a.findings(a_latest) == b.findings(b_latest)
 
-  prove every measure: Measure { a.history(measure).says_the_same_as(b.history(measure)) } by {
+  prove every measure: Measure {
+    a.history(measure).says_the_same_as(b.history(measure))
+      and a.history(measure).is_as_uneven_as(b.history(measure))
+  } by {
     reordered_histories_match(a.history(measure), b.history(measure), a.seen, b.seen)
   }
 
   prove a_latest == b_latest
+
+  same_measures_in(a_latest, b_latest)
 
   comparison.same_ids_sort_alike(a_latest.keys(), b_latest.keys())
   spec workers = a_latest.keys().sorted()
@@ -221,8 +257,14 @@ pub proof fn shared_change_is_ignored(
     }
   }
 
-  shifted_histories_agree(a.history(measure), b.history(measure), a.seen, b.seen, changes)
-  history.agreeing_histories_find_the_same(a.history(measure), b.history(measure))
+  spec was = a.history(measure)
+  spec now = b.history(measure)
+  shifted_histories_agree(was, now, a.seen, b.seen, changes)
+  if was.recent.size == now.recent.size {
+    history.agreeing_histories_find_the_same(was, now)
+  } else {
+    prove was.finds_nothing() and now.finds_nothing()
+  }
 }
 
 proof fn shifted_histories_agree(
@@ -238,11 +280,28 @@ proof fn shifted_histories_agree(
     is_shared_change(a_seen[at], b_seen[at], change, a.measure, a.rules)
   }
 
-  claim a.agrees_with(b)
+  claim if a.recent.size == b.recent.size {
+    a.agrees_with(b)
+  } else {
+    a.finds_nothing() and b.finds_nothing()
+  }
 
-  prove every i in 0..a.recent.size { a.recent[i].agrees_with(b.recent[i]) } by {
-    spec at = a_seen.size - a.recent.size + i
+  if a.recent.size == b.recent.size {
+    prove every i in 0..a.recent.size { a.recent[i].agrees_with(b.recent[i]) } by {
+      spec at = a_seen.size - a.recent.size + i
+      comparison.shared_change_moves_nobody(a_seen[at], b_seen[at], changes[at], a.measure, a.rules)
+    }
+  } else {
+    // The change took everybody into a place, or out of it. That window is calm either way.
+    spec at = a_seen.size - min(a.recent.size, b.recent.size) - 1
     comparison.shared_change_moves_nobody(a_seen[at], b_seen[at], changes[at], a.measure, a.rules)
+    if a.recent.size < b.recent.size {
+      comparison.empty_place_is_calm(a_seen[at], a.measure, a.rules)
+      history.calm_window_ends_every_finding(b, b.recent.size - a.recent.size - 1)
+    } else {
+      comparison.empty_place_is_calm(b_seen[at], a.measure, a.rules)
+      history.calm_window_ends_every_finding(a, a.recent.size - b.recent.size - 1)
+    }
   }
 }
 
@@ -252,6 +311,12 @@ proof fn reordered_histories_match(a: History, b: History, a_seen: [Readings], b
 
   claim a.says_the_same_as(b) and a.is_as_uneven_as(b)
 
+  if a.recent.size != b.recent.size {
+    spec at = a_seen.size - min(a.recent.size, b.recent.size) - 1
+    same_are_in_play(a_seen[at], b_seen[at], a.measure)
+  }
+
+  prove a.recent.size == b.recent.size
   prove every i in 0..a.recent.size {
     a.recent[i].agrees_with(b.recent[i]) and a.recent[i] == b.recent[i]
   } by {
@@ -271,22 +336,18 @@ proof fn gathering_matches(a: Detector, b: Detector, workers: [WorkerId], measur
   }
 
   claim a.outliers_among(workers, measures) == b.outliers_among(workers, measures)
-  claim measures.filter_map(measure => a.histories[measure].split())
-    == measures.filter_map(measure => b.histories[measure].split())
+  claim a.splits_by(measures) == b.splits_by(measures)
 
   lists_match(a, b, measures, history => history.split())
-  prove every id in workers {
-    measures.filter_map(measure => a.histories[measure].outlier(id))
-      == measures.filter_map(measure => b.histories[measure].outlier(id))
-  } by {
+  prove every id in workers { a.outliers_of(id, measures) == b.outliers_of(id, measures) } by {
     lists_match(a, b, measures, history => history.outlier(id))
   }
 
   flat_map_same(
     workers,
-    id => measures.filter_map(measure => a.histories[measure].outlier(id)),
+    id => a.outliers_of(id, measures),
     workers,
-    id => measures.filter_map(measure => b.histories[measure].outlier(id)),
+    id => b.outliers_of(id, measures),
   )
 }
 
@@ -298,19 +359,11 @@ proof fn counters_match(a: Detector, b: Detector, workers: [WorkerId]) {
     }
 
   claim a.count_judged(workers) == b.count_judged(workers) and a.stretch() == b.stretch()
-  claim counters.filter_map(measure => a.histories[measure].unevenness())
-    == counters.filter_map(measure => b.histories[measure].unevenness())
+  claim a.unevenness() == b.unevenness()
 
-  prove every id in workers {
-    counters.any(measure => a.histories[measure].has_judged(id))
-      == counters.any(measure => b.histories[measure].has_judged(id))
-  }
+  prove every id in workers { a.has_judged(id) == b.has_judged(id) }
 
-  count_same(
-    workers,
-    id => counters.any(measure => a.histories[measure].has_judged(id)),
-    id => counters.any(measure => b.histories[measure].has_judged(id)),
-  )
+  count_same(workers, id => a.has_judged(id), id => b.has_judged(id))
   lists_match(a, b, counters, history => history.unevenness())
   prove every ago: Int { a.was_too_uneven(ago) == b.was_too_uneven(ago) }
 }
@@ -333,6 +386,34 @@ proof fn lists_match<T: Exact>(
   )
 
   if measures.size > 0 { lists_match(a, b, measures[..measures.size - 1], find) }
+}
+
+proof fn same_are_in_play(a: Readings, b: Readings, measure: Measure) {
+  require a == b
+
+  claim is_in_play(measure, a) == is_in_play(measure, b)
+
+  if measure is :place(name) {
+    prove every id, reading in a {
+      b.has(id) and b[id].was_found_in(name) == reading.was_found_in(name)
+    }
+
+    prove every id, reading in b {
+      a.has(id) and a[id].was_found_in(name) == reading.was_found_in(name)
+    }
+  }
+}
+
+proof fn same_measures_in(a: Readings, b: Readings) {
+  require a == b
+
+  claim measures_in(a) == measures_in(b)
+
+  prove every name: Text { places_in(a).has(name) == places_in(b).has(name) } by {
+    same_are_in_play(a, b, :place(name))
+  }
+
+  same_members_sorted(places_in(a), places_in(b), (x, y) => x < y)
 }
 
 spec fn is_young(readings: Readings, id: WorkerId, rules: Rules) -> Bool {

@@ -72,3 +72,33 @@ pub proof fn equal_histories_are_as_uneven(a: History, b: History) {
   prove every ago: Int { a.was_too_uneven(ago) == b.was_too_uneven(ago) }
   prove a.unevenness() == b.unevenness()
 }
+
+pub spec fn History.finds_nothing(self) -> Bool {
+  not @has_lasting_split()
+    and every worker: WorkerId, position: Position { not @flags(worker, position) }
+}
+
+pub proof fn calm_window_ends_every_finding(history: History, at: Int) {
+  require 0 <= at < history.recent.size, history.recent[at].is_calm()
+
+  claim history.finds_nothing()
+
+  prove every worker: WorkerId {
+    not has_kept_to(worker, [:low_camp, :below], history.recent)
+      and not has_kept_to(worker, [:high_camp, :above], history.recent)
+  } by {
+    prove history.recent[at].position(worker) is none
+      or history.recent[at].position(worker) == :usual
+  }
+}
+
+pub proof fn whole_view_counts_unless_a_camp_lasts(
+  history: History,
+  worker: WorkerId,
+  side: Position,
+) {
+  require side.is_odd, history.has_been(worker, side, :whole)
+
+  claim history.flags(worker, side)
+    or any window in history.recent { has_lasting_camp(window, history.recent) }
+}

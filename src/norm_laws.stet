@@ -251,3 +251,13 @@ proof fn middle_is_inside(sorted: [Level], span: Span, at: Int) {
   // If it were outside the span, so would be its neighbor on that side, which makes two.
   prove span.has(sorted[at]) or not span.has(sorted[at - 1]) or not span.has(sorted[at + 1])
 }
+
+// A group whose levels are all the same has no camps, and nobody in it is odd.
+pub proof fn equal_levels_are_usual(levels: [Level], level: Level, margin: Margin, view: View) {
+  require levels.size > 0, every other in levels { other == level }
+
+  claim Norm.of(levels, margin, view).position(level) == :usual
+
+  prove every other in levels.sorted() { other == level }
+  prove split_norm(levels.sorted(), margin) is none
+}
