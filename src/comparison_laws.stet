@@ -232,25 +232,47 @@ proof fn same_positions_agree(a: Comparison, b: Comparison) {
   )
 }
 
-pub proof fn order_moves_nobody(
+// True if this measurement can't tell the two windows apart.
+pub spec fn are_same_by(measure: Measure, a: Readings, b: Readings, rules: Rules) -> Bool {
+  is_in_play(measure, a) == is_in_play(measure, b) and every id: WorkerId {
+    level_that_counts(a, id, measure, rules) == level_that_counts(b, id, measure, rules)
+  }
+}
+
+pub proof fn same_levels_move_nobody(
   readings: Readings,
-  reordered: Readings,
+  other: Readings,
   measure: Measure,
   rules: Rules,
 ) {
   spec a = Comparison.of(readings, measure, rules)
-  spec b = Comparison.of(reordered, measure, rules)
+  spec b = Comparison.of(other, measure, rules)
 
-  require readings == reordered
+  require are_same_by(measure, readings, other, rules)
 
   claim a.agrees_with(b) and a == b
 
-  prove every id: WorkerId {
-    level_that_counts(readings, id, measure, rules)
-      == level_that_counts(reordered, id, measure, rules)
+  shared_change_moves_nobody(readings, other, 0, measure, rules)
+}
+
+pub proof fn order_changes_no_level(a: Readings, b: Readings, measure: Measure, rules: Rules) {
+  require a == b
+
+  claim are_same_by(measure, a, b, rules)
+
+  if measure is :place(name) {
+    prove every id, reading in a {
+      b.has(id) and b[id].was_found_in(name) == reading.was_found_in(name)
+    }
+
+    prove every id, reading in b {
+      a.has(id) and a[id].was_found_in(name) == reading.was_found_in(name)
+    }
   }
 
-  shared_change_moves_nobody(readings, reordered, 0, measure, rules)
+  prove every id: WorkerId {
+    level_that_counts(a, id, measure, rules) == level_that_counts(b, id, measure, rules)
+  }
 }
 
 pub proof fn same_ids_sort_alike(a: [WorkerId], b: [WorkerId]) {

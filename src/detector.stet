@@ -2,8 +2,8 @@
 part detector_laws
 
 import ./comparison {
-  Comparison, Readings, Rules, WorkerId, differs_from_a_peer, is_far_from_peers, is_in_play,
-  is_shared_change, peer_group_size,
+  Comparison, Readings, Rules, WorkerId, are_same_by, differs_from_a_peer, is_far_from_peers,
+  is_in_play, is_shared_change, peer_group_size,
 }
 import ./history { History, Outlier, Split, Unevenness }
 import ./measure { Counter, Measure, counters }
@@ -97,10 +97,10 @@ fn places_in(readings: Readings) -> List<Text> {
   names.keys().sorted()
 }
 
+// The counters, and then those places.
 fn measures_in(readings: Readings) -> List<Measure> {
   claim every measure: Measure { result.has(measure) == is_in_play(measure, readings) }
-  claim result.all_distinct(measure => measure)
-  claim result == counters + places_in(readings).map(name => Measure.place(name))
+  claim result.strictly_sorted((a, b) => a.comes_before(b))
 
   counters + places_in(readings).map(name => Measure.place(name))
 }
@@ -157,6 +157,13 @@ fn Detector.findings(self, latest: Readings) -> Findings {
   claim every found in result.outliers { @history(found.measure).outlier(found.worker) == found }
 
   claim every found in result.splits { @history(found.measure).split() == found }
+  claim every measure: Measure {
+    (if @history(measure).split() is some(found) { result.splits.has(found) })
+      and every worker: WorkerId {
+        if @history(measure).outlier(worker) is some(found) { result.outliers.has(found) }
+      }
+  }
+
   claim (result.judged > 0)
     == any worker: WorkerId, counter: Counter { @history(:counter(counter)).was_compared(worker) }
 

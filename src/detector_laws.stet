@@ -209,12 +209,16 @@ pub proof fn order_is_ignored(a: Detector, b: Detector, a_latest: Readings, b_la
     a.history(measure).says_the_same_as(b.history(measure))
       and a.history(measure).is_as_uneven_as(b.history(measure))
   } by {
-    reordered_histories_match(a.history(measure), b.history(measure), a.seen, b.seen)
+    prove every at in 0..a.seen.size { are_same_by(measure, a.seen[at], b.seen[at], a.rules) } by {
+      comparison.order_changes_no_level(a.seen[at], b.seen[at], measure, a.rules)
+    }
+
+    histories_match(a, b, measure)
   }
 
   prove a_latest == b_latest
 
-  same_measures_in(a_latest, b_latest)
+  same_measures_in(a_latest, b_latest, a.rules)
 
   comparison.same_ids_sort_alike(a_latest.keys(), b_latest.keys())
   spec workers = a_latest.keys().sorted()
@@ -267,6 +271,79 @@ pub proof fn shared_change_is_ignored(
   }
 }
 
+// The harm: a worker that the user may not see passes for one that's always running, and is blamed
+// for that or sways the others.
+pub proof fn hidden_worker_is_in_no_place(
+  detector: Detector,
+  latest: Readings,
+  worker: WorkerId,
+  place: Text,
+  ago: Int,
+) {
+  spec findings = detector.findings(latest)
+  spec then = detector.seen[detector.seen.size - 1 - ago]
+
+  require detector.has_just_seen(latest), 0 <= ago < min(detector.rules.persist, detector.seen.size)
+  require then.get(worker) is some(reading) and reading.places is none
+
+  claim every found in findings.outliers {
+    found.worker != worker or found.measure != :place(place)
+  }
+
+  // Only these levels are counted as peers, or have a say in the norm.
+  claim not Comparison.of(then, :place(place), detector.rules).levels.has(worker)
+
+  prove not detector.history(:place(place)).was_compared(worker)
+}
+
+// Whatever places the workers are in, and even if there are no looks, the counters find the same
+// outliers and splits, judge as many workers, and call the same windows too uneven.
+pub proof fn places_change_no_other_finding(
+  a: Detector,
+  b: Detector,
+  a_latest: Readings,
+  b_latest: Readings,
+  counter: Counter,
+) {
+  spec one = a.findings(a_latest)
+  spec other = b.findings(b_latest)
+
+  require a.has_just_seen(a_latest), b.has_just_seen(b_latest)
+  require a.rules == b.rules, a.seen.size == b.seen.size
+  require every at in 0..a.seen.size { differ_only_in_places(a.seen[at], b.seen[at]) }
+
+  claim every found in one.outliers {
+    found.measure != :counter(counter) or other.outliers.has(found)
+  }
+
+  claim every found in one.splits {
+    found.measure != :counter(counter) or other.splits.has(found)
+  }
+
+  claim one.judged == other.judged and one.uneven == other.uneven and one.stretch == other.stretch
+
+  prove every measure in counters {
+    a.history(measure).says_the_same_as(b.history(measure))
+      and a.history(measure).is_as_uneven_as(b.history(measure))
+  } by {
+    prove every at in 0..a.seen.size { are_same_by(measure, a.seen[at], b.seen[at], a.rules) }
+    histories_match(a, b, measure)
+  }
+
+  prove a.history(:counter(counter)).says_the_same_as(b.history(:counter(counter)))
+  prove differ_only_in_places(a_latest, b_latest)
+  prove every id: WorkerId { a_latest.has(id) == b_latest.has(id) }
+  comparison.same_ids_sort_alike(a_latest.keys(), b_latest.keys())
+  counters_match(a, b, a_latest.keys().sorted())
+}
+
+spec fn differ_only_in_places(a: Readings, b: Readings) -> Bool {
+  every id: WorkerId {
+    a.has(id) == b.has(id)
+      and if a.has(id) { a[id].age == b[id].age and a[id].levels == b[id].levels }
+  }
+}
+
 proof fn shifted_histories_agree(
   a: History,
   b: History,
@@ -305,27 +382,30 @@ proof fn shifted_histories_agree(
   }
 }
 
-proof fn reordered_histories_match(a: History, b: History, a_seen: [Readings], b_seen: [Readings]) {
-  require a.measure == b.measure, a.rules == b.rules, a_seen == b_seen
-  require is_up_to_date(a, a_seen), is_up_to_date(b, b_seen)
+proof fn histories_match(a: Detector, b: Detector, measure: Measure) {
+  spec x = a.history(measure)
+  spec y = b.history(measure)
 
-  claim a.says_the_same_as(b) and a.is_as_uneven_as(b)
+  require a.rules == b.rules, a.seen.size == b.seen.size
+  require every at in 0..a.seen.size { are_same_by(measure, a.seen[at], b.seen[at], a.rules) }
 
-  if a.recent.size != b.recent.size {
-    spec at = a_seen.size - min(a.recent.size, b.recent.size) - 1
-    same_are_in_play(a_seen[at], b_seen[at], a.measure)
+  claim x.says_the_same_as(y) and x.is_as_uneven_as(y)
+
+  if x.recent.size != y.recent.size {
+    spec at = a.seen.size - min(x.recent.size, y.recent.size) - 1
+    prove is_in_play(measure, a.seen[at]) == is_in_play(measure, b.seen[at])
   }
 
-  prove a.recent.size == b.recent.size
-  prove every i in 0..a.recent.size {
-    a.recent[i].agrees_with(b.recent[i]) and a.recent[i] == b.recent[i]
+  prove x.recent.size == y.recent.size
+  prove every i in 0..x.recent.size {
+    x.recent[i].agrees_with(y.recent[i]) and x.recent[i] == y.recent[i]
   } by {
-    spec at = a_seen.size - a.recent.size + i
-    comparison.order_moves_nobody(a_seen[at], b_seen[at], a.measure, a.rules)
+    spec at = a.seen.size - x.recent.size + i
+    comparison.same_levels_move_nobody(a.seen[at], b.seen[at], measure, a.rules)
   }
 
-  history.equal_histories_say_the_same(a, b)
-  history.equal_histories_are_as_uneven(a, b)
+  history.equal_histories_say_the_same(x, y)
+  history.equal_histories_are_as_uneven(x, y)
 }
 
 proof fn gathering_matches(a: Detector, b: Detector, workers: [WorkerId], measures: [Measure]) {
@@ -388,32 +468,16 @@ proof fn lists_match<T: Exact>(
   if measures.size > 0 { lists_match(a, b, measures[..measures.size - 1], find) }
 }
 
-proof fn same_are_in_play(a: Readings, b: Readings, measure: Measure) {
-  require a == b
-
-  claim is_in_play(measure, a) == is_in_play(measure, b)
-
-  if measure is :place(name) {
-    prove every id, reading in a {
-      b.has(id) and b[id].was_found_in(name) == reading.was_found_in(name)
-    }
-
-    prove every id, reading in b {
-      a.has(id) and a[id].was_found_in(name) == reading.was_found_in(name)
-    }
-  }
-}
-
-proof fn same_measures_in(a: Readings, b: Readings) {
+proof fn same_measures_in(a: Readings, b: Readings, rules: Rules) {
   require a == b
 
   claim measures_in(a) == measures_in(b)
 
-  prove every name: Text { places_in(a).has(name) == places_in(b).has(name) } by {
-    same_are_in_play(a, b, :place(name))
+  prove every measure: Measure { measures_in(a).has(measure) == measures_in(b).has(measure) } by {
+    comparison.order_changes_no_level(a, b, measure, rules)
   }
 
-  same_members_sorted(places_in(a), places_in(b), (x, y) => x < y)
+  same_members_sorted(measures_in(a), measures_in(b), (x, y) => x.comes_before(y))
 }
 
 spec fn is_young(readings: Readings, id: WorkerId, rules: Rules) -> Bool {

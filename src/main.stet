@@ -61,6 +61,10 @@ fn watch(group: Group, options: Options, edit summary: Summary) {
       and rules.persist == options.persist
   }
 
+  claim before looks.take_during(window, count, _) {
+    window == options.window and count == options.looks
+  }
+
   // One detector sees every window, and each window's findings go into the summary and the news.
   claim Detector.new.calls.size <= 1
   claim before Detector.observe(_, readings) {

@@ -21,6 +21,14 @@ pub table Counter | label: Str           | unit: Unit  | spreads: Spreads | nois
 pub const counters = Counter.all.map(counter => Measure.counter(counter))
 
 // The counters come first, and then the places in byte order.
+pub spec fn Measure.comes_before(self, other: Measure) -> Bool {
+  match self {
+    :counter(counter) => if other is :counter(later) { Int(counter) < Int(later) } else { true }
+    :place(name) => other is :place(later) and name < later
+  }
+}
+
+// Sorts them in that order.
 pub fn in_order(measures: [Measure]) -> List<Measure> {
   measures.sorted_by(measure => match measure {
     :counter(counter) => (Int(counter), "")

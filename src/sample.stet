@@ -72,6 +72,16 @@ fn places(start: Sample, end: Sample, tally: Tally) -> Map<Text, Level>? {
 // Returns a reading for each worker that is there at the end. One that came during the window has
 // no levels yet.
 pub fn readings_between(starts: Samples, ends: Samples, tallies: Tallies) -> Readings {
+  // A worker has places just when its reads were in sight at both ends, and it was looked at and
+  // never failed to answer.
+  claim every id: WorkerId {
+    (result.get(id)?.places is not none)
+      == (starts.get(id)?.io is not none
+        and ends.get(id)?.io is not none
+        and tallies.get(id) is some(tally)
+        and not tally.has_missed_one)
+  }
+
   var readings = Map<WorkerId, Reading>()
   for id, end in ends {
     start = starts.get(id) else {

@@ -4,13 +4,19 @@ import ./norm { Level }
 
 pub type Look = running | waiting(place: Text) | unanswered
 
-pub type Tally { looks: Size = 0, found_in: Map<Text, Int> = Map(), has_missed_one: Bool = false }
+pub type Tally {
+  looks: Size = 0,
+  found_in: Map<Text, Int> = Map(),
+  pub readonly has_missed_one: Bool = false,
+}
 
 pub type Tallies = Map<WorkerId, Tally>
 
 pub fn Tally.new() -> Tally { Tally {} }
 
 pub fn Tally.add(edit self, look: Look) {
+  claim @has_missed_one == (old @has_missed_one or look is :unanswered)
+
   @looks += 1
   match look {
     :running => {}
