@@ -151,10 +151,10 @@ pub proof fn empty_place_is_calm(readings: Readings, measure: Measure, rules: Ru
 
   claim window.is_calm()
 
+  // Everybody who takes part is at zero.
   prove every _, level in window.levels { level == 0 }
   if window.norm is not none {
     norm.equal_levels_are_usual(window.levels.values(), 0, measure.margin(rules.window), :camps)
-    norm.equal_levels_are_usual(window.levels.values(), 0, measure.margin(rules.window), :whole)
   }
 }
 
@@ -263,10 +263,6 @@ pub proof fn order_changes_no_level(a: Readings, b: Readings, measure: Measure, 
   if measure is :place(name) {
     prove every id, reading in a {
       b.has(id) and b[id].was_found_in(name) == reading.was_found_in(name)
-    }
-
-    prove every id, reading in b {
-      a.has(id) and a[id].was_found_in(name) == reading.was_found_in(name)
     }
   }
 

@@ -171,8 +171,6 @@ fn Detector.findings(self, latest: Readings) -> Findings {
 
   workers = latest.keys().sorted()
   measures = measures_in(latest)
-  prove every measure: Measure { measures.has(measure) == @histories.has(measure) }
-  prove every measure: Measure { measures.has(measure) or @history(measure).recent.size == 0 }
   prove every worker: WorkerId, measure: Measure {
     if @history(measure).was_compared(worker) { workers.has(worker) }
   } by {

@@ -326,12 +326,10 @@ pub proof fn places_change_no_other_finding(
     a.history(measure).says_the_same_as(b.history(measure))
       and a.history(measure).is_as_uneven_as(b.history(measure))
   } by {
-    prove every at in 0..a.seen.size { are_same_by(measure, a.seen[at], b.seen[at], a.rules) }
     histories_match(a, b, measure)
   }
 
   prove a.history(:counter(counter)).says_the_same_as(b.history(:counter(counter)))
-  prove differ_only_in_places(a_latest, b_latest)
   prove every id: WorkerId { a_latest.has(id) == b_latest.has(id) }
   comparison.same_ids_sort_alike(a_latest.keys(), b_latest.keys())
   counters_match(a, b, a_latest.keys().sorted())
@@ -396,7 +394,6 @@ proof fn histories_match(a: Detector, b: Detector, measure: Measure) {
     prove is_in_play(measure, a.seen[at]) == is_in_play(measure, b.seen[at])
   }
 
-  prove x.recent.size == y.recent.size
   prove every i in 0..x.recent.size {
     x.recent[i].agrees_with(y.recent[i]) and x.recent[i] == y.recent[i]
   } by {

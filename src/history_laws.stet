@@ -82,14 +82,6 @@ pub proof fn calm_window_ends_every_finding(history: History, at: Int) {
   require 0 <= at < history.recent.size, history.recent[at].is_calm()
 
   claim history.finds_nothing()
-
-  prove every worker: WorkerId {
-    not has_kept_to(worker, [:low_camp, :below], history.recent)
-      and not has_kept_to(worker, [:high_camp, :above], history.recent)
-  } by {
-    prove history.recent[at].position(worker) is none
-      or history.recent[at].position(worker) == :usual
-  }
 }
 
 pub proof fn whole_view_counts_unless_a_camp_lasts(

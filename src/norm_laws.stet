@@ -257,7 +257,4 @@ pub proof fn equal_levels_are_usual(levels: [Level], level: Level, margin: Margi
   require levels.size > 0, every other in levels { other == level }
 
   claim Norm.of(levels, margin, view).position(level) == :usual
-
-  prove every other in levels.sorted() { other == level }
-  prove split_norm(levels.sorted(), margin) is none
 }
