@@ -1,15 +1,17 @@
 # The Odd Worker Out
 
 `odd-worker` watches Linux processes that should be identical, such as a trainer's data loaders, and
-names those that behave differently. In each window it compares their processor use, reads, disk
-reads, minor and major faults, memory, and voluntary and forced context switches with the group's
-median. The group's own spread decides what counts as far, so there are no thresholds to set.
+names those that behave differently. In each window it compares eight counters with the group's
+median: processor use, reads, disk reads, minor and major faults, memory, and voluntary and forced
+context switches. It compares what the workers are waiting for in the same way. The group's own
+spread decides what counts as far, so there are no thresholds to set.
 
 A worker's children aren't part of it, so a loader whose helper process burns a core isn't flagged.
 
 ## Running it
 Build it with `stet build -o tmp/odd-worker`. Run it as the workers' user or as root, since Linux
-hides a process's reads from anyone else. To try it on six idle workers and a busy one:
+hides a process's reads, and where it waits, from anyone else. To try it on six idle workers and a
+busy one:
 
     for i in 1 2 3 4 5 6; do sleep 15 & done
     cat /dev/zero > /dev/null & busy=$!
@@ -46,6 +48,7 @@ longer window evens bursts out, so if the verdict stays, look at the workers you
 | `--persist N` | 5 | How many windows in a row a worker has to differ. |
 | `--min-peers N` | 4 | How many other workers it has to be compared with. |
 | `--warm-up TIME` | 30s | Younger workers aren't judged, and aren't peers. Lower it for short epochs. |
+| `--looks N` | 20 | How often in a window to see where each worker waits: 10 to 1000, or 0 for never. |
 
 It exits with 0 if nothing stood out, 1 if a worker or a split was found, 2 for an error, and 3 if
 there's no verdict, because the workers were too uneven or none had enough peers for long enough.
@@ -55,10 +58,44 @@ A hang-up ends a run as Ctrl-C does, unless it's under `nohup`. Send the output 
 terminal may go away. If reading /proc fails after at least one whole window, it prints the summary
 so far and then the error, and exits with 2.
 
+## Where the workers are waiting
+A trainer takes batches from its loaders in turn. When one stalls, the rest go idle too, and their
+counters all look alike. But the rest are waiting to be given work, and the stalled one isn't:
+
+    After 8 windows: the workers weren't all alike.
+    worker 3740 (python3) was flagged in 4 windows:
+      time waiting in anon_pipe_read 0.0%, below the median of 100.0%
+      time waiting in hrtimer_nanosleep 100.0%, above the median of 0.0%
+
+A worker's *place* is where in the kernel it's waiting, by the name in /proc/PID/wchan. Every worker
+is looked at `--looks` times in each window, at irregular moments, and its time in a place is the
+share of those looks that found it there. A worker that's running is in no place.
+
+| A place such as | Means that it's |
+|-|-|
+| `hrtimer_nanosleep` | Asleep for a set time, as between retries. |
+| `anon_pipe_read`, `pipe_read` | Waiting for something to arrive on a pipe, such as its next job. |
+| `anon_pipe_write`, `pipe_write` | Waiting for room in a pipe, whose reader is behind. |
+| `do_sys_poll`, `do_select`, `ep_poll` | Waiting for any of several pipes or sockets. |
+| `__futex_wait`, `futex_wait_queue` | Waiting for a lock, or for another thread. |
+| `locks_lock_inode_wait` | Waiting for a lock on a file. |
+| `folio_wait_bit_common`, `io_schedule` | Waiting for storage. |
+| `do_wait` | Waiting for a child process to end. |
+| `do_signal_stop` | Stopped, as by Ctrl-Z or SIGSTOP. |
+
+The limits:
+- The names vary between kernels. Any name is compared, whether or not it's listed here. On a kernel
+  that gives none, only the counters are.
+- Only a worker's main thread is seen, and not what its other threads are waiting for.
+- Two workers that wait on different pipes look alike, and so do two that wait on different locks.
+- A worker whose reads are hidden from you is left out of every place.
+- Looks take time: about 10 microseconds for each worker, on one machine. If they don't fit in a
+  window, the window grows.
+
 ## What's proved, and what's tested
-The proofs start at each window's *readings*, which are the workers' ages, rates and sizes. They end
-at the findings, and at the verdict that the summary keeps. For all eight measurements, it's proved
-that:
+The proofs start at each window's *readings*, which are the workers' ages, rates, sizes and shares
+of the looks. They end at the findings, and at the verdict that the summary keeps. For all eight
+counters and for every place, it's proved that:
 - Listing the workers in another order, in any window, gives the same findings, and so the same
   verdict.
 - Adding the same amount to every worker's value, even another amount in each window, flags the
@@ -74,12 +111,18 @@ that:
 - No measurement flags half of the workers that it compares, or a member of a camp that it reports.
 - A split is reported just when the group is in two camps now, and over half of the smaller camp has
   been on its side for `--persist` windows.
+- A worker has no places in a window if its reads were hidden at either end, if it came during the
+  window, or if a look at it was counted as unanswered. It's then nobody's peer in any place, and no
+  place flags it until `--persist` windows later.
+- Places don't alter which outliers and splits the counters find, how many workers were judged, or
+  which windows are too uneven.
 - The workers are judged by the values of `--warm-up`, `--min-peers` and `--persist`, and by the
   noise floors for `--window`. Every window's findings reach the summary.
 - The verdict is that the workers weren't alike just when some window had a flag or a split. Failing
-  that, it's that nothing stood out just when some worker had enough peers for `--persist` windows
-  in a row, none of them too uneven, and no `--persist` windows in a row were all too uneven. If
-  neither holds but some worker had enough peers for that long, it's that they were too uneven.
+  that, it's that nothing stood out just when some worker had enough peers by a counter for
+  `--persist` windows in a row, none of them too uneven, and no `--persist` windows in a row were
+  all too uneven. If neither holds but some worker had enough peers for that long, it's that they
+  were too uneven.
 - In each window that an all-clear rests on, zero is odd against the whole group by processor use,
   reads and memory, wherever those are compared and their median is over the noise floor. A window
   is only too uneven if zero isn't odd by one of the three, whose tolerance is over the floor.
@@ -93,11 +136,12 @@ Only tested:
   its own copy of the rules and numbers in NOTES.md.
 - That a widely spread window is too uneven even if its median is within the noise floor.
 - All that comes before the readings: parsing the options and their defaults, choosing the workers,
-  waiting out each window, reading /proc, and working out rates and ages.
+  waiting out each window, the moments of the looks, reading /proc, telling an answer from none, and
+  working out rates, ages and shares.
 - All that comes after the findings and the verdict: what's printed, its counts and ranges, and the
   exit code. It's proved that no error after a whole window skips making the summary, but writing it
   out and catching signals are only tested.
 
 The tests run the whole program on a simulated /proc, and the scripts in test/ run it on real
-processes. Counters that Linux hides are only tested in simulation. Arithmetic and indexes that the
-compiler doesn't prove safe are checked at run time.
+processes. Counters and places that Linux hides are only tested in simulation. Arithmetic and
+indexes that the compiler doesn't prove safe are checked at run time.
