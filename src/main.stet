@@ -24,7 +24,7 @@ data Options {
   persist: Several = 5,    // flag a worker once it has differed for this many windows in a row
   min_peers: Several = 4,  // compare a worker only if it has this many peers
   warm_up: WarmUp = 30s,   // leave out workers younger than this
-  looks: LookCount = 20,   // see where each worker is waiting this many times in a window, or 0
+  looks: LookCount = 20,   // look at where the workers wait this often in a window (0 for never)
 }
   where not pids.is_empty() or not parents.is_empty() or name is not none,
     "say which workers to watch, by their process IDs, --parent or --name"
