@@ -1,5 +1,11 @@
 # Notes
 
+## Open question
+Should a held flag outlast rules 3, 5, 6 and 11 below? The ticket for `--hold` keeps a flag up for N
+windows, calls it a flag like any other, and doesn't mention those rules. But four of eight workers
+that stall in turn would all be flagged at once, and a flag would stay up on a worker that has lost
+its peers, joined a camp or been hidden. For now the rules win, and such a flag comes down early.
+
 ## Rules that always hold
 1. A change that all workers share equally, which means by the same amount, flags nobody.
 2. A worker is flagged only after differing for several windows in a row, and then it is flagged.
@@ -15,9 +21,14 @@
 10. What was found before a hang-up or a read error is in the summary.
 11. A worker whose place is hidden is never flagged by a place, and is nobody's peer in one.
 12. Places never remove or change a finding by the eight counters.
+13. With `--hold 0`, the flags are just those that are given.
+14. Holding never takes away a flag that's given, and never changes the verdict or the exit code.
+15. A worker is never flagged by a measurement unless that flag was given in the same window, or in
+    one of the `--hold` windows before.
 
 A *measurement* is one of the eight counters, or the time spent waiting in one place. So each of
-these rules holds for every place too.
+these rules holds for every place too. A flag is *given* in a window if the latest `--persist`
+windows call for it, and *held* if it's only up because of `--hold`. The rules cover both kinds.
 
 ## Other rules
 - The median of an even number of workers is the lower of the middle two. The *spread* is the least
@@ -42,8 +53,17 @@ these rules holds for every place too.
   group's median in each of them. If the two ways together find half of the group odd in the latest
   window, only the median counts.
 - A flag needs the same measurement and the same side in each window, either always of the camps
-  (where there are any) or always of the median. It ends with the first window that breaks the run,
-  including one in which the worker isn't compared.
+  (where there are any) or always of the median. It's no longer given from the first window that
+  breaks the run, including one in which the worker isn't compared.
+- A flag is then held for `--hold` windows, with the last reading that it was given for. If it's
+  given again, on either side, that replaces it and the count starts afresh. Splits aren't held.
+- A held flag comes down early in a window in which its worker has ended, isn't warmed up (rule 5),
+  has fewer than `--min-peers` peers by that measurement (rule 3), or is in a camp of a split that's
+  reported by it (rule 6). One by a place also does if the worker is left out of every place (rule
+  11). One by a counter stays up while that counter can't be read.
+- Held flags also come down, as few as it takes, if a measurement would have half as many flags as
+  it has warmed-up workers with a value (rule 6). Those that were given longest ago go first, and in
+  a tie the highest process ID. A flag that has come down stays down until it's given again.
 - A window is *too uneven* by processor use, reads or memory if that measurement has enough workers
   to compare, and their tolerance as one group, without camps, is both more than the noise floor and
   at least their median. The other five counters don't count, and nor do places.
