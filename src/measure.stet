@@ -28,12 +28,16 @@ pub spec fn Measure.comes_before(self, other: Measure) -> Bool {
   }
 }
 
-// Sorts them in that order.
-pub fn in_order(measures: [Measure]) -> List<Measure> {
-  measures.sorted_by(measure => match measure {
+// A key that sorts them in that order.
+pub fn Measure.rank(self) -> (Int, Str) {
+  match self {
     :counter(counter) => (Int(counter), "")
     :place(name) => (Counter.all.size, name[..])
-  })
+  }
+}
+
+pub fn in_order(measures: [Measure]) -> List<Measure> {
+  measures.sorted_by(measure => measure.rank())
 }
 
 pub fn Measure.label(self) -> Text {
