@@ -1,5 +1,5 @@
 // Keeps each flag up for a few windows after the detector last gave it.
-import ./comparison { Readings }
+import ./comparison { Comparison, Readings, Rules, WorkerId }
 import ./detector { Findings }
 import ./history { Outlier }
 import ./measure { Measure }
@@ -9,9 +9,13 @@ pub type HoldCount = Int where it >= 0, "can't be negative"
 // A flag that's up, with its reading from `ago` windows back, when the detector last gave it.
 data Flag { outlier: Outlier, ago: Int }
 
-pub type Hold { windows: HoldCount, flags: List<Flag> = [] }
+pub type Hold {
+  windows: HoldCount,
+  rules: Rules,
+  flags: List<Flag> = [],  // each measurement's are in order of `ago`, and then of worker
+}
 
-pub fn Hold.new(windows: HoldCount) -> Hold { Hold { windows } }
+pub fn Hold.new(windows: HoldCount, rules: Rules) -> Hold { Hold { windows, rules } }
 
 // Takes what the detector found in the next window, and adds the flags that are held.
 pub fn Hold.apply(edit self, found: Findings, readings: Readings) -> Findings {
@@ -30,13 +34,35 @@ fn Hold.held(self, found: Findings, readings: Readings) -> List<Flag> {
 }
 
 fn Hold.held_by(self, measure: Measure, found: Findings, readings: Readings) -> List<Flag> {
-  given = Set.of(found.outliers.filter(one => one.measure == measure).map(one => one.worker))
+  given = found.outliers.filter(one => one.measure == measure).map(one => one.worker)
+  camps = found.splits
+    .filter(split => split.measure == measure)
+    .flat_map(split => split.low.workers + split.high.workers)
+  settled = Set.of(given + camps)
+  window = Comparison.of(readings, measure, @rules)
   staying = @flags.filter(flag => {
     flag.outlier.measure == measure
       and flag.ago < @windows
-      and not given.has(flag.outlier.worker)
-      and readings.has(flag.outlier.worker)
+      and not settled.has(flag.outlier.worker)
+      and @may_blame(flag.outlier.worker, measure, readings, window)
   })
 
-  staying.map(flag => Flag { ..flag, ago: flag.ago + 1 })
+  // Workers that are odd in turn mustn't add up to half of the group. The oldest flags give way.
+  room = max((window.levels.size - 1) / 2 - given.size, 0)
+  staying.first_items(room).map(flag => Flag { ..flag, ago: flag.ago + 1 })
+}
+
+// False if the worker has ended, is young, has too few peers, or is hidden and this is a place.
+fn Hold.may_blame(
+  self,
+  worker: WorkerId,
+  measure: Measure,
+  readings: Readings,
+  window: Comparison,
+) -> Bool {
+  reading = readings.get(worker) else return false
+  peers = window.levels.size - if window.levels.has(worker) { 1 } else { 0 }
+  reading.is_warm(@rules)
+    and peers >= @rules.min_peers
+    and (measure is :counter(_) or reading.places is not none)
 }
