@@ -7,6 +7,7 @@ import unix
 import ./comparison { Rules, Several }
 import ./detector { Detector }
 import ./group { Group }
+import ./hold { Hold, HoldCount }
 import ./looks { LookCount }
 import ./measure { Window }
 import ./news { News }
@@ -22,6 +23,7 @@ data Options {
   window: Window = 2s,     // the length of each window
   windows: WindowCount?,   // stop after this many windows, and not only at Ctrl-C
   persist: Several = 5,    // flag a worker once it has differed for this many windows in a row
+  hold: HoldCount = 0,     // keep each flag up for this many more windows
   min_peers: Several = 4,  // compare a worker only if it has this many peers
   warm_up: WarmUp = 30s,   // leave out workers younger than this
   looks: LookCount = 20,   // look at where the workers wait this often in a window (0 for never)
@@ -61,30 +63,36 @@ fn watch(group: Group, options: Options, edit summary: Summary) {
       and rules.persist == options.persist
   }
 
+  claim before Hold.new(windows, rules) { windows == options.hold and rules == options.rules() }
+
   claim before looks.take_during(window, count, _) {
     window == options.window and count == options.looks
   }
 
-  // One detector sees every window, and each window's findings go into the summary and the news.
-  claim Detector.new.calls.size <= 1
+  // One detector sees every window, and one hold sees all that it finds. Each window's findings go
+  // from there into the summary and the news.
+  claim Detector.new.calls.size <= 1 and Hold.new.calls.size <= 1
   claim before Detector.observe(_, readings) {
     last readings_between returned taken and identical(taken, readings)
   }
 
-  claim before Summary.add(_, findings, _) {
-    last Detector.observe returned found and found == findings
+  claim before Hold.apply(_, findings, readings) {
+    (last Detector.observe returned found and found == findings)
+      and last readings_between returned taken
+      and identical(taken, readings)
   }
 
-  claim before News.next(_, findings, _) {
-    last Detector.observe returned found and found == findings
-  }
+  claim before Summary.add(_, findings, _) { last Hold.apply returned found and found == findings }
+  claim before News.next(_, findings, _) { last Hold.apply returned found and found == findings }
 
   claim Detector.observe.calls.size == readings_between.calls.size
+  claim Hold.apply.calls.size == Detector.observe.calls.size
   claim Summary.add.calls.size == Detector.observe.calls.size
   claim News.next.calls.size == Detector.observe.calls.size
   claim not Summary.add called or not summary.is_empty()
 
   var detector = Detector.new(options.rules()), news = News.new(options.rules())
+  var hold = Hold.new(options.hold, options.rules())
   var starts = group.sample(unix.Process.pid()), windows = 0, has_warned = false
 
   // Each wait is a whole window. Catching up after a pause would make short, noisy ones.
@@ -96,7 +104,8 @@ fn watch(group: Group, options: Options, edit summary: Summary) {
       has_warned = true
     }
 
-    findings = detector.observe(readings_between(starts, ends, tallies))
+    readings = readings_between(starts, ends, tallies)
+    findings = hold.apply(detector.observe(readings), readings)
     names = Map.of_pairs(ends.map((id, end) => (id, end.stat.name)))
     summary.add(findings, names)
     announce(news.next(findings, names))

@@ -486,6 +486,10 @@ test "a wrong command line is refused" with scenarios {
       "101 --looks 9 --windows 1",
       "101 --looks 1001 --windows 1",
       "101 --looks=-1 --windows 1",
+      "101 --hold -1 --windows 1",
+      "101 --hold=-1 --windows 1",
+      "101 --hold 2s --windows 1",
+      "101 --hold 1.5 --windows 1",
     ] {
       refused = run_command(arguments)
       expect refused.exit_code == 2 and refused.stdout == "" and refused.stderr != ""

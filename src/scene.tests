@@ -1,6 +1,7 @@
 // Runs the real main on a simulated machine, and changes its workers between looks.
 import sim
 import tasks
+import time
 import server/scenarios { CommandResult, main_host, start_command, write_file }
 import ./fake_proc { Process }
 import ./main
@@ -25,6 +26,7 @@ pub data Run {
   looks: Int = 20,  // this and `window` are what the scene expects, and have to match the options
   window: Duration = 2s,
   denied: List<Text> = [],
+  is_numbered: Bool = false,  // true if news should begin with its window's number
 }
 
 // Each look finds workers 1, 2, 3 and so on as `at(pid, window, look)`. Windows count from 1.
@@ -37,6 +39,7 @@ pub fn Run.play(self, at: fn(Int, Int, Int) -> Process) -> CommandResult {
     main_host().edit_disk(disk => { disk.denied = @denied })
     tool = start_command("--name python3 --windows {@windows} {@options}")
     start = Clock.monotonic()
+    began = Clock.now()
     for window in 1..=@windows {
       for look in 0..@looks {
         due = start + @window * (window - 1) + @window * (4 * look + 1) / (4 * @looks)
@@ -48,11 +51,20 @@ pub fn Run.play(self, at: fn(Int, Int, Int) -> Process) -> CommandResult {
     }
 
     exit_code = tool.wait_for_exit(@window) else panic("the run should have ended")
-    stdout = tool.stdout().lines().map(line => "{line.cut_text("Z ").1 else line}\n").join("")
+    stdout = tool.stdout().lines().map(line => "{@undated(line, began)}\n").join("")
     result = CommandResult { exit_code, stdout, stderr: tool.stderr() }
   })
 
   result
+}
+
+fn Run.undated(self, line: Str, began: Moment) -> Text {
+  (date, some(news)) = line.cut_text("Z ") else return line
+  if not @is_numbered { return news }
+
+  // The date is rounded down to the second.
+  moment = time.parse("{date}Z") else panic("news begins with a date")
+  "{(moment - began).ms().ceil_div(@window.ms())}: {news}"
 }
 
 // Writes the process's files that have changed.
