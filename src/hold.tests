@@ -1,5 +1,9 @@
+import random
+import ./detector { Detector }
 import ./made_up { bloated, faulting, group, idle, rules, waiting_in, worker }
 import ./norm
+import ./slow_model
+import ./stories { any_rules, places, story, story_of_counters }
 
 const eight = group(List.filled(8, 500))
 
@@ -110,4 +114,90 @@ test "a flag stays up while its counter can't be read, but not on a worker that'
 
   readings[worker(1)].age = 29s
   expect hold.apply(giving([]), readings) == giving([])
+}
+
+// Up to the length of a story.
+type Short = Int where 0 <= it <= 12
+
+fn reported(windows: [Readings], held_for: HoldCount, asked: Rules = rules) -> List<Findings> {
+  var detector = Detector.new(asked), hold = Hold.new(held_for, asked)
+  windows.map(readings => hold.apply(detector.observe(readings), readings))
+}
+
+test "the flags are a slow model's, whatever the rules and the hold" (seed: u64, windows: Short) {
+  asked = any_rules(seed)
+  expect reported(story(seed), windows, asked)
+    == slow_model.held_findings_of(story(seed), asked, windows)
+}
+
+test "a hold of 0 changes nothing" (seed: u64) {
+  expect reported(story(seed), 0) == slow_model.findings_of(story(seed), rules)
+}
+
+test "holding loses no flag, and adds only those that were lately given" (
+  seed: u64,
+  windows: Short,
+) {
+  given = reported(story(seed), 0)
+  for at, found in reported(story(seed), windows) {
+    lately = given[max(at - windows, 0)..at + 1].flat_map(one => one.outliers)
+    expect given[at].outliers.all(one => found.outliers.has(one))
+    expect found.outliers.all(one => lately.has(one))
+    expect Findings { ..found, outliers: given[at].outliers } == given[at]
+  }
+}
+
+test "the stories hold flags, and some fill all the room that there is" {
+  var held = 0, full = 0
+  for seed in u64(0)..30 {
+    windows = story(seed)
+    given = reported(windows, 0)
+    for at, found in reported(windows, 12) {
+      for one in found.outliers.filter(one => not given[at].outliers.has(one)) {
+        held += 1
+        flags = found.outliers.count(other => other.measure == one.measure)
+        if 2 * (flags + 1) >= Comparison.of(windows[at], one.measure, rules).levels.size {
+          full += 1
+        }
+      }
+    }
+  }
+
+  expect full > 100 and held - full > 100
+}
+
+test "the order of the workers alters no held flag" (seed: u64, windows: Short) {
+  var rng = random.new(~seed)
+  shuffled = story(seed).map(readings => {
+    var entries = readings.map((id, reading) => (id, reading))
+    rng.shuffle(edit entries)
+    Map.of_pairs(entries)
+  })
+
+  expect reported(shuffled, windows) == reported(story(seed), windows)
+}
+
+test "changes that all share alter no held flag" (seed: u64, windows: Short) {
+  var rng = random.new(~seed), changed = story(seed)
+  for edit readings in changed {
+    change = 300 * rng.below(3)
+    for _, edit reading in readings {
+      for _, edit level in reading.levels { level += change }
+      if change > 0 and edit reading.places is some(shares) {
+        for name in places { shares.get_or_insert(name, 0) += change }
+      }
+    }
+  }
+
+  unchanged = reported(story(seed), windows)
+  for at, found in reported(changed, windows) {
+    expect found.outliers.map(one => (one.worker, one.measure, one.position))
+      == unchanged[at].outliers.map(one => (one.worker, one.measure, one.position))
+  }
+}
+
+test "places alter no held flag by a counter" (seed: u64, windows: Short) {
+  expect reported(story(seed), windows)
+      .map(found => found.outliers.filter(one => one.measure is :counter(_)))
+    == reported(story_of_counters(seed), windows).map(found => found.outliers)
 }

@@ -240,6 +240,55 @@ pub fn findings_of(windows: [Readings], rules: Rules) -> List<Findings> {
   })
 }
 
+fn flag_in(found: Findings, id: WorkerId, measure: Measure) -> Outlier? {
+  found.outliers.first_where(one => one.worker == id and one.measure == measure)
+}
+
+// True if a rule that always holds forbids this flag, whatever other flags are up.
+fn is_ruled_out(
+  id: WorkerId,
+  measure: Measure,
+  now: Readings,
+  found: Findings,
+  rules: Rules,
+) -> Bool {
+  reading = now.get(id) else return true
+  reading.age < rules.warm_up
+    or warm_levels(now, measure, rules).count((other, _) => other != id) < rules.min_peers
+    or (measure is :place(_) and reading.places is none)
+    or found.splits.any(split => {
+      split.measure == measure and (split.low.workers.has(id) or split.high.workers.has(id))
+    })
+}
+
+// What should be reported after each of these windows, with this value of --hold.
+pub fn held_findings_of(windows: [Readings], rules: Rules, hold: Int) -> List<Findings> {
+  given = findings_of(windows, rules)
+  measures = counters + places_of(windows)
+  var reported = List<Findings>()
+  for at, now in windows {
+    workers = now.keys().sorted_by(id => (id.pid, id.start_tick))
+    var up = copy given[at]
+    for then in reverse max(at - hold, 0)..at {
+      for one in given[then].outliers {
+        Outlier { worker, measure, .. } = one
+        if given[then + 1..at + 1].all(later => flag_in(later, worker, measure) is none)
+            and flag_in(reported[at - 1], worker, measure) is not none
+            and not is_ruled_out(worker, measure, now, given[at], rules)
+            and 2 * (up.outliers.count(other => other.measure == measure) + 1)
+              < warm_levels(now, measure, rules).size {
+          up.outliers.push(one)
+        }
+      }
+    }
+
+    outliers = workers.flat_map(id => measures.filter_map(measure => flag_in(up, id, measure)))
+    reported.push(Findings { ..up, outliers })
+  }
+
+  reported
+}
+
 pub fn verdict_of(windows: [Readings], rules: Rules) -> Verdict {
   found = findings_of(windows, rules)
   if found.any(one => one.outliers.size + one.splits.size > 0) { return :different }
