@@ -1,55 +1,175 @@
 // Keeps each flag up for a few windows after the detector last gave it.
-import ./comparison { Comparison, Readings, Rules, WorkerId }
+part hold_laws
+
+import ./comparison { Comparison, Readings, Rules, WorkerId, level_that_counts, peer_group_size }
 import ./detector { Findings }
 import ./history { Outlier }
 import ./measure { Measure }
 
 pub type HoldCount = Int where it >= 0, "can't be negative"
 
-// A flag that's up, with its reading from `ago` windows back, when the detector last gave it.
-data Flag { outlier: Outlier, ago: Int }
+// A flag that's up, as the detector last gave it. Windows count from 0.
+data Flag { outlier: Outlier, window: Size }
 
 pub type Hold {
-  windows: HoldCount,
+  length: HoldCount,
   rules: Rules,
-  flags: List<Flag> = [],  // each measurement's are in order of `ago`, and then of worker
+  next_window: Size = 0,
+  flags: List<Flag> = [],  // each measurement's are newest first, and then by worker
+  seen: ProofOnly<List<Findings>> = proof_only([]),  // what the detector found in every window
 }
+  claim @next_window == @seen.size
+  claim every flag in @flags { was_last_given(flag.outlier, flag.window, @seen) }
 
-pub fn Hold.new(windows: HoldCount, rules: Rules) -> Hold { Hold { windows, rules } }
+pub fn Hold.new(length: HoldCount, rules: Rules) -> Hold {
+  claim result.length == length and result.rules == rules and result.seen.size == 0
+
+  Hold { length, rules }
+}
 
 // Takes what the detector found in the next window, and adds the flags that are held.
 pub fn Hold.apply(edit self, found: Findings, readings: Readings) -> Findings {
-  held = @held(found, readings)
-  @flags = found.outliers.map(outlier => Flag { outlier, ago: 0 }) + held
+  spec now = (old @seen).size
+
+  claim @length == old @length and @rules == old @rules and identical(@seen, old @seen + [found])
+
+  // No flag is taken away, and nothing but the flags is changed.
+  claim every one in found.outliers { result.outliers.has(one) }
+  claim result == Findings { ..found, outliers: result.outliers }
+  claim if @length == 0 { result == found }
+
+  // Each flag has the last reading that was given for it, in this window or one of those before.
+  claim every one in result.outliers {
+    any window in now - @length..=now { was_last_given(one, window, @seen) }
+  }
+
+  // The harm: holding flags a worker that the rules protect, or half of the group.
+  claim every one in result.outliers {
+    found.outliers.has(one)
+      or (may_be_flagged(one.worker, one.measure, found, readings, @rules)
+        and 2 * count_by(one.measure, result.outliers)
+          < peer_group_size(readings, one.measure, @rules))
+  }
+
+  // The opposite harm: a flag comes down early, though there's room for it and no rule against it.
+  claim every one in found.outliers {
+    any flag in @flags { flag.outlier == one and flag.window == now }
+  }
+
+  claim every flag in @flags { result.outliers.has(flag.outlier) }
+  claim every flag in old @flags {
+    measure = flag.outlier.measure
+    if (old self).may_stay(flag, found, readings) {
+      @flags.has(flag)
+        or 2 * (count_by(measure, result.outliers) + 1)
+          >= peer_group_size(readings, measure, @rules)
+    }
+  }
+
+  measures = @measures()
+  held = measures.flat_map(measure => @held_by(measure, found, readings))
+  prove held == @kept_among(measures, found, readings)
+  proof what_is_kept(self, measures, found, readings)
+  prove every flag in @flags {
+    if @may_stay(flag, found, readings) and not held.has(flag) {
+      held.count(other => other.outlier.measure == flag.outlier.measure)
+        == room_for(flag.outlier.measure, found, readings, @rules)
+    }
+  } by {
+    if @may_stay(flag, found, readings) {
+      prove measures.has(flag.outlier.measure)
+      prove @staying_by(flag.outlier.measure, found, readings).has(flag)
+    }
+  }
+
+  @flags = found.outliers.map(outlier => Flag { outlier, window: @next_window }) + held
+  @next_window += 1
+  @seen = proof_only(@seen + [found])
   if held.is_empty() { return found }
 
-  outliers = @flags.map(flag => flag.outlier)
-  Findings { ..found, outliers: outliers.sorted_by(one => (one.worker, one.measure.rank())) }
+  outliers = outliers_of(@flags)
+  prove every flag in @flags {
+    now - @length <= flag.window <= now and was_last_given(flag.outlier, flag.window, @seen)
+  }
+
+  prove every measure: Measure {
+    count_by(measure, outliers)
+      == count_by(measure, found.outliers) + held.count(flag => flag.outlier.measure == measure)
+  }
+
+  Findings { ..found, outliers }
+}
+
+// By worker, and then by measurement.
+fn outliers_of(flags: [Flag]) -> List<Outlier> {
+  claim every one in result {
+    any flag in flags { flag.outlier == one }
+  }
+
+  claim every flag in flags { result.has(flag.outlier) }
+  claim every measure: Measure {
+    count_by(measure, result) == flags.count(flag => flag.outlier.measure == measure)
+  }
+
+  flags.map(flag => flag.outlier).sorted_by(one => (one.worker, one.measure.rank()))
+}
+
+fn Hold.has_time_left(self, flag: Flag) -> Bool { @next_window - flag.window <= @length }
+
+// The measurements by which some flag may be held in the next window.
+fn Hold.measures(self) -> List<Measure> {
+  claim result.all_distinct(measure => measure)
+  claim every flag in @flags {
+    if @has_time_left(flag) { result.has(flag.outlier.measure) }
+  }
+
+  Set.of(@flags.filter(flag => @has_time_left(flag)).map(flag => flag.outlier.measure)).keys()
 }
 
 // The flags that stay up in the next window, though the detector doesn't give them.
-fn Hold.held(self, found: Findings, readings: Readings) -> List<Flag> {
-  measures = @flags.filter(flag => flag.ago < @windows).map(flag => flag.outlier.measure)
-  Set.of(measures).keys().flat_map(measure => @held_by(measure, found, readings))
-}
-
 fn Hold.held_by(self, measure: Measure, found: Findings, readings: Readings) -> List<Flag> {
+  claim result == @kept_by(measure, found, readings)
+
   given = found.outliers.filter(one => one.measure == measure).map(one => one.worker)
   camps = found.splits
     .filter(split => split.measure == measure)
     .flat_map(split => split.low.workers + split.high.workers)
-  settled = Set.of(given + camps)
   window = Comparison.of(readings, measure, @rules)
+  prove every worker: WorkerId { given.has(worker) == gives(found, worker, measure) }
+  prove every worker: WorkerId {
+    camps.has(worker) == any split in found.splits {
+      split.measure == measure and (split.low.workers.has(worker) or split.high.workers.has(worker))
+    }
+  }
+
+  prove every worker: WorkerId {
+    may_be_flagged(worker, measure, found, readings, @rules)
+      == (@may_blame(worker, measure, readings, window) and not camps.has(worker))
+  }
+
+  settled = Set.of(given + camps)
+  prove every flag in @flags {
+    if flag.outlier.measure == measure {
+      @may_stay(flag, found, readings)
+        == (@has_time_left(flag)
+          and not settled.has(flag.outlier.worker)
+          and @may_blame(flag.outlier.worker, measure, readings, window))
+    }
+  }
+
   staying = @flags.filter(flag => {
     flag.outlier.measure == measure
-      and flag.ago < @windows
+      and @has_time_left(flag)
       and not settled.has(flag.outlier.worker)
       and @may_blame(flag.outlier.worker, measure, readings, window)
   })
 
+  prove staying == @staying_by(measure, found, readings)
+
   // Workers that are odd in turn mustn't add up to half of the group. The oldest flags give way.
   room = max((window.levels.size - 1) / 2 - given.size, 0)
-  staying.first_items(room).map(flag => Flag { ..flag, ago: flag.ago + 1 })
+  prove room == room_for(measure, found, readings, @rules)
+  staying.first_items(room)
 }
 
 // False if the worker has ended, is young, has too few peers, or is hidden and this is a place.

@@ -1,0 +1,96 @@
+// The terms that the claims about holding use, and the rules that compare two runs.
+part of hold
+
+spec fn gives(found: Findings, worker: WorkerId, measure: Measure) -> Bool {
+  any one in found.outliers { one.worker == worker and one.measure == measure }
+}
+
+spec fn count_by(measure: Measure, outliers: [Outlier]) -> Int {
+  outliers.filter(one => one.measure == measure).size
+}
+
+// True if the detector gave this reading in that window, and hasn't given the same flag since.
+spec fn was_last_given(one: Outlier, window: Int, seen: [Findings]) -> Bool {
+  0 <= window < seen.size
+    and seen[window].outliers.has(one)
+    and every later in window + 1..seen.size { not gives(seen[later], one.worker, one.measure) }
+}
+
+// True if the worker is running and warmed up, has enough peers, isn't hidden from this place, and
+// isn't in a camp that's reported.
+spec fn may_be_flagged(
+  worker: WorkerId,
+  measure: Measure,
+  found: Findings,
+  readings: Readings,
+  rules: Rules,
+) -> Bool {
+  itself = if level_that_counts(readings, worker, measure, rules) is none { 0 } else { 1 }
+  readings.get(worker) is some(reading)
+    and reading.age >= rules.warm_up
+    and peer_group_size(readings, measure, rules) - itself >= rules.min_peers
+    and (if measure is :place(_) { reading.places is not none })
+    and every split in found.splits {
+      if split.measure == measure {
+        not split.low.workers.has(worker) and not split.high.workers.has(worker)
+      }
+    }
+}
+
+spec fn Hold.may_stay(self, flag: Flag, found: Findings, readings: Readings) -> Bool {
+  @seen.size <= flag.window + @length
+    and not gives(found, flag.outlier.worker, flag.outlier.measure)
+    and may_be_flagged(flag.outlier.worker, flag.outlier.measure, found, readings, @rules)
+}
+
+spec fn Hold.staying_by(self, measure: Measure, found: Findings, readings: Readings) -> [Flag] {
+  @flags.filter(flag => flag.outlier.measure == measure and @may_stay(flag, found, readings))
+}
+
+spec fn room_for(measure: Measure, found: Findings, readings: Readings, rules: Rules) -> Int {
+  max((peer_group_size(readings, measure, rules) - 1) / 2 - count_by(measure, found.outliers), 0)
+}
+
+spec fn Hold.kept_by(self, measure: Measure, found: Findings, readings: Readings) -> [Flag] {
+  staying = @staying_by(measure, found, readings)
+  staying[..min(room_for(measure, found, readings, @rules), staying.size)]
+}
+
+spec fn Hold.kept_among(self, measures: [Measure], found: Findings, readings: Readings) -> [Flag] {
+  measures.flat_map(measure => @kept_by(measure, found, readings))
+}
+
+proof fn what_is_kept(hold: Hold, measures: [Measure], found: Findings, readings: Readings) {
+  spec kept = hold.kept_among(measures, found, readings)
+
+  require measures.all_distinct(measure => measure)
+
+  claim every flag in kept {
+    hold.flags.has(flag)
+      and hold.may_stay(flag, found, readings)
+      and measures.has(flag.outlier.measure)
+      and hold.kept_by(flag.outlier.measure, found, readings).size > 0
+  }
+
+  claim every measure in measures {
+    kept.count(flag => flag.outlier.measure == measure)
+        == hold.kept_by(measure, found, readings).size
+      and every flag in hold.kept_by(measure, found, readings) { kept.has(flag) }
+  }
+
+  if measures.last() is some(last) {
+    spec others = measures[..measures.size - 1]
+    what_is_kept(hold, others, found, readings)
+    spec before = hold.kept_among(others, found, readings)
+    spec added = hold.kept_by(last, found, readings)
+    prove kept == before + added
+    prove not others.has(last)
+    prove every flag in added {
+      flag.outlier.measure == last and hold.flags.has(flag) and hold.may_stay(flag, found, readings)
+    }
+
+    prove before.count(flag => flag.outlier.measure == last) == 0
+    prove added.count(flag => flag.outlier.measure == last) == added.size
+    prove every measure in others { added.count(flag => flag.outlier.measure == measure) == 0 }
+  }
+}
