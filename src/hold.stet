@@ -30,8 +30,11 @@ pub fn Hold.new(length: HoldCount, rules: Rules) -> Hold {
 // Takes what the detector found in the next window, and adds the flags that are held.
 pub fn Hold.apply(edit self, found: Findings, readings: Readings) -> Findings {
   spec now = (old @seen).size
+  spec kept = (old self).kept_among((old self).measures(), found, readings)
 
   claim @length == old @length and @rules == old @rules and identical(@seen, old @seen + [found])
+  claim @flags == given_in(old @next_window, found) + kept
+  claim result.outliers == if kept.is_empty() { found.outliers } else { outliers_of(@flags) }
 
   // No flag is taken away, and nothing but the flags is changed.
   claim every one in found.outliers { result.outliers.has(one) }
@@ -82,7 +85,8 @@ pub fn Hold.apply(edit self, found: Findings, readings: Readings) -> Findings {
     }
   }
 
-  @flags = found.outliers.map(outlier => Flag { outlier, window: @next_window }) + held
+  prove if held.size > 0 { @may_stay(held[0], found, readings) and @length > 0 }
+  @flags = given_in(@next_window, found) + held
   @next_window += 1
   @seen = proof_only(@seen + [found])
   if held.is_empty() { return found }
@@ -98,6 +102,10 @@ pub fn Hold.apply(edit self, found: Findings, readings: Readings) -> Findings {
   }
 
   Findings { ..found, outliers }
+}
+
+fn given_in(window: Size, found: Findings) -> List<Flag> {
+  found.outliers.map(outlier => Flag { outlier, window })
 }
 
 // By worker, and then by measurement.

@@ -94,3 +94,35 @@ proof fn what_is_kept(hold: Hold, measures: [Measure], found: Findings, readings
     prove every measure in others { added.count(flag => flag.outlier.measure == measure) == 0 }
   }
 }
+
+// Listing the workers in another order gives the same findings, and leaves the same flags up for
+// the next window. Two Maps are `==` whatever their order.
+pub fn order_is_ignored(hold: Hold, found: Findings, a: Readings, b: Readings) -> Bool {
+  require a == b
+
+  claim result
+
+  proof same_flags_are_kept(hold, found, a, b)
+  var one = copy hold, other = copy hold
+  one.apply(found, a) == other.apply(found, b) and one.flags == other.flags
+}
+
+proof fn same_flags_are_kept(hold: Hold, found: Findings, a: Readings, b: Readings) {
+  require a == b
+
+  claim hold.kept_among(hold.measures(), found, a) == hold.kept_among(hold.measures(), found, b)
+
+  prove every measure in hold.measures() {
+    hold.kept_by(measure, found, a) == hold.kept_by(measure, found, b)
+  } by {
+    comparison.order_changes_no_level(a, b, measure, hold.rules)
+    comparison.same_levels_move_nobody(a, b, measure, hold.rules)
+    prove peer_group_size(a, measure, hold.rules) == peer_group_size(b, measure, hold.rules)
+    prove every worker: WorkerId {
+      may_be_flagged(worker, measure, found, a, hold.rules)
+        == may_be_flagged(worker, measure, found, b, hold.rules)
+    }
+
+    prove hold.staying_by(measure, found, a) == hold.staying_by(measure, found, b)
+  }
+}

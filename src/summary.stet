@@ -47,6 +47,33 @@ spec fn has_finding(findings: Findings) -> Bool {
   findings.outliers.size > 0 or findings.splits.size > 0
 }
 
+// Flags that stay up after the windows that gave them, as with --hold, don't alter the verdict.
+pub proof fn held_flags_change_no_verdict(plain: Summary, held: Summary) {
+  require plain.seen.size == held.seen.size
+  require every at, found in held.seen {
+    found == Findings { ..plain.seen[at], outliers: found.outliers }
+      and (every one in plain.seen[at].outliers { found.outliers.has(one) })
+      and every one in found.outliers {
+        any given in plain.seen { given.outliers.has(one) }
+      }
+  }
+
+  claim held.verdict() == plain.verdict()
+
+  prove every at, found in held.seen {
+    (if has_finding(plain.seen[at]) { has_finding(found) })
+      and if has_finding(found) {
+        any given in plain.seen { has_finding(given) }
+      }
+  } by {
+    prove if found.outliers.size > 0 {
+      any given in plain.seen { given.outliers.has(found.outliers[0]) }
+    }
+
+    prove if plain.seen[at].outliers.size > 0 { found.outliers.has(plain.seen[at].outliers[0]) }
+  }
+}
+
 pub fn Summary.new() -> Summary {
   claim result.verdict() == :unknown and result.seen.size == 0
 
