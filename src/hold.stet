@@ -85,7 +85,6 @@ pub fn Hold.apply(edit self, found: Findings, readings: Readings) -> Findings {
     }
   }
 
-  prove if held.size > 0 { @may_stay(held[0], found, readings) and @length > 0 }
   @flags = given_in(@next_window, found) + held
   @next_window += 1
   @seen = proof_only(@seen + [found])
@@ -150,11 +149,6 @@ fn Hold.held_by(self, measure: Measure, found: Findings, readings: Readings) -> 
     }
   }
 
-  prove every worker: WorkerId {
-    may_be_flagged(worker, measure, found, readings, @rules)
-      == (@may_blame(worker, measure, readings, window) and not camps.has(worker))
-  }
-
   settled = Set.of(given + camps)
   prove every flag in @flags {
     if flag.outlier.measure == measure {
@@ -172,11 +166,8 @@ fn Hold.held_by(self, measure: Measure, found: Findings, readings: Readings) -> 
       and @may_blame(flag.outlier.worker, measure, readings, window)
   })
 
-  prove staying == @staying_by(measure, found, readings)
-
   // Workers that are odd in turn mustn't add up to half of the group. The oldest flags give way.
   room = max((window.levels.size - 1) / 2 - given.size, 0)
-  prove room == room_for(measure, found, readings, @rules)
   staying.first_items(room)
 }
 

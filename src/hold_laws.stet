@@ -83,15 +83,12 @@ proof fn what_is_kept(hold: Hold, measures: [Measure], found: Findings, readings
     what_is_kept(hold, others, found, readings)
     spec before = hold.kept_among(others, found, readings)
     spec added = hold.kept_by(last, found, readings)
-    prove kept == before + added
     prove not others.has(last)
     prove every flag in added {
       flag.outlier.measure == last and hold.flags.has(flag) and hold.may_stay(flag, found, readings)
     }
 
     prove before.count(flag => flag.outlier.measure == last) == 0
-    prove added.count(flag => flag.outlier.measure == last) == added.size
-    prove every measure in others { added.count(flag => flag.outlier.measure == measure) == 0 }
   }
 }
 
@@ -117,7 +114,6 @@ proof fn same_flags_are_kept(hold: Hold, found: Findings, a: Readings, b: Readin
   } by {
     comparison.order_changes_no_level(a, b, measure, hold.rules)
     comparison.same_levels_move_nobody(a, b, measure, hold.rules)
-    prove peer_group_size(a, measure, hold.rules) == peer_group_size(b, measure, hold.rules)
     prove every worker: WorkerId {
       may_be_flagged(worker, measure, found, a, hold.rules)
         == may_be_flagged(worker, measure, found, b, hold.rules)

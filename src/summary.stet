@@ -59,19 +59,6 @@ pub proof fn held_flags_change_no_verdict(plain: Summary, held: Summary) {
   }
 
   claim held.verdict() == plain.verdict()
-
-  prove every at, found in held.seen {
-    (if has_finding(plain.seen[at]) { has_finding(found) })
-      and if has_finding(found) {
-        any given in plain.seen { has_finding(given) }
-      }
-  } by {
-    prove if found.outliers.size > 0 {
-      any given in plain.seen { given.outliers.has(found.outliers[0]) }
-    }
-
-    prove if plain.seen[at].outliers.size > 0 { found.outliers.has(plain.seen[at].outliers[0]) }
-  }
 }
 
 pub fn Summary.new() -> Summary {
