@@ -1,4 +1,4 @@
-// The terms that the claims about holding use, and the rules that compare two runs.
+// The terms that the claims about holding use, and the law that the workers' order is ignored.
 part of hold
 
 spec fn gives(found: Findings, worker: WorkerId, measure: Measure) -> Bool {
@@ -47,6 +47,7 @@ spec fn Hold.staying_by(self, measure: Measure, found: Findings, readings: Readi
   @flags.filter(flag => flag.outlier.measure == measure and @may_stay(flag, found, readings))
 }
 
+// How many flags can be held beside those that are given, before half of the group is flagged.
 spec fn room_for(measure: Measure, found: Findings, readings: Readings, rules: Rules) -> Int {
   max((peer_group_size(readings, measure, rules) - 1) / 2 - count_by(measure, found.outliers), 0)
 }
@@ -60,6 +61,7 @@ spec fn Hold.kept_among(self, measures: [Measure], found: Findings, readings: Re
   measures.flat_map(measure => @kept_by(measure, found, readings))
 }
 
+// Joining the measurements' flags loses none, and counts none twice.
 proof fn what_is_kept(hold: Hold, measures: [Measure], found: Findings, readings: Readings) {
   spec kept = hold.kept_among(measures, found, readings)
 
