@@ -102,4 +102,5 @@ windows call for it, and *held* if it's only up because of `--hold`. The rules c
 - A summary that can't be written, as to a terminal that has hung up, is an error with exit code 2.
   If another error ended the run, only that one is given.
 - A stopped process is still a worker. A zombie isn't, and nor is odd-worker itself.
+- Like every number in an option, `--hold` is refused if it's over 2^63 - 1.
 - `--persist` and `--min-peers` are at least 2, and `--window` is at least 10ms. Times are in UTC.

@@ -46,6 +46,7 @@ longer window evens bursts out, so if the verdict stays, look at the workers you
 | `--window TIME` | 2s | Make it long enough for every worker to handle a few batches. |
 | `--windows N` | | Stop after this many. |
 | `--persist N` | 5 | How many windows in a row a worker has to differ. |
+| `--hold N` | 0 | How many more windows a flag stays up, after the last that called for it. |
 | `--min-peers N` | 4 | How many other workers it has to be compared with. |
 | `--warm-up TIME` | 30s | Younger workers aren't judged, and aren't peers. Lower it for short epochs. |
 | `--looks N` | 20 | How often in a window to see where each worker waits: 10 to 1000, or 0 for never. |
@@ -57,6 +58,20 @@ NOTES.md has the exact rules.
 A hang-up ends a run as Ctrl-C does, unless it's under `nohup`. Send the output to a file if the
 terminal may go away. If reading /proc fails after at least one whole window, it prints the summary
 so far and then the error, and exits with 2.
+
+## A worker that keeps stalling
+A loader that stalls, gets a batch through and stalls again is announced as odd each time, and as
+"no longer flagged" in between. `--hold N` keeps each flag up for N more windows. Since a new flag
+takes `--persist` windows, N has to be the gap between stalls plus `--persist`, less one. So by
+default, `--hold 6` spans a gap of two windows.
+
+A held flag counts in "was flagged in", and its line has the last reading that was odd. Splits
+aren't held, and the verdict and the exit code are the same as without the option.
+
+A held flag comes down early if its worker ends, has too few peers, is listed in a camp by that
+measurement, or can't be seen and the flag is by a place. Nor does holding ever let a measurement
+flag half of the group: the oldest flags give way. So in those cases, "no longer flagged" doesn't
+mean that the worker has recovered.
 
 ## Where the workers are waiting
 A trainer takes batches from its loaders in turn. When one stalls, the rest go idle too, and their
@@ -95,7 +110,7 @@ The limits:
 ## What's proved, and what's tested
 The proofs start at each window's *readings*, which are the workers' ages, rates, sizes and shares
 of the looks. They end at the findings, and at the verdict that the summary keeps. For all eight
-counters and for every place, it's proved that:
+counters and for every place, and before any flag is held, it's proved that:
 - Listing the workers in another order, in any window, gives the same findings, and so the same
   verdict.
 - Adding the same amount to every worker's value, even another amount in each window, flags the
@@ -127,6 +142,19 @@ counters and for every place, it's proved that:
   reads and memory, wherever those are compared and their median is over the noise floor. A window
   is only too uneven if zero isn't odd by one of the three, whose tolerance is over the floor.
 
+For `--hold N`, it's proved that:
+- Every window's findings pass through the hold, with the N that was asked for, on their way to the
+  news and the summary. With `--hold 0` they're unchanged.
+- Holding takes no flag away, changes nothing but the flags, and leaves the verdict as it was.
+- Each flag has the last reading that the rules above flagged for that worker and measurement, in
+  the same window or one of the N before.
+- A worker with a held flag is running and warmed up, has at least `--min-peers` peers, and isn't in
+  a camp that's reported by that measurement. If the flag is by a place, the worker has places in
+  that window. A measurement that holds a flag has flagged less than half of the workers that it
+  compares.
+- A flag stays up for all N windows, unless it's replaced or one of those rules forbids it.
+- Listing the workers in another order holds the same flags.
+
 The compiler also checks that the program changes no file and starts or signals no process.
 
 Only tested:
@@ -134,6 +162,8 @@ Only tested:
   whether the camps or the median count. The proofs take the noise floors and the numbers of spreads
   from the code. Tests try each at its edge, and compare whole findings with a slow model that has
   its own copy of the rules and numbers in NOTES.md.
+- That the oldest held flags are the ones to give way, the order in which held flags are listed, and
+  that neither a shared change nor, for a counter's, the places alter which are held.
 - That a widely spread window is too uneven even if its median is within the noise floor.
 - All that comes before the readings: parsing the options and their defaults, choosing the workers,
   waiting out each window, the moments of the looks, reading /proc, telling an answer from none, and
