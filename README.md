@@ -62,8 +62,8 @@ so far and then the error, and exits with 2.
 ## A worker that keeps stalling
 A loader that stalls, gets a batch through and stalls again is announced as odd each time, and as
 "no longer flagged" in between. `--hold N` keeps each flag up for N more windows. Since a new flag
-takes `--persist` windows, N has to be the gap between stalls plus `--persist`, less one. So by
-default, `--hold 6` spans a gap of two windows.
+takes `--persist` windows, N has to be at least the gap between stalls plus `--persist`, less one. So
+by default, `--hold 6` spans a gap of two windows.
 
 A held flag counts in "was flagged in", and its line has the last reading that was odd. Splits
 aren't held, and the verdict and the exit code are the same as without the option.
