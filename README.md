@@ -109,50 +109,64 @@ The limits:
 
 ## What's proved, and what's tested
 The proofs start at each window's *readings*, which are the workers' ages, rates, sizes and shares
-of the looks. They end at the findings, and at the verdict that the summary keeps. For all eight
-counters and for every place, and before any flag is held, it's proved that:
-- Listing the workers in another order, in any window, gives the same findings, and so the same
-  verdict.
+of the looks. They end at the findings and the verdict. A *measurement* is one of the eight counters,
+or the time spent in one place. Its *noise floor* is a difference so small that it's ignored, such as
+5% of a core. A *stretch* is `--persist` windows in a row.
+
+For every measurement, and before any flag is held, it's proved that:
+- Listing the workers in another order, in any window, gives the same findings and verdict.
 - Adding the same amount to every worker's value, even another amount in each window, flags the
   same workers on the same sides, and reports the same camps.
-- A worker is flagged just when it was odd on the same side in each of the last `--persist` windows,
-  against the camps or against the whole group's median. NOTES.md says when each of those counts.
+- A worker is flagged only if it was odd on the same side for the whole of the latest stretch,
+  against the camps or against the whole group's median.
 - In each of those windows it had warmed up, had at least `--min-peers` warmed-up peers, and
   differed from one of them by more than the noise floor. Younger workers aren't compared at all.
-- A worker is always flagged if for `--persist` windows it's compared, and is far to the same side
-  of all its peers: past the noise floor, and past the margin for a spread as wide as their range.
-- So is one that's that far from over half of the group, whatever the rest do, unless one of those
-  windows had two camps, and over half of the smaller has been on its side throughout.
+- A worker with enough peers is always flagged if it stays far above all of them for a stretch, or
+  far below. *Far* is by more than the noise floor, and more than 5 times their range (12 for memory).
+- So is one that stays that far from over half of the group, unless the group was in two camps in
+  one of those windows, and most of the smaller camp kept to its side for the whole stretch.
+- A split is reported just when the group is in two camps now, and most of the smaller camp has kept
+  to its side for the latest stretch.
 - No measurement flags half of the workers that it compares, or a member of a camp that it reports.
-- A split is reported just when the group is in two camps now, and over half of the smaller camp has
-  been on its side for `--persist` windows.
-- A worker has no places in a window if its reads were hidden at either end, if it came during the
-  window, or if a look at it was counted as unanswered. It's then nobody's peer in any place, and no
-  place flags it until `--persist` windows later.
+- A worker is left out of every place in a window if its reads were hidden at either end, if it came
+  during the window, or if a look at it was counted as unanswered. It's then nobody's peer in any
+  place, and no place flags it until `--persist` windows later.
 - Places don't alter which outliers and splits the counters find, how many workers were judged, or
   which windows are too uneven.
-- The workers are judged by the values of `--warm-up`, `--min-peers` and `--persist`, and by the
-  noise floors for `--window`. Every window's findings reach the summary.
-- The verdict is that the workers weren't alike just when some window had a flag or a split. Failing
-  that, it's that nothing stood out just when some worker had enough peers by a counter for
-  `--persist` windows in a row, none of them too uneven, and no `--persist` windows in a row were
-  all too uneven. If neither holds but some worker had enough peers for that long, it's that they
-  were too uneven.
-- In each window that an all-clear rests on, zero is odd against the whole group by processor use,
-  reads and memory, wherever those are compared and their median is over the noise floor. A window
-  is only too uneven if zero isn't odd by one of the three, whose tolerance is over the floor.
+- The workers are judged by the `--warm-up`, `--min-peers` and `--persist` that were asked for, and
+  by the noise floors for `--window`. Every window's findings reach the summary.
+
+For the verdict, it's proved that:
+- It's that the workers weren't all alike just when some window had a flag or a split.
+- Failing that, it's an all-clear just when some worker had enough peers by a counter for a stretch
+  with no window too uneven, and no stretch was too uneven throughout.
+- Failing both, it's that they were too uneven, as long as some worker had enough peers for a stretch.
+- In the stretch that an all-clear rests on, a worker at zero would have been odd against the whole
+  group by processor use, reads and memory. That leaves out any of the three that had too few
+  workers to compare, or a median within the noise floor.
+- A window is too uneven only if one of those three is spread so widely that zero isn't odd.
+
+**An all-clear isn't proof that every worker is healthy.** REVIEWS.md has a run for each of these:
+- Camps that last for a moment can hide a worker without being reported as a split. Two dead workers
+  of eight can pass a run of eight windows, if a third rests in one of them. That's a known bug.
+- The noise floors, apart from memory's, grow in windows of under a second. At 100ms, a dead worker
+  passes among peers at 30% of a core. At 250ms or less, no place can flag anybody.
+- A worker isn't flagged for ending, for never getting past `--warm-up`, or for swinging from one
+  side to the other within each stretch.
 
 For `--hold N`, it's proved that:
-- Every window's findings pass through the hold, with the N that was asked for, on their way to the
-  news and the summary. With `--hold 0` they're unchanged.
+- Every window's findings are held for the N that was asked for, both in what's announced and in the
+  summary. With `--hold 0` they're unchanged.
 - Holding takes no flag away, changes nothing but the flags, and leaves the verdict as it was.
 - Each flag has the last reading that the rules above flagged for that worker and measurement, in
   the same window or one of the N before.
-- A worker with a held flag is running and warmed up, has at least `--min-peers` peers, and isn't in
-  a camp that's reported by that measurement. If the flag is by a place, the worker has places in
-  that window. A measurement that holds a flag has flagged less than half of the workers that it
-  compares.
-- A flag stays up for all N windows, unless it's replaced or one of those rules forbids it.
+- A worker with a held flag is still in the group, is warmed up, has at least `--min-peers` peers,
+  and isn't in a camp that's reported by that measurement. If the flag is by a place, the worker
+  isn't left out of places in that window.
+- Holding never makes a measurement flag half of the workers that it compares.
+- A flag stays up for all N windows, unless it's replaced or one of the last two rules forbids it.
+  So while a split is reported, a flag by that measurement comes down as soon as its worker is back
+  in a camp, whatever N is.
 - Listing the workers in another order holds the same flags.
 
 The compiler also checks that the program changes no file and starts or signals no process.
