@@ -61,3 +61,66 @@ Each of these follows the rules in NOTES.md, but could hurt a user. I saw each o
    stood out among 7 workers". Only the head counts along the way showed anything.
 6. **Should a worker that's odd on alternate sides be flagged?** One that swung between 0% and 90%
    every two windows, among seven steady ones, got an all-clear after 16 windows.
+
+## 2027-01-07, a second review, of 4de9435
+The code is as above, so those bugs stand. I looked where that review didn't, again on real processes
+and with `--warm-up 0s`. The machine has four cores.
+
+These were fine: closing the terminal of a foreground or background run (80 runs), `timeout` with
+each of the three signals (120 runs), two hang-ups in quick succession, a hang-up while the output
+pipe is blocked for 8 s, and 5,500 windows among processes and threads that last a few milliseconds.
+So were workers that Linux hides: all, some, or every other window. That takes no second user. Run
+the watcher under `setpriv --bounding-set -sys_ptrace`.
+
+### Bugs, worst first
+**1. With many looks, the watcher disturbs a healthy worker and then blames it.**
+- Input: eight identical workers, which each compute for 30 ms in every 100. Nothing is pinned to a
+  core. `--looks 1000 --windows 12`.
+- Right answer: nothing stood out, and exit code 0, as with `--looks 0`. Rule 7 in NOTES.md says that
+  watching never disturbs the workers, and README.md warns only that looks may lengthen a window.
+- Got: exit code 1, and "worker 3180 (w) was flagged in 8 windows: forced switches 320/s, above the
+  median of 11/s". I ran `--looks 0` and `--looks 1000` in turn on that group, four times each. By
+  its own /proc status, that worker had 5 to 7 forced switches a second with 0, and 289 to 303 with
+  1000. It was flagged in all four runs with 1000 and none with 0, so a rerun seems to confirm it.
+- Two more groups had a false flag at 1000, and one was also tried at 400, with a flag in both runs.
+  I saw none at the default of 20, with 4 to 64 workers.
+
+**2. With a large `--persist`, the end of a split stalls the watcher, and a signal loses the summary.**
+- Input: 64 sleeping workers, of which 32 hold 40 MiB more than the rest. `--looks 0 --window 100ms
+  --persist 3000`, which asks for differences that last five minutes. The split is announced. At
+  345 s the 32 free that memory, and 1.5 s later the watcher gets SIGHUP.
+- Right answer: a summary with the split, and exit code 1 (rule 10).
+- Got: no summary. After 5 s it printed "stopped: the grace period after a signal ran out", and died
+  of the signal. SIGINT did the same.
+- Without a signal, it's minutes of work where seconds would do. With `--window 10ms --persist 1800
+  --windows 3000`, the run takes 52 s if the split lasts. If the memory is freed at 35 s, each window
+  then takes about 3 s of a whole core. I ended that run after 450 s, at window 2,356.
+- With `--persist 300`, the same run took 43 s, so it takes a `--persist` far above the default.
+
+The first review's bug 2 has a second way in. With `--name ldr`, a flagged worker that renamed itself
+and kept running was said to have gone.
+
+### For the owner to decide
+Each of these follows the rules in NOTES.md, but could hurt a user. I saw each one.
+1. **Should a group that's mostly idle get an all-clear?** Three of eight workers were dead throughout,
+   and the other five each worked at 20% in three windows of every five, in turn. After 15 windows,
+   nothing stood out. With all eight working like that, there was no verdict. So the sick group got
+   the better answer.
+2. **Should half of a group be able to thrash unreported?** Among eight workers, three with 5,000,
+   10,000 and 15,000 minor faults a second were all flagged, against a median of 0. With a fourth at
+   20,000, nothing stood out: no flag, no split, and no word that they were uneven.
+3. **Should five good windows vouch for the rest of a run?** In each of these, a worker died in window
+   7, stayed at 0%, and the exit code was 0. In one, two of six workers ended then, which left too few
+   to compare for 14 windows. The summary was "nothing stood out among 6 workers". In the other, the
+   eight peers ranged from 10% to 40% in four windows of every five, for 24 windows.
+4. **Should a pause that all share clear a dead worker?** One of eight was at 0% for all 20 windows,
+   and the rest paused together in every fifth, as for a checkpoint. Nothing stood out.
+5. **Should the summary name everyone who was in the odd camp?** Of 12 workers, three were dead in
+   windows 1 to 12, and three others in 15 to 20. The summary has "split in 10 windows", with the
+   second three as the idle camp. The first three, which account for 8 of those, are listed as busy.
+   And a worker that joined a dead camp for ten windows and then left it was never shown as idle.
+6. **Should the warning about hidden reads mention places?** A stopped worker among seven sleepers is
+   flagged by its place. For root without CAP_SYS_PTRACE, as is usual in a container, nothing stood
+   out. The warning says only that reads aren't compared, and tells root to run it as root.
+7. **Should the watcher's own pipeline count as workers?** With six sleeping children,
+   `odd-worker --parent $$ | tee log` flagged `tee`. README.md's first example uses `--parent $$`.
