@@ -1,4 +1,4 @@
-// These tests run the real main with --hold, on eight simulated workers whose habits come and go.
+// These tests run the real main on simulated workers whose habits come and go.
 import server/scenarios { CommandResult }
 import ./fake_proc { Process }
 import ./scene { Run, found_in }
@@ -116,4 +116,47 @@ test "a worker isn't held as odd once it's reported in a camp" {
   summary = flagged(5) + "the group was split by processor use in 3 windows:\n{camps}"
   expect play("--hold 100", ["____________", "....._______", "....._______", "....._______"])
     == found(news, 12, summary)
+}
+
+test "two dead workers are flagged, though a third rests for one window" {
+  expect play("", ["________", "________", "..._...."])
+    == found(odd(5) + odd(5, pid: 2), 8, flagged(4) + flagged(4, pid: 2))
+
+  news = odd(7) + odd(7, pid: 2) + cleared(10) + cleared(10, pid: 2)
+  expect play("", [".._______.....", ".._______.....", "...._........."])
+    == found(news, 14, flagged(3) + flagged(3, pid: 2))
+}
+
+const three_idle = "  3 workers around 0.0%: 1 2 3\n  5 workers around 30.0%: 4 5 6 7 8\n"
+
+test "three dead workers are a split, and none is flagged" {
+  news = "5: the group has split by processor use:\n{three_idle}"
+  expect play("", List.filled(3, "________"))
+    == found(news, 8, "the group was split by processor use in 4 windows:\n{three_idle}")
+}
+
+test "two dead workers are flagged again in the first window after a split" {
+  news = odd(5)
+    + odd(5, pid: 2)
+    + cleared(8)
+    + cleared(8, pid: 2)
+    + "8: the group has split by processor use:\n{three_idle}"
+    + odd(9)
+    + odd(9, pid: 2)
+    + "9: the split by processor use is over\n"
+  split = "the group was split by processor use in 1 window:\n{three_idle}"
+  expect play("", ["______________", "______________", "......._......"])
+    == found(news, 14, flagged(9) + flagged(9, pid: 2) + split)
+}
+
+test "seven bloated workers of 32 are flagged, though an eighth was bloated for a while" {
+  bloated = "  memory 300.0 MiB, above the median of 100.0 MiB\n"
+  seven = List.filled_by(7, at => flagged(4, bloated, pid: at + 1)).join("")
+  expect Run { workers: 32, windows: 12 }.outcome((pid, window, _) => {
+    is_bloated = (pid <= 7 and 2 <= window <= 9) or (pid == 8 and 2 <= window <= 5)
+    Process {
+      ..working([], pid, window),
+      memory_kib: if is_bloated { 300 << 10 } else { 100 << 10 },
+    }
+  }) == (1, "After 12 windows: the workers weren't all alike.\n{seven}")
 }
