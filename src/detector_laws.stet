@@ -83,7 +83,31 @@ pub proof fn far_worker_is_flagged(
   }
 }
 
-// Nor can a minority hide it, whatever they do, unless they form a camp that lasts.
+// Nor can camps hide a worker that stays odd against the whole group, unless the user is told of
+// them.
+pub proof fn odd_worker_is_never_passed_over(
+  detector: Detector,
+  latest: Readings,
+  worker: WorkerId,
+  measure: Measure,
+  side: Position,
+) {
+  spec rules = detector.rules
+  spec findings = detector.findings(latest)
+
+  require detector.has_just_seen(latest), detector.seen.size >= rules.persist, side.is_odd
+  require every at in detector.seen.size - rules.persist..detector.seen.size {
+    Comparison.of(detector.seen[at], measure, rules).position(worker, :whole) == side
+  }
+
+  claim findings.flags(worker, measure, side) or findings.is_split_by(measure)
+
+  only_a_calm_window_cuts_a_history_short(detector, measure)
+  prove detector.history(measure).recent.size == rules.persist
+  history.whole_view_counts_unless_split(detector.history(measure), worker, side)
+}
+
+// So a minority can't hide it, whatever they do.
 pub proof fn worker_far_from_most_is_flagged(
   detector: Detector,
   latest: Readings,
@@ -92,6 +116,7 @@ pub proof fn worker_far_from_most_is_flagged(
   side: Position,
 ) {
   spec rules = detector.rules
+  spec findings = detector.findings(latest)
 
   require detector.has_just_seen(latest), detector.seen.size >= rules.persist
   require every at in detector.seen.size - rules.persist..detector.seen.size {
@@ -101,25 +126,16 @@ pub proof fn worker_far_from_most_is_flagged(
     }
   }
 
-  spec recent = detector.history(measure).recent
-  claim detector.findings(latest).flags(worker, measure, side)
-    or any window in recent { history.has_lasting_camp(window, recent) }
+  claim findings.flags(worker, measure, side) or findings.is_split_by(measure)
 
-  only_a_calm_window_cuts_a_history_short(detector, measure)
-  if recent.size < rules.persist {
-    spec before = detector.seen[detector.seen.size - recent.size - 1]
-    comparison.far_from_most_is_odd(before, worker, measure, rules, side)
-  }
-
-  prove recent.size == rules.persist
-  prove every at in 0..rules.persist {
-    recent[at].position(worker, :whole) == side and side.is_odd
+  prove every at in detector.seen.size - rules.persist..detector.seen.size {
+    Comparison.of(detector.seen[at], measure, rules).position(worker, :whole) == side
+      and side.is_odd
   } by {
-    spec readings = detector.seen[detector.seen.size - rules.persist + at]
-    comparison.far_from_most_is_odd(readings, worker, measure, rules, side)
+    comparison.far_from_most_is_odd(detector.seen[at], worker, measure, rules, side)
   }
 
-  history.whole_view_counts_unless_a_camp_lasts(detector.history(measure), worker, side)
+  odd_worker_is_never_passed_over(detector, latest, worker, measure, side)
 }
 
 // The harm: an all-clear rests on windows in which a dead worker would have passed for normal.

@@ -84,13 +84,8 @@ pub proof fn calm_window_ends_every_finding(history: History, at: Int) {
   claim history.finds_nothing()
 }
 
-pub proof fn whole_view_counts_unless_a_camp_lasts(
-  history: History,
-  worker: WorkerId,
-  side: Position,
-) {
+pub proof fn whole_view_counts_unless_split(history: History, worker: WorkerId, side: Position) {
   require side.is_odd, history.has_been(worker, side, :whole)
 
-  claim history.flags(worker, side)
-    or any window in history.recent { has_lasting_camp(window, history.recent) }
+  claim history.flags(worker, side) or history.has_lasting_split()
 }
