@@ -147,3 +147,28 @@ test "a split lists each camp, without a worker that fits neither" {
 
   expect history.outlier(worker(5))?.position == :between
 }
+
+type Habit = alike | one_odd | two_camps | taking_turns
+
+table levels_of(habit: Habit, is_first_turn: Bool) -> List<Level> {
+  :alike        | _     => even
+  :one_odd      | _     => slow
+  :taking_turns | false => halves.reversed()
+  _             | _     => halves
+}
+
+// The harm: the watcher is too busy to notice a signal. If a window's work grows with the square of
+// `persist`, this runs past the limit on a test's steps. So don't lift that with set_time_limit.
+test "with a long --persist, no change in the group's habits causes a stall" {
+  persist = 1000
+  var history = History.new(:counter(:processor), Rules { ..rules, persist })
+  for habit in [each(Habit.all), each(Habit.all)] {
+    var found = (false, false)
+    for window in 0..persist {
+      history.add(group(levels_of(habit, window % 2 == 0)))
+      found = (history.outlier(worker(1)) is not none, history.split() is not none)
+    }
+
+    expect found == (habit is :one_odd, habit is :two_camps)
+  }
+}
