@@ -25,6 +25,9 @@ its peers, joined a camp or been hidden. For now the rules win, and such a flag 
 14. Holding never takes away a flag that's given, and never changes the verdict or the exit code.
 15. A worker is never flagged by a measurement unless that flag was given in the same window, or in
     one of the `--hold` windows before.
+16. If a worker with enough peers is odd on one side of the whole group's median for `--persist`
+    windows in a row, then in the last of them it's flagged, or a split by that measurement is
+    reported.
 
 A *measurement* is one of the eight counters, or the time spent waiting in one place. So each of
 these rules holds for every place too. A flag is *given* in a window if the latest `--persist`
@@ -48,10 +51,9 @@ windows call for it, and *held* if it's only up because of `--hold`. The rules c
 - A split is reported when over half of the smaller camp (the lower, in a tie) has been on its side,
   in the camp or beyond it, for `--persist` windows. The camps are printed when the split begins,
   and as last seen in the summary.
-- Camps that only come and go hide nobody. Unless one of the last `--persist` windows had a smaller
-  camp that has kept to its side like that, a worker is also flagged for being odd against the whole
-  group's median in each of them. If the two ways together find half of the group odd in the latest
-  window, only the median counts.
+- While a split is reported, only its camps count for that measurement. In any other window, a worker
+  is flagged for a run of odd windows against either the camps or the whole group's median. If the
+  two ways together find half of the group odd in the latest window, only the median counts.
 - A flag needs the same measurement and the same side in each window, either always of the camps
   (where there are any) or always of the median. It's no longer given from the first window that
   breaks the run, including one in which the worker isn't compared.

@@ -28,7 +28,8 @@ as it happens, and a summary at Ctrl-C or when the workers have ended:
     worker 3741 (python3) was flagged in 15 windows:
       memory 109.4 MiB, above the median of 12.3 MiB
 
-If the group splits into two camps, it lists both camps, and only flags workers that fit neither.
+If the group splits into two camps, it lists both camps. For as long as it reports that split, that
+measurement only flags workers that fit neither.
 
 A group can be spread so widely in processor use, reads or memory that even a worker at zero
 wouldn't be odd. If nothing was found, and that lasted for `--persist` windows or broke into every
@@ -123,8 +124,8 @@ For every measurement, and before any flag is held, it's proved that:
   differed from one of them by more than the noise floor. Younger workers aren't compared at all.
 - A worker with enough peers is always flagged if it stays far above all of them for a stretch, or
   far below. *Far* is by more than the noise floor, and more than 5 times their range (12 for memory).
-- So is one that stays that far from over half of the group, unless the group was in two camps in
-  one of those windows, and most of the smaller camp kept to its side for the whole stretch.
+- So is one that stays odd on one side of the whole group's median, or that far from over half of
+  the group, unless a split by that measurement is reported in the stretch's last window.
 - A split is reported just when the group is in two camps now, and most of the smaller camp has kept
   to its side for the latest stretch.
 - No measurement flags half of the workers that it compares, or a member of a camp that it reports.
@@ -147,8 +148,6 @@ For the verdict, it's proved that:
 - A window is too uneven only if one of those three is spread so widely that zero isn't odd.
 
 **An all-clear isn't proof that every worker is healthy.** REVIEWS.md has a run for each of these:
-- Camps that last for a moment can hide a worker without being reported as a split. Two dead workers
-  of eight can pass a run of eight windows, if a third rests in one of them. That's a known bug.
 - The noise floors, apart from memory's, grow in windows of under a second. At 100ms, a dead worker
   passes among peers at 30% of a core. At 250ms or less, no place can flag anybody.
 - A worker isn't flagged for ending, for never getting past `--warm-up`, or for swinging from one

@@ -51,11 +51,11 @@ pub fn History.add(edit self, readings: Readings) {
   @basis = basis_of(@recent)
 }
 
-// Camps that last are reported as a split, and their members aren't blamed. But a camp that soon
-// passes mustn't hide a worker that stays far from the whole group's median.
+// While camps are reported as a split, their members aren't blamed. At any other time, camps
+// mustn't hide a worker that stays far from the whole group's median.
 fn basis_of(windows: [Comparison]) -> Basis {
   latest = windows.last() else return :only(:camps)
-  if windows.any(window => has_lasted(window, windows)) { return :only(:camps) }
+  if has_lasted(latest, windows) { return :only(:camps) }
   if latest.are_most_normal_in_both() { :both } else { :only(:whole) }
 }
 

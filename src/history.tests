@@ -109,7 +109,7 @@ test "a faction that wavers between being a camp and being outliers is still rep
   camp: List<Level> = [900, 910, 920, 100, 100, 100, 100, 100]
   scattered: List<Level> = [300, 600, 920, 100, 100, 100, 100, 100]
   expect splits([camp, scattered, camp, scattered, camp]) == "..X.X"
-  expect flags([camp, scattered, camp, scattered, camp]) == "....."
+  expect flags([camp, scattered, camp, scattered, camp]) == "...X."
 }
 
 test "a passing camp doesn't hide a slow worker, even one that lies between the camps" {

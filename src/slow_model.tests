@@ -131,8 +131,9 @@ fn outlier(views: [View], now: Readings, id: WorkerId, measure: Measure, rules: 
   Outlier { worker: id, measure, position, level: warm_levels(now, measure, rules)[id], center }
 }
 
-// True if the smaller camp of `seen` has mostly been on its side, up to the latest window.
-fn has_lasted(seen: View, views: [View], rules: Rules) -> Bool {
+// True if the latest window has two camps, and the smaller has mostly been on its side.
+fn has_lasted(views: [View], rules: Rules) -> Bool {
+  seen = views[views.size - 1]
   low = seen.places.keys().filter(id => seen.places[id] == :low_camp)
   high = seen.places.keys().filter(id => seen.places[id] == :high_camp)
   streaks = if high.size < low.size {
@@ -156,7 +157,7 @@ fn flag(
   by_camps = outlier(views, now, id, measure, rules)
   by_whole = outlier(wholes, now, id, measure, rules)
   if by_camps == by_whole { return by_camps }
-  if views.last_items(rules.persist).any(seen => has_lasted(seen, views, rules)) { return by_camps }
+  if has_lasted(views, rules) { return by_camps }
 
   compared = views[views.size - 1].places.keys()
   normal = compared.count(other => {
@@ -170,7 +171,7 @@ fn flag(
 fn split(views: [View], workers: [WorkerId], measure: Measure, rules: Rules) -> Split? {
   latest = views[views.size - 1]
   :two(low_median, high_median) = try latest.center else return none
-  if not has_lasted(latest, views, rules) { return none }
+  if not has_lasted(views, rules) { return none }
 
   low = workers.filter(id => latest.places.get(id) == :low_camp)
   high = workers.filter(id => latest.places.get(id) == :high_camp)
