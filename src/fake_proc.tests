@@ -35,3 +35,7 @@ pub fn Process.files(self) -> List<(Text, Text)> {
     ("/proc/{@pid}/wchan", @wait_channel),
   ]
 }
+
+pub fn uptime(since_boot: Duration) -> Text {
+  "{since_boot.seconds()}.{(since_boot / 10ms % 100).zero_pad(2)} 0.00\n"
+}

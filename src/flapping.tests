@@ -160,3 +160,31 @@ test "seven bloated workers of 32 are flagged, though an eighth was bloated for 
     }
   }) == (1, "After 12 windows: the workers weren't all alike.\n{seven}")
 }
+
+fn partly_clear(windows: Int, workers: Int, judged: Int) -> (Int, Text) {
+  all_clear = "After {windows} windows: nothing stood out among {workers} workers.\n"
+  (0, "{all_clear}Only {judged} of those windows could be judged.\n")
+}
+
+test "an all-clear doesn't vouch for windows with too few workers" {
+  expect Run { workers: 6, windows: 20 }.outcome((pid, window, look) => Process {
+    ..working(["......._____________"], pid, window),
+    state: if pid > 4 and (window, look) >= (7, 10) { "Z" } else { "S" },
+  }) == partly_clear(20, 6, judged: 6)
+}
+
+test "an all-clear doesn't vouch for the warm-up" {
+  (age, expected) = each(
+    (24s, partly_clear(10, 8, judged: 7)),
+    (30s, (0, "After 10 windows: nothing stood out among 8 workers.\n")),
+  )
+  expect Run { workers: 8, windows: 10 }.outcome((pid, window, _) => {
+    Process { ..working([], pid, window), start_tick: (60s - age) / 10ms }
+  }) == expected
+}
+
+test "an all-clear doesn't vouch for uneven windows, or for the short gaps between them" {
+  habits = List.filled(3, "......_..._....._...") + List.filled(3, "......h...h.....h...")
+  expect Run { workers: 9, windows: 20 }.outcome((pid, window, _) => working(habits, pid, window))
+    == partly_clear(20, 9, judged: 11)
+}

@@ -5,7 +5,7 @@ import unix
 import server/scenarios {
   CommandResult, HostProcess, main_host, run_command, start_command, write_file,
 }
-import ./fake_proc { Process }
+import ./fake_proc { Process, uptime }
 import ./measure { Counter }
 
 const quick = "--window 1s --persist 3"
@@ -36,8 +36,7 @@ fn play_steps(
   tool = start_command(arguments)
   _ = tasks.sleep(length / 2)
   for step in 1..=steps {
-    uptime = (60s + length * step).ms()
-    write_file("/proc/uptime", "{uptime / 1000}.{(uptime / 10 % 100).zero_pad(2)} 0.00\n")
+    write_file("/proc/uptime", uptime(60s + length * step))
     for pid in 101..101 + loaders { put(at(pid, step)) }
     _ = tasks.sleep(length)
   }

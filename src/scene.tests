@@ -3,7 +3,7 @@ import sim
 import tasks
 import time
 import server/scenarios { CommandResult, main_host, start_command, write_file }
-import ./fake_proc { Process }
+import ./fake_proc { Process, uptime }
 import ./main
 
 // Puts each look in the middle of its part of the window, well clear of the scene's changes.
@@ -44,6 +44,7 @@ pub fn Run.play(self, at: fn(Int, Int, Int) -> Process) -> CommandResult {
       for look in 0..@looks {
         due = start + @window * (window - 1) + @window * (4 * look + 1) / (4 * @looks)
         _ = tasks.sleep(due - Clock.monotonic())
+        if look == 0 { write_file("/proc/uptime", uptime(60s + @window * window)) }
         main_host().edit_disk(disk => { disk.denied = [] })
         for pid in 1..=@workers { show(at(pid, window, look), edit shown) }
         main_host().edit_disk(disk => { disk.denied = @denied })
