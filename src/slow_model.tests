@@ -303,3 +303,17 @@ pub fn verdict_of(windows: [Readings], rules: Rules) -> Verdict {
     .all(each => each.any(one => one.uneven.size > 0))
   if has_lasted or was_never_clear { :uneven } else { :alike }
 }
+
+// How many windows lie in some stretch that an all-clear could rest on.
+pub fn judged_windows(windows: [Readings], rules: Rules) -> Int {
+  found = findings_of(windows, rules)
+  var covered = Set<Int>()
+  for end in rules.persist..=found.size {
+    start = end - rules.persist
+    if found[end - 1].judged > 0 and found[start..end].all(one => one.uneven.is_empty()) {
+      for window in start..end { covered.add(window) }
+    }
+  }
+
+  covered.size
+}

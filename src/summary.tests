@@ -195,6 +195,22 @@ test "an all-clear takes a stretch in which a dead worker would have stood out" 
   expect longest >= rules.persist
 }
 
+// The harm: the user takes an all-clear to cover windows in which anything could have happened.
+test "an all-clear says how many windows it covers, unless that's all of them" (seed: u64) {
+  var rng = random.new(seed), all_clears = 0
+  while all_clears < 5 {
+    asked = Rules { ..rules, persist: 2 + rng.below(3) }
+    run = fanning_run(u64(rng.below(1 << 32)))
+    summary = summary_after(run, asked)
+    if summary.verdict() != :alike { continue }
+
+    all_clears += 1
+    judged = slow_model.judged_windows(run, asked)
+    expect summary.text(asked).cut('\n').1
+      == if judged == run.size { "" } else { "Only {judged} of those windows could be judged.\n" }
+  }
+}
+
 test "the verdict is a slow model's, whatever the rules" (seed: u64) {
   var rng = random.new(~seed)
   asked = Rules {
