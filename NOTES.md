@@ -28,6 +28,7 @@ its peers, joined a camp or been hidden. For now the rules win, and such a flag 
 16. If a worker with enough peers is odd on one side of the whole group's median for `--persist`
     windows in a row, then in the last of them it's flagged, or a split by that measurement is
     reported.
+17. An all-clear that doesn't cover every window says so.
 
 A *measurement* is one of the eight counters, or the time spent waiting in one place. So each of
 these rules holds for every place too. A flag is *given* in a window if the latest `--persist`

@@ -42,6 +42,13 @@ stretch that could have been judged, there's no all-clear:
 This blames no worker, and it can't tell a sick group from a healthy one that works in bursts. A
 longer window evens bursts out, so if the verdict stays, look at the workers yourself.
 
+An all-clear only covers the windows that lie in a stretch of `--persist` in a row, in which some
+worker had enough peers by a counter and no window was too uneven. If that leaves any out, as a
+warm-up does, it says so. The exit code is still 0.
+
+    After 20 windows: nothing stood out among 6 workers.
+    Only 6 of those windows could be judged.
+
 | Option | Default | |
 |-|-|-|
 | `--window TIME` | 2s | Make it long enough for every worker to handle a few batches. |
@@ -142,7 +149,9 @@ For the verdict, it's proved that:
 - Failing that, it's an all-clear just when some worker had enough peers by a counter for a stretch
   with no window too uneven, and no stretch was too uneven throughout.
 - Failing both, it's that they were too uneven, as long as some worker had enough peers for a stretch.
-- In the stretch that an all-clear rests on, a worker at zero would have been odd against the whole
+- An all-clear counts just the windows that lie in such a judged and even stretch, each once. If
+  they're fewer than all, it ends with the line that says so.
+- In a stretch that an all-clear rests on, a worker at zero would have been odd against the whole
   group by processor use, reads and memory. That leaves out any of the three that had too few
   workers to compare, or a median within the noise floor.
 - A window is too uneven only if one of those three is spread so widely that zero isn't odd.

@@ -114,16 +114,16 @@ fn watch(group: Group, options: Options, edit summary: Summary) {
   }
 }
 
-fn print_summary(summary: Summary, options: Options) {
-  io.write_stdout("\n{summary.text(options.rules())}")
-}
+fn print_summary(summary: Summary) { io.write_stdout("\n{summary.text()}") }
 
 fn run(options: Options) -> u8 {
   // Once a window is in the summary, no failure skips the summary.
   claim after Summary.add returned _ { Summary.text called }
 
+  claim before Summary.new(rules) { rules == options.rules() }
+
   group = Group.find(options.pids, options.parents, options.name)
-  var summary = Summary.new()
+  var summary = Summary.new(options.rules())
 
   // A signal is the usual way to end a run, so it gets the summary and the verdict's exit code.
   _ = sockets.until_signal([:int, :term, :hup], 5s, () => {
@@ -131,13 +131,13 @@ fn run(options: Options) -> u8 {
   }) catch e {
     // `e` is the failure to report, even if the summary can't be written either.
     if not summary.is_empty() {
-      print_summary(summary, options) catch _ {}
+      print_summary(summary) catch _ {}
     }
 
     fail e
   }
 
-  print_summary(summary, options)
+  print_summary(summary)
   match summary.verdict() {
     :alike => 0
     :different => 1

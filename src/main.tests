@@ -235,7 +235,7 @@ test "too uneven takes a tolerance that reaches the median, and is over the floo
 
 test "uneven windows spoil a run if they last, or break into every stretch" with scenarios {
   (windows, expected) = each(
-    ("eeeeeUUUU", all_clear(9, 5)),
+    ("eeeeeUUUU", (some(0), "{all_clear(9, 5).1}Only 5 of those windows could be judged.\n")),
     ("eeeeeUUUUU", too_uneven(10, 5, fanned_levels)),
     ("UUUUUeeeee", too_uneven(10, 5, fanned_levels)),
     ("eeeeUeeeeU", too_uneven(10, 2, fanned_levels)),

@@ -1,4 +1,6 @@
 // Remembers all that was found during a run, including workers that have since recovered or gone.
+part summary_laws
+
 import ./comparison { Rules, WorkerId }
 import ./detector { Findings }
 import ./history { Outlier, Split, Unevenness }
@@ -16,13 +18,15 @@ data OddWorker { name: Text, windows: Int = 0, latest: Map<Measure, Outlier> = M
 data SplitSeen { windows: Int = 0, latest: Split }
 
 pub type Summary {
+  rules: Rules,
   windows: Size = 0,
+  judged_windows: Size = 0,  // those in a stretch that an all-clear could rest on
+  last_judged: Size = 0,     // the latest of those, counting from 1
   most_judged: Size = 0,
   workers: Map<WorkerId, OddWorker> = Map(),
   splits: Map<Measure, SplitSeen> = Map(),
   uneven_windows: Int = 0,
   uneven: Map<Measure, Unevenness> = Map(),  // as last seen
-  has_judged_even_stretch: Bool = false,
   has_uneven_stretch: Bool = false,
   seen: ProofOnly<List<Findings>> = proof_only([]),  // every window so far
 }
@@ -35,40 +39,25 @@ pub type Summary {
 
   // A run is healthy if that was in an even stretch, and no stretch was uneven throughout.
   claim (@verdict() == :alike)
-    == ((any found in @seen { found.judged > 0 and found.stretch == :even })
+    == ((any found in @seen { ends_judged_stretch(found) })
       and every found in @seen { not has_finding(found) and found.stretch != :uneven })
 
-  claim @has_judged_even_stretch
-    == any found in @seen { found.judged > 0 and found.stretch == :even }
+  // Each window of such a stretch is counted once, however the stretches overlap.
+  claim @windows == @seen.size
+  claim @judged_windows == judged_among(@windows, @seen, @rules)
 
+  claim (@judged_windows > 0) == any found in @seen { ends_judged_stretch(found) }
+  claim is_last_judged(@last_judged, @seen)
   claim @has_uneven_stretch == any found in @seen { found.stretch == :uneven }
 
-spec fn has_finding(findings: Findings) -> Bool {
-  findings.outliers.size > 0 or findings.splits.size > 0
-}
+pub fn Summary.new(rules: Rules) -> Summary {
+  claim result.rules == rules and result.verdict() == :unknown and result.seen.size == 0
 
-// Flags that stay up after the windows that gave them, as with --hold, don't alter the verdict.
-pub proof fn held_flags_change_no_verdict(plain: Summary, held: Summary) {
-  require plain.seen.size == held.seen.size
-  require every at, found in held.seen {
-    found == Findings { ..plain.seen[at], outliers: found.outliers }
-      and (every one in plain.seen[at].outliers { found.outliers.has(one) })
-      and every one in found.outliers {
-        any given in plain.seen { given.outliers.has(one) }
-      }
-  }
-
-  claim held.verdict() == plain.verdict()
-}
-
-pub fn Summary.new() -> Summary {
-  claim result.verdict() == :unknown and result.seen.size == 0
-
-  Summary {}
+  Summary { rules }
 }
 
 pub fn Summary.add(edit self, findings: Findings, names: Names) {
-  claim identical(@seen, old @seen + [findings]) and not @is_empty()
+  claim @rules == old @rules and identical(@seen, old @seen + [findings]) and not @is_empty()
 
   // The summary names the workers that were ever flagged, and no others.
   claim every id: WorkerId {
@@ -103,8 +92,13 @@ pub fn Summary.add(edit self, findings: Findings, names: Names) {
 
   if not findings.uneven.is_empty() { @uneven_windows += 1 }
   for found in findings.uneven { @uneven[found.measure] = found }
-  if findings.judged > 0 and findings.stretch is :even { @has_judged_even_stretch = true }
+  if findings.judged > 0 and findings.stretch is :even {
+    @judged_windows += min(@rules.persist, @windows - @last_judged)
+    @last_judged = @windows
+  }
+
   if findings.stretch is :uneven { @has_uneven_stretch = true }
+  proof what_a_window_adds(@windows, @seen, findings, old @last_judged, @rules)
   @seen = proof_only(@seen + [findings])
 }
 
@@ -113,10 +107,19 @@ pub fn Summary.is_empty(self) -> Bool { @windows == 0 }
 pub fn Summary.verdict(self) -> Verdict {
   if not @workers.is_empty() or not @splits.is_empty() { return :different }
   if @most_judged == 0 { return :unknown }
-  if @has_judged_even_stretch and not @has_uneven_stretch { :alike } else { :uneven }
+  if @judged_windows > 0 and not @has_uneven_stretch { :alike } else { :uneven }
 }
 
 fn count_of_windows(count: Int) -> Text { count.with_noun("window", "windows") }
+
+fn Summary.all_clear(self) -> Text {
+  var text = "nothing stood out among {@most_judged.with_noun("worker", "workers")}.\n"
+  if @judged_windows < @windows {
+    text += "Only {@judged_windows.with_commas()} of those windows could be judged.\n"
+  }
+
+  text
+}
 
 fn Summary.why_uneven(self) -> Text {
   levels = in_order(@uneven.keys()).map(measure => wording.unevenness(@uneven[measure])).join("")
@@ -125,13 +128,19 @@ fn Summary.why_uneven(self) -> Text {
 }
 
 // The worker that was flagged for longest comes first.
-pub fn Summary.text(self, rules: Rules) -> Text {
+pub fn Summary.text(self) -> Text {
+  // The harm: an all-clear vouches for windows that weren't judged.
+  claim if @verdict() is :alike and judged_among(@seen.size, @seen, @rules) < @seen.size {
+    result.ends_with(" of those windows could be judged.\n")
+  }
+
   var text = "After {count_of_windows(@windows)}: " + match @verdict() {
-    :alike => "nothing stood out among {@most_judged.with_noun("worker", "workers")}.\n"
+    :alike => @all_clear()
     :different => "the workers weren't all alike.\n"
     :uneven => @why_uneven()
-    :unknown => "no verdict, which takes a warmed-up worker with {rules.min_peers} warmed-up peers "
-      + "for {rules.persist} windows in a row.\n"
+    :unknown =>
+      "no verdict, which takes a warmed-up worker with {@rules.min_peers} warmed-up peers "
+        + "for {@rules.persist} windows in a row.\n"
   }
 
   for id in @workers.keys().sorted_by(id => (-@workers[id].windows, id)) {

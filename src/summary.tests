@@ -9,25 +9,38 @@ import ./slow_model
 const calm = Findings { workers: 6, judged: 6 }
 
 fn summary_of(windows: [Findings]) -> Summary {
-  var summary = Summary.new()
+  var summary = Summary.new(rules)
   for findings in windows { summary.add(findings, names()) }
   summary
 }
 
 test "a run is only called healthy if somebody could have been flagged" {
   expect summary_of([Findings { workers: 6 }]).verdict() == :unknown
-  expect summary_of([]).text(rules)
+  expect summary_of([]).text()
     == "After 0 windows: no verdict, which takes a warmed-up "
       + "worker with 4 warmed-up peers for 3 windows in a row.\n"
 
   healthy = summary_of([calm, Findings {}])
   expect healthy.verdict() == :alike
-  expect healthy.text(rules) == "After 2 windows: nothing stood out among 6 workers.\n"
+  expect healthy.text()
+    == "After 2 windows: nothing stood out among 6 workers.\nOnly 1 of those windows could be judged.\n"
 }
 
 test "a healthy run only vouches for the workers that were judged" {
-  expect summary_of([Findings { workers: 9, warming_up: 3, judged: 6 }]).text(rules)
+  expect summary_of([Findings { workers: 9, warming_up: 3, judged: 6 }]).text()
     == "After 1 window: nothing stood out among 6 workers.\n"
+}
+
+test "a long run's judged windows are written as its other counts are" {
+  expect summary_of(List.filled(1200, calm) + [Findings {}]).text().lines() == [
+    "After 1,201 windows: nothing stood out among 6 workers.",
+    "Only 1,200 of those windows could be judged.",
+  ]
+}
+
+test "no other verdict says how many windows could be judged" {
+  last = each(Findings { outliers: [idle(1)] }, Findings { stretch: :uneven })
+  expect not summary_of([calm, last]).text().contains("could be judged")
 }
 
 test "either an outlier or a split makes the verdict, even once it's over" {
@@ -42,7 +55,7 @@ test "the summary has every finding's last values, and the longest flagged worke
     Findings { ..calm, outliers: [idle(3, level: 40)] },
     calm,
   ])
-  expect summary.text(rules) == """
+  expect summary.text() == """
     After 4 windows: the workers weren't all alike.
     worker 3 (loader) was flagged in 3 windows:
       processor use 4.0%, below the median of 50.0%
@@ -64,7 +77,7 @@ test "places follow the counters in byte order, whichever was found first" {
       splits: [Split { ..faulting(), measure: :place(name) }],
     }) + [Findings { ..calm, outliers: [bloated(1)], splits: [faulting()] }]
   )
-  lines = summary.text(rules).lines()
+  lines = summary.text().lines()
   expect lines[1..7] == [
     "worker 1 (loader) was flagged in 5 windows:",
     "  memory 4.0 GiB, above the camps at 1.0 MiB and 1.0 GiB",
@@ -84,7 +97,7 @@ test "places follow the counters in byte order, whichever was found first" {
 
 test "workers that were flagged for equally long are listed by process ID" {
   summary = summary_of([3, 1].map(pid => Findings { ..calm, outliers: [idle(pid)] }))
-  expect summary.text(rules).lines().filter_map(line => line.strip_prefix("worker "))
+  expect summary.text().lines().filter_map(line => line.strip_prefix("worker "))
     == ["1 (loader) was flagged in 1 window:", "3 (loader) was flagged in 1 window:"]
 }
 
@@ -92,7 +105,7 @@ test "the summary has a split's camps as they were last seen" {
   var later = faulting()
   later.high.median = 950
   summary = summary_of([faulting(), later].map(split => Findings { ..calm, splits: [split] }))
-  expect summary.text(rules).ends_with("  3 workers around 950/s: 2 4 6\n")
+  expect summary.text().ends_with("  3 workers around 950/s: 2 4 6\n")
 }
 
 test "an uneven run's summary has each measurement as it last was, in the usual order" {
@@ -111,7 +124,7 @@ test "an uneven run's summary has each measurement as it last was, in the usual 
     Findings { ..mixed, uneven: [Unevenness { ..reads, highest: 2 << 20 }] },
     mixed,
   ])
-  expect summary.text(rules) == """
+  expect summary.text() == """
     After 4 windows: no verdict, since the workers were too uneven in 3 windows:
       reads from 0 B/s to 2.0 MiB/s, with a median of 1.0 MiB/s
       memory from 1.0 MiB to 1.0 GiB, with a median of 512.0 MiB
@@ -162,7 +175,7 @@ fn fanning_run(seed: u64) -> List<Readings> {
 }
 
 fn summary_after(run: [Readings], asked: Rules = rules) -> Summary {
-  var detector = Detector.new(asked), summary = Summary.new()
+  var detector = Detector.new(asked), summary = Summary.new(asked)
   for readings in run {
     summary.add(detector.observe(readings), Map.of(readings.keys(), id => (id, "loader")))
   }
@@ -206,7 +219,7 @@ test "an all-clear says how many windows it covers, unless that's all of them" (
 
     all_clears += 1
     judged = slow_model.judged_windows(run, asked)
-    expect summary.text(asked).cut('\n').1
+    expect summary.text().cut('\n').1
       == if judged == run.size { "" } else { "Only {judged} of those windows could be judged.\n" }
   }
 }
@@ -232,7 +245,7 @@ test "listing the workers in another order, in each window, gives the same summa
     Map.of_pairs(entries)
   })
 
-  expect summary_after(shuffled).text(rules) == summary_after(fanning_run(seed)).text(rules)
+  expect summary_after(shuffled).text() == summary_after(fanning_run(seed)).text()
 }
 
 test "the fanning runs have every verdict" {
