@@ -331,6 +331,33 @@ test "a short --window raises the noise floor, to five ticks a window" with scen
   })
 }
 
+test "the looks raise the noise floor for forced switches" with scenarios {
+  // In half a second, one more switch is two more a second.
+  (options, window, floor, over) = each(
+    ("", 2s, 100, 101),
+    ("--looks 0", 2s, 50, 51),
+    ("--looks 1000", 2s, 2550, 2551),
+    ("--window 3s", 3s, 83, 84),
+    ("--window 500ms", 500ms, 300, 302),
+  )
+  rate = each(floor, over)
+  flagged = """
+    After 8 windows: the workers weren't all alike.
+    worker 103 (loader) was flagged in 4 windows:
+      forced switches {over.with_commas()}/s, above the median of 0/s
+
+    """
+  with_loaders(() => {
+    for pid in [107, 108] { put(Process { pid }) }
+    tool = play_steps("--parent 100 --windows 8 {options}", window, 8, (pid, step) => {
+      Process { pid, preemptions: if pid == 103 { window * rate * step / 1s } else { 0 } }
+    }, loaders: 8)
+
+    expect tool.wait_for_exit(0ms) == if rate == over { 1 } else { 0 }
+    expect tool.stdout().ends_with(if rate == over { flagged } else { all_clear(8, 8).1 })
+  })
+}
+
 test "by default it takes five windows of 2s, and four peers that are 30s old" with scenarios {
   (windows, peer_age, exit_code) = each((5, 30s, 1), (4, 30s, 3), (5, 29.99s, 3))
   start_tick = (60s - peer_age).ms() / 10
