@@ -358,6 +358,22 @@ test "the looks raise the noise floor for forced switches" with scenarios {
   })
 }
 
+// The harm: a worker that shares the watcher's core is blamed for what the watcher did to it.
+test "four forced switches a look never get a loader flagged, whatever the options" with scenarios {
+  window = each(10ms, 130ms, 1s, 7s, 1m)
+  count = each(10, 20, 77, 400)
+  with_loaders(() => {
+    // Without the looks, it's just at the floor.
+    switches = 50 * max(window, 1s).seconds() + 4 * count
+    arguments = "--parent 100 --window {window} --looks {count} --persist 2 --windows 2"
+    tool = play_steps(arguments, window, 2, (pid, step) => {
+      Process { pid, preemptions: if pid == 103 { switches * step } else { 0 } }
+    })
+
+    expect tool.wait_for_exit(0ms) == 0
+  })
+}
+
 test "by default it takes five windows of 2s, and four peers that are 30s old" with scenarios {
   (windows, peer_age, exit_code) = each((5, 30s, 1), (4, 30s, 3), (5, 29.99s, 3))
   start_tick = (60s - peer_age).ms() / 10
