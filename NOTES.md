@@ -14,13 +14,13 @@ its peers, joined a camp or been hidden. For now the rules win, and such a flag 
 5. A worker that is still warming up isn't flagged, and doesn't count as a peer.
 6. A measurement never has half of the group flagged at once. When the group splits into two camps,
    that's reported as a split and not as many odd workers.
-7. Watching the workers never disturbs them: the program only reads /proc.
+7. The program only reads /proc. It changes no file, and starts or signals no process.
 8. A run says that nothing stood out only if some worker had enough peers for `--persist` windows in
    a row, none of them too uneven.
 9. Unevenness never flags a worker or hides a finding.
 10. What was found before a hang-up or a read error is in the summary.
 11. A worker whose place is hidden is never flagged by a place, and is nobody's peer in one.
-12. Places never remove or change a finding by the eight counters.
+12. For any given options, what the looks see never alters a finding by the eight counters.
 13. With `--hold 0`, the flags are just those that are given.
 14. Holding never takes away a flag that's given, and never changes the verdict or the exit code.
 15. A worker is never flagged by a measurement unless that flag was given in the same window, or in
@@ -41,7 +41,8 @@ windows call for it, and *held* if it's only up because of `--hold`. The rules c
   or the noise floor if that's more.
 - The noise floors are 5% of a core, 64 KiB/s of reads, 256 KiB/s of disk reads, 500 minor and 5
   major faults a second, 16 MiB of memory, 20 voluntary and 50 forced switches a second, and 25% of
-  the looks for a place. In a window of under a second, all but memory's grow in proportion.
+  the looks for a place. In a window of under a second, all but memory's grow in proportion. The floor
+  for forced switches then gains 5 × `--looks` ÷ `--window` in seconds, rounded down.
 - A change by the same factor can carry a difference across a noise floor. So a worker at 13% of a
   core among peers at 10% is flagged once they all work three times as hard.
 - A camp has at least three workers and at least a quarter of the group. The camps' medians are more

@@ -114,6 +114,10 @@ The limits:
 - A worker whose reads are hidden from you is left out of every place.
 - Looks take time: about 10 microseconds for each worker, on one machine. If they don't fit in a
   window, the window grows.
+- Looks can disturb the workers. Each wakes the watcher, which has cost a worker on the same core up
+  to about four forced switches. So the least difference in forced switches that counts is raised by
+  5 × `--looks` ÷ `--window` in seconds, rounded down. It takes over 100/s by default, over 2,550/s
+  with `--looks 1000`, and over 50/s with `--looks 0`. A real difference below that is missed too.
 
 ## What's proved, and what's tested
 The proofs start at each window's *readings*, which are the workers' ages, rates, sizes and shares
@@ -139,10 +143,10 @@ For every measurement, and before any flag is held, it's proved that:
 - A worker is left out of every place in a window if its reads were hidden at either end, if it came
   during the window, or if a look at it was counted as unanswered. It's then nobody's peer in any
   place, and no place flags it until `--persist` windows later.
-- Places don't alter which outliers and splits the counters find, how many workers were judged, or
-  which windows are too uneven.
+- For any given options, what the looks see doesn't alter which outliers and splits the counters
+  find, how many workers were judged, or which windows are too uneven.
 - The workers are judged by the `--warm-up`, `--min-peers` and `--persist` that were asked for, and
-  by the noise floors for `--window`. Every window's findings reach the summary.
+  by the noise floors for `--window` and `--looks`. Every window's findings reach the summary.
 
 For the verdict, it's proved that:
 - It's that the workers weren't all alike just when some window had a flag or a split.

@@ -1,6 +1,7 @@
 // Compares the workers of one window by one measurement.
 part comparison_laws
 
+import ./looks { LookCount }
 import ./measure { Counter, Measure, Window }
 import ./norm { Level, Margin, Norm, Position, Span, View }
 
@@ -45,7 +46,15 @@ pub spec fn is_in_play(measure: Measure, readings: Readings) -> Bool {
   }
 }
 
-pub data Rules { window: Window, warm_up: Duration, min_peers: Several, persist: Several }
+pub data Rules {
+  window: Window,
+  looks: LookCount,
+  warm_up: Duration,
+  min_peers: Several,
+  persist: Several,
+}
+
+pub fn Rules.margin(self, measure: Measure) -> Margin { measure.margin(@window, @looks) }
 
 pub type Several = Int where it >= 2, "has to be at least 2"
 
@@ -93,8 +102,8 @@ pub fn Comparison.of(readings: Readings, measure: Measure, rules: Rules) -> Comp
   claim if result.levels.size - 1 < rules.min_peers {
     result.norm is none and result.whole_norm is none
   } else {
-    result.norm == Norm.of(result.levels.values(), measure.margin(rules.window))
-      and result.whole_norm == Norm.of(result.levels.values(), measure.margin(rules.window), :whole)
+    result.norm == Norm.of(result.levels.values(), rules.margin(measure))
+      and result.whole_norm == Norm.of(result.levels.values(), rules.margin(measure), :whole)
   }
 
   var levels = Map<WorkerId, Level>()
@@ -109,8 +118,8 @@ pub fn Comparison.of(readings: Readings, measure: Measure, rules: Rules) -> Comp
   }
 
   if levels.size <= rules.min_peers { return Comparison { levels, norm: none, whole_norm: none } }
-  norm = Norm.of(levels.values(), measure.margin(rules.window))
-  whole_norm = Norm.of(levels.values(), measure.margin(rules.window), :whole)
+  norm = Norm.of(levels.values(), rules.margin(measure))
+  whole_norm = Norm.of(levels.values(), rules.margin(measure), :whole)
   Comparison { levels, norm, whole_norm }
 }
 
@@ -131,7 +140,7 @@ pub fn Comparison.is_odd(self, id: WorkerId, view: View) -> Bool {
 pub fn Comparison.is_too_uneven(self, measure: Measure, rules: Rules) -> Bool {
   measure.is_steady()
     and @whole_norm is some(Norm { center: :one(median), tolerance })
-    and tolerance > measure.margin(rules.window).noise
+    and tolerance > rules.margin(measure).noise
     and tolerance >= median
 }
 

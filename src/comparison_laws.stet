@@ -9,7 +9,7 @@ pub proof fn most_peers_are_normal(readings: Readings, measure: Measure, rules: 
   }
 
   if window.norm_in(view) is some(found) {
-    norm.most_are_never_odd(window.levels.values(), measure.margin(rules.window), view)
+    norm.most_are_never_odd(window.levels.values(), rules.margin(measure), view)
     spec ids = window.levels.keys()
     spec levels = window.levels.values()
     prove ids.count(id => window.is_odd(id, view))
@@ -33,7 +33,7 @@ pub proof fn odd_differs_from_a_peer(
 
   norm.odd_is_never_within_noise(
     window.levels.values(),
-    measure.margin(rules.window),
+    rules.margin(measure),
     view,
     window.levels[id],
   )
@@ -47,7 +47,7 @@ pub spec fn differs_from_a_peer(
 ) -> Bool {
   level_that_counts(readings, id, measure, rules) is some(level) and any peer: WorkerId {
     level_that_counts(readings, peer, measure, rules) is some(other)
-      and (level - other).abs() > measure.margin(rules.window).noise
+      and (level - other).abs() > rules.margin(measure).noise
   }
 }
 
@@ -61,7 +61,7 @@ pub spec fn is_far_from_peers(
   side: Position,
 ) -> Bool {
   level_that_counts(readings, id, measure, rules) is some(level)
-    and peers.far_side(level, measure.margin(rules.window)) == side
+    and peers.far_side(level, rules.margin(measure)) == side
     and every peer: WorkerId {
       if peer != id and level_that_counts(readings, peer, measure, rules) is some(other) {
         peers.has(other)
@@ -95,7 +95,7 @@ pub proof fn far_worker_is_odd(
     norm.far_level_is_odd(
       window.levels.values(),
       peers,
-      measure.margin(rules.window),
+      rules.margin(measure),
       view,
       window.levels[id],
     )
@@ -123,7 +123,7 @@ pub proof fn far_from_most_is_odd(
   side: Position,
 ) {
   spec window = Comparison.of(readings, measure, rules)
-  spec margin = measure.margin(rules.window)
+  spec margin = rules.margin(measure)
 
   require peer_group_size(readings, measure, rules) - 1 >= rules.min_peers
   require any most: Span { window.is_far_from_most(id, margin, most, side) }
@@ -154,7 +154,7 @@ pub proof fn empty_place_is_calm(readings: Readings, measure: Measure, rules: Ru
   // Everybody who takes part is at zero.
   prove every _, level in window.levels { level == 0 }
   if window.norm is not none {
-    norm.equal_levels_are_usual(window.levels.values(), 0, measure.margin(rules.window), :camps)
+    norm.equal_levels_are_usual(window.levels.values(), 0, rules.margin(measure), :camps)
   }
 }
 
@@ -201,8 +201,8 @@ pub proof fn shared_change_moves_nobody(
   prove every id, level in a.levels { b.levels.get(id) is some(to) and to == level + change }
   same_ids_sort_alike(a.levels.keys(), b.levels.keys())
   if a.norm is not none {
-    norm_shifts(a.levels, b.levels, change, measure.margin(rules.window), :camps)
-    norm_shifts(a.levels, b.levels, change, measure.margin(rules.window), :whole)
+    norm_shifts(a.levels, b.levels, change, rules.margin(measure), :camps)
+    norm_shifts(a.levels, b.levels, change, rules.margin(measure), :whole)
   }
 
   same_positions_agree(a, b)

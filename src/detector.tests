@@ -115,19 +115,19 @@ test "a place that empties starts its count again, and isn't remembered meanwhil
 }
 
 // True if worker 1 is flagged once these levels have lasted.
-fn is_first_flagged(levels: [Int], measure: Measure, window: Duration) -> Bool {
+fn is_first_flagged(levels: [Int], measure: Measure, asked: Rules) -> Bool {
   readings = group(levels.map(level => Level(level)), measure)
-  findings_of(List.filled(3, readings), Rules { ..rules, window })[2].flagged() == [worker(1)]
+  findings_of(List.filled(3, readings), asked)[2].flagged() == [worker(1)]
 }
 
 test "in an even group, each measurement's noise floor is the most that goes unflagged" {
   measure = each(measures)
-  window = each(10ms, 250ms, 999ms, 1s, 1m)
+  asked = Rules { ..rules, window: each(10ms, 250ms, 999ms, 1s, 1m), looks: each(0, 20, 1000) }
   side = each(-1, 1)
   median = 1 << 40
-  edge = median + side * slow_model.floor_in(window, measure)
-  expect not is_first_flagged([edge, median, median, median, median], measure, window)
-  expect is_first_flagged([edge + side, median, median, median, median], measure, window)
+  edge = median + side * slow_model.floor_in(asked, measure)
+  expect not is_first_flagged([edge, median, median, median, median], measure, asked)
+  expect is_first_flagged([edge + side, median, median, median, median], measure, asked)
 }
 
 test "in an uneven group, five spreads are the most that goes unflagged, or twelve for memory" {
@@ -136,8 +136,8 @@ test "in an uneven group, five spreads are the most that goes unflagged, or twel
   (median, spread) = (1 << 40, 1 << 30)
   others = [median - spread, median, median, median + spread]
   edge = median + side * slow_model.spreads(measure) * spread
-  expect not is_first_flagged([edge] + others, measure, 1s)
-  expect is_first_flagged([edge + side] + others, measure, 1s)
+  expect not is_first_flagged([edge] + others, measure, rules)
+  expect is_first_flagged([edge + side] + others, measure, rules)
 }
 
 fn is_too_uneven(levels: [Int], measure: Measure, window: Duration) -> Bool {
@@ -148,7 +148,7 @@ fn is_too_uneven(levels: [Int], measure: Measure, window: Duration) -> Bool {
 test "a steady measurement is too uneven once its tolerance is past the floor and at the median" {
   measure = each(measures)
   window = each(250ms, 1s)
-  spread = slow_model.floor_in(window, measure) / slow_model.spreads(measure) + 1
+  spread = slow_model.floor_in(Rules { ..rules, window }, measure) / slow_model.spreads(measure) + 1
   tolerance = spread * slow_model.spreads(measure)
   for (median, by, is_wide) in [
     (tolerance, spread, true),

@@ -122,7 +122,7 @@ pub proof fn worker_far_from_most_is_flagged(
   require every at in detector.seen.size - rules.persist..detector.seen.size {
     peer_group_size(detector.seen[at], measure, rules) - 1 >= rules.min_peers and any most: Span {
       Comparison.of(detector.seen[at], measure, rules)
-        .is_far_from_most(worker, measure.margin(rules.window), most, side)
+        .is_far_from_most(worker, rules.margin(measure), most, side)
     }
   }
 
@@ -156,7 +156,7 @@ pub proof fn even_stretch_would_show_a_dead_worker(
     not window.is_too_uneven(measure, rules)
       and if window.whole_norm is some(whole) {
         whole.center is :one(median)
-          and (median <= measure.margin(rules.window).noise or whole.position(0) == :below)
+          and (median <= rules.margin(measure).noise or whole.position(0) == :below)
       }
   }
 
@@ -175,7 +175,7 @@ pub proof fn uneven_window_would_hide_a_dead_worker(detector: Detector, ago: Int
     measure is :counter(:processor | :reads | :memory)
       and peer_group_size(readings, measure, rules) - 1 >= rules.min_peers
       and Comparison.of(readings, measure, rules).whole_norm is some(whole)
-      and whole.tolerance > measure.margin(rules.window).noise
+      and whole.tolerance > rules.margin(measure).noise
       and whole.position(0) == :usual
   }
 }
@@ -312,8 +312,8 @@ pub proof fn hidden_worker_is_in_no_place(
   prove not detector.history(:place(place)).was_compared(worker)
 }
 
-// Whatever places the workers are in, and even if there are no looks, the counters find the same
-// outliers and splits, judge as many workers, and call the same windows too uneven.
+// Under the same rules, whatever the looks see, the counters find the same outliers and splits,
+// judge as many workers, and call the same windows too uneven.
 pub proof fn places_change_no_other_finding(
   a: Detector,
   b: Detector,

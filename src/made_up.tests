@@ -4,7 +4,7 @@ import ./history { Camp, Outlier, Split }
 import ./measure { Measure, counters }
 import ./norm { Level }
 
-pub const rules = Rules { window: 1s, warm_up: 30s, min_peers: 4, persist: 3 }
+pub const rules = Rules { window: 1s, looks: 0, warm_up: 30s, min_peers: 4, persist: 3 }
 
 pub fn worker(pid: Int) -> WorkerId { WorkerId { pid, start_tick: 0 } }
 

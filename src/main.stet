@@ -40,7 +40,13 @@ type WindowCount = Int where it > 0, "has to be above 0"
 type WarmUp = Duration where it >= 0s, "can't be negative"
 
 fn Options.rules(self) -> Rules {
-  Rules { window: @window, warm_up: @warm_up, min_peers: @min_peers, persist: @persist }
+  Rules {
+    window: @window,
+    looks: @looks,
+    warm_up: @warm_up,
+    min_peers: @min_peers,
+    persist: @persist,
+  }
 }
 
 fn announce(items: [Text]) {
@@ -58,6 +64,7 @@ fn watch(group: Group, options: Options, edit summary: Summary) {
   // The workers are judged by the rules that the user asked for.
   claim before Detector.new(rules) {
     rules.window == options.window
+      and rules.looks == options.looks
       and rules.warm_up == options.warm_up
       and rules.min_peers == options.min_peers
       and rules.persist == options.persist
@@ -146,7 +153,7 @@ fn run(options: Options) -> u8 {
 }
 
 fn main() -> u8 {
-  // Watching the workers can't disturb them.
+  // It changes no file, and starts or signals no process.
   claim never uses files except [files.read]
   claim never uses programs
 

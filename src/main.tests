@@ -89,7 +89,7 @@ fn runaway(counter: Counter, pid: Int, second: Int) -> (Process, Text) {
     :major_faults => (Process { pid, major_faults: 6 * second }, "major faults 6/s")
     :memory => (Process { pid, memory_kib: 217 * 1024 }, "memory 217.0 MiB")
     :waits => (Process { pid, waits: 21 * second }, "voluntary switches 21/s")
-    :preemptions => (Process { pid, preemptions: 51 * second }, "forced switches 51/s")
+    :preemptions => (Process { pid, preemptions: 151 * second }, "forced switches 151/s")
   }
 }
 

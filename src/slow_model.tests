@@ -7,7 +7,7 @@ import ./measure { Counter, Measure }
 import ./norm { Center, Level, Position }
 import ./summary { Verdict }
 
-// For a window of a second or more.
+// For a window of a second or more, with no looks.
 pub table noise_floor(measure: Measure) -> Int {
   :counter(:processor)    => 5 * 10  // in thousandths of a core
   :counter(:reads)        => 64 * 1024
@@ -24,9 +24,11 @@ pub fn spreads(measure: Measure) -> Int {
   if measure is :counter(:memory) { 12 } else { 5 }
 }
 
-pub fn floor_in(window: Duration, measure: Measure) -> Int {
+pub fn floor_in(rules: Rules, measure: Measure) -> Int {
   if measure is :counter(:memory) { return noise_floor(measure) }
-  noise_floor(measure) * 1000 / min(window.ms(), 1000)
+  caused = if measure is :counter(:preemptions) { 5 * rules.looks } else { 0 }
+  noise_floor(measure) * 1000 / min(rules.window.ms(), 1000)
+    + caused * 1_000_000 / rules.window.micros()
 }
 
 const counters = Counter.all.map(counter => Measure.counter(counter))
@@ -55,7 +57,7 @@ fn median(levels: [Level]) -> Level { nth(levels, (levels.size - 1) / 2) }
 fn tolerance(levels: [Level], measure: Measure, rules: Rules) -> Int {
   middle = median(levels)
   spread = nth(levels.map(level => Level((level - middle).abs())), levels.size / 2)
-  max(spreads(measure) * spread, floor_in(rules.window, measure))
+  max(spreads(measure) * spread, floor_in(rules, measure))
 }
 
 data Shape { center: Center, tolerance: Int }
@@ -189,7 +191,7 @@ fn unevenness(readings: Readings, rules: Rules) -> List<Unevenness> {
     if levels.size - 1 < rules.min_peers { return none }
 
     wide = tolerance(levels, measure, rules)
-    if wide <= floor_in(rules.window, measure) or wide < median(levels) { return none }
+    if wide <= floor_in(rules, measure) or wide < median(levels) { return none }
     Unevenness {
       measure,
       lowest: nth(levels, 0),

@@ -73,5 +73,6 @@ pub fn any_rules(seed: u64) -> Rules {
     warm_up: 8s * rng.below(5),
     min_peers: 2 + rng.below(5),
     persist: 2 + rng.below(4),
+    looks: [0, 10, 20, 1000][rng.below(4)],
   }
 }
