@@ -188,3 +188,12 @@ test "an all-clear doesn't vouch for uneven windows, or for the short gaps betwe
   expect Run { workers: 9, windows: 20 }.outcome((pid, window, _) => working(habits, pid, window))
     == partly_clear(20, 9, judged: 11)
 }
+
+test "a worker that renames itself hasn't gone, and the run goes on" {
+  news = odd(5)
+    + "7: watching 7 workers\n7: worker 1 (python3) has left the group, but is still running\n"
+  expect eight("", 10).play((pid, window, look) => Process {
+    ..working(["__________"], pid, window),
+    name: if pid == 1 and (window, look) >= (7, 10) { "other" } else { "python3" },
+  }) == found(news, 10, flagged(2))
+}

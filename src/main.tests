@@ -511,6 +511,20 @@ test "the run ends when the parent does" with scenarios {
   })
 }
 
+test "a loader that outlives its parent hasn't gone" with scenarios {
+  with_loaders(() => {
+    for pid in [107, 108] { put(Process { pid }) }
+    percents = [30, 30, 0, 30, 30, 30, 30, 30]
+    tool = play_steps("--parent 100", 2s, 6, (pid, window) => working(percents, pid, window), 8)
+    put(Process { pid: 100, state: "Z" })
+    for pid in 101..=108 { put(Process { ..working(percents, pid, 7), parent: 1 }) }
+    expect tool.wait_for_exit(2s) == 1
+    expect undated(tool).ends_with(
+      "worker 103 (loader) has left the group, but is still running\n{idle_summary(7, 2)}"
+    )
+  })
+}
+
 test "a wrong command line is refused" with scenarios {
   with_loaders(() => {
     expect run_command("101 999")
