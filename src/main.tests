@@ -525,6 +525,60 @@ test "a loader that outlives its parent hasn't gone" with scenarios {
   })
 }
 
+table Fate  | has_gone: Bool {
+  running   | false
+  asleep    | false
+  in_disk   | false
+  stopped   | false
+  traced    | false
+  hidden    | false
+  zombie    | true
+  dead      | true
+  reaped    | true
+  succeeded | true
+}
+
+fn meet(fate: Fate, process: Process) {
+  put(match fate {
+    :running => Process { ..process, state: "R" }
+    :in_disk => Process { ..process, state: "D" }
+    :stopped => Process { ..process, state: "T" }
+    :traced => Process { ..process, state: "t" }
+    :zombie => Process { ..process, state: "Z" }
+    :dead => Process { ..process, state: "X" }
+    :succeeded => Process { ..process, start_tick: 6300 }
+    :asleep | :hidden | :reaped => process
+  })
+
+  paths = process.files().map(file => file.0)
+  main_host().edit_disk(disk => {
+    if fate is :hidden { disk.denied = paths }
+    if fate is :reaped { disk.files.retain((path, _) => not paths.has(path)) }
+  })
+}
+
+// The harm: the user leaves a sick worker running, or goes to kill an ID that's now a stranger's.
+test "however a flagged loader drops out, it's said to have gone just if it has" with scenarios {
+  (workers, departed) = each(
+    ("--parent 100", Process { pid: 103, parent: 1 }),
+    (
+      "--name loader {each("", "--parent 100", "101 102 103 104 105 106")}",
+      Process { pid: 103, name: "other" },
+    ),
+  )
+  hold = each(0, 9)
+  fate = each(Fate.all)
+  words = if fate.has_gone { "has gone" } else { "has left the group, but is still running" }
+  with_loaders(() => {
+    tool = play("--windows 5 --hold {hold} {workers}", 3, one_stuck)
+    meet(fate, departed)
+    expect tool.wait_for_exit(2s) == 1
+    expect undated(tool)
+      .contains("watching 5 workers\nworker 103 (loader) {words}\n\nAfter 5 windows")
+    expect tool.stdout().contains("worker 103 (loader) was flagged in 1 window:")
+  })
+}
+
 test "a wrong command line is refused" with scenarios {
   with_loaders(() => {
     expect run_command("101 999")
