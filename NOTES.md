@@ -29,6 +29,7 @@ its peers, joined a camp or been hidden. For now the rules win, and such a flag 
     windows in a row, then in the last of them it's flagged, or a split by that measurement is
     reported.
 17. An all-clear that doesn't cover every window says so.
+18. A process that's still running is never said to have gone.
 
 A *measurement* is one of the eight counters, or the time spent waiting in one place. So each of
 these rules holds for every place too. A flag is *given* in a window if the latest `--persist`
@@ -101,6 +102,8 @@ windows call for it, and *held* if it's only up because of `--hold`. The rules c
   narrows. By itself `--name` searches all processes. It matches the first 15 bytes of the name.
 - A listed ID has to be a running process at the start, and stays tied to that process. The run ends
   when all listed workers and parents have. With only `--name`, it waits for workers to appear.
+- A flagged worker whose ID is still in /proc, but whose files are all denied to the user, is taken
+  to have left the group and to be still running (rule 18).
 - SIGHUP and SIGTERM end a run as Ctrl-C does. A window that's cut short, by a signal or an error,
   doesn't count.
 - A summary that can't be written, as to a terminal that has hung up, is an error with exit code 2.

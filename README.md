@@ -28,6 +28,10 @@ as it happens, and a summary at Ctrl-C or when the workers have ended:
     worker 3741 (python3) was flagged in 15 windows:
       memory 109.4 MiB, above the median of 12.3 MiB
 
+A flagged worker "has gone" once its process has ended, even if a zombie remains. If its parent
+exits under `--parent`, or it renames itself under `--name`, it "has left the group, but is still
+running", which includes being stopped. Either way, its flags come down.
+
 If the group splits into two camps, it lists both camps. For as long as it reports that split, that
 measurement only flags workers that fit neither.
 

@@ -68,3 +68,8 @@ pub fn Group.sample(self, own_pid: Int) -> Samples {
 
   samples
 }
+
+// The workers that left the group during a window, but are still running.
+pub fn leavers_between(starts: Samples, ends: Samples) -> List<WorkerId> {
+  starts.keys().filter(id => not ends.has(id) and not proc.has_gone(id.pid, id.start_tick))
+}

@@ -6,7 +6,7 @@ import time
 import unix
 import ./comparison { Rules, Several }
 import ./detector { Detector }
-import ./group { Group }
+import ./group { Group, leavers_between }
 import ./hold { Hold, HoldCount }
 import ./looks { LookCount }
 import ./measure { Window }
@@ -90,7 +90,7 @@ fn watch(group: Group, options: Options, edit summary: Summary) {
   }
 
   claim before Summary.add(_, findings, _) { last Hold.apply returned found and found == findings }
-  claim before News.next(_, findings, _) { last Hold.apply returned found and found == findings }
+  claim before News.next(_, findings, _, _) { last Hold.apply returned found and found == findings }
 
   claim Detector.observe.calls.size == readings_between.calls.size
   claim Hold.apply.calls.size == Detector.observe.calls.size
@@ -106,6 +106,7 @@ fn watch(group: Group, options: Options, edit summary: Summary) {
   while options.windows != windows and not group.has_ended() {
     tallies = looks.take_during(options.window, options.looks, starts.keys()) else break
     ends = group.sample(unix.Process.pid())
+    leavers = leavers_between(starts, ends)
     if not has_warned and ends.any((_, end) => end.hides_reads()) {
       io.print_error(hidden_reads)
       has_warned = true
@@ -115,7 +116,7 @@ fn watch(group: Group, options: Options, edit summary: Summary) {
     findings = hold.apply(detector.observe(readings), readings)
     names = Map.of_pairs(ends.map((id, end) => (id, end.stat.name)))
     summary.add(findings, names)
-    announce(news.next(findings, names))
+    announce(news.next(findings, names, leavers))
     starts = ends
     windows += 1
   }

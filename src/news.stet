@@ -18,8 +18,14 @@ fn is_known(outlier: Outlier, known: [Outlier]) -> Bool {
   })
 }
 
-// `names` has every worker that's running now. Each item that's returned ends with a newline.
-pub fn News.next(edit self, take now: Findings, take names: Names) -> List<Text> {
+// `names` has every worker that's in the group now, and `leavers` those that have just left it
+// alive. Each item that's returned ends with a newline.
+pub fn News.next(
+  edit self,
+  take now: Findings,
+  take names: Names,
+  leavers: [WorkerId],
+) -> List<Text> {
   var items = List<Text>()
   head_count = wording.head_count(now, @rules)
   if @last.map(last => wording.head_count(last, @rules)) != head_count {
@@ -28,7 +34,14 @@ pub fn News.next(edit self, take now: Findings, take names: Names) -> List<Text>
 
   before = @last.take() else Findings {}
   for id in before.flagged().filter(id => now.outliers_of(id).is_empty()) {
-    change = if names.has(id) { "is no longer flagged" } else { "has gone" }
+    change = if names.has(id) {
+      "is no longer flagged"
+    } else if leavers.has(id) {
+      "has left the group, but is still running"
+    } else {
+      "has gone"
+    }
+
     items.push("{wording.worker(id, @last_names[id])} {change}\n")
   }
 

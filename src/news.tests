@@ -5,13 +5,13 @@ const calm = Findings { workers: 6 }
 // What's said of the second window.
 fn change(before: Findings, now: Findings, running: Names = names()) -> Text {
   var news = News.new(rules)
-  _ = news.next(before, names())
-  news.next(now, running).join("")
+  _ = news.next(before, names(), [])
+  news.next(now, running, []).join("")
 }
 
 test "the workers are counted at first, and whenever the count changes" {
   var news = News.new(rules)
-  expect news.next(Findings {}, Map()).join("")
+  expect news.next(Findings {}, Map(), []).join("")
     == "watching 0 workers: too few to compare, since each needs 4 peers\n"
   expect change(calm, calm) == ""
   expect change(calm, Findings { ..calm, warming_up: 1 })

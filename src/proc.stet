@@ -17,12 +17,15 @@ fn is_gone(folder: Path) -> Bool {
   not is_there
 }
 
+// A process that ends while its file is open gives ESRCH, which has no case of its own.
+fn shows_gone(error: io.Error, folder: Path) -> Bool {
+  error.reason is :missing or (error.reason is :other and is_gone(folder))
+}
+
 // Returns none if the process or thread in `folder` is gone, or is hidden from this user.
 fn unless_gone<T: Owned>(folder: Path, read: fn() -> T fails io.Error) -> T? {
   read() catch e {
-    // A process that ends while its file is open gives ESRCH, which has no case of its own.
-    if e.reason is :missing | :denied or (e.reason is :other and is_gone(folder)) { return none }
-
+    if e.reason is :denied or shows_gone(e, folder) { return none }
     fail e
   }
 }
@@ -37,9 +40,24 @@ pub fn uptime() -> Duration {
 
 // Returns none unless the process is running.
 pub fn stat(pid: Int) -> Stat? {
-  text = try unless_gone("/proc/{pid}", () => io.read("/proc/{pid}/stat"))
+  running_stat(pid, try unless_gone("/proc/{pid}", () => io.read("/proc/{pid}/stat")))
+}
+
+fn running_stat(pid: Int, text: [u8]) -> Stat? {
   found = proc_text.parse_stat(text) else fail Garbled { path: "{pid}/stat" }
   if found.has_exited { none } else { found }
+}
+
+// True if the process that started at `start_tick` is known to have ended. One that's hidden from
+// this user may well be running.
+pub fn has_gone(pid: Int, start_tick: Int) -> Bool {
+  text = io.read("/proc/{pid}/stat") catch e {
+    if e.reason is :denied { return false }
+    if shows_gone(e, "/proc/{pid}") { return true }
+    fail e
+  }
+
+  running_stat(pid, text)?.start_tick != start_tick
 }
 
 pub fn thread_status(pid: Int, thread: Int) -> Status? {

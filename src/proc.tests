@@ -39,6 +39,13 @@ test "a read that breaks is an error only if the process is still there" {
   expect stat(7) fails io.Error { reason: :other, .. }
 }
 
+test "a read that breaks only shows that a process has gone if its folder has too" {
+  Fs.read.answer_next(:failed(:other))
+  expect has_gone(9, 500)
+  Fs.read.answer_next(each(:failed(:other), :canceled))
+  expect has_gone(7, 500) fails io.Error { .. }
+}
+
 test "a process may end during the look at whether its thread has" {
   Fs.read.answer_next(:failed(:other))
   Fs.stat_path.answer_next(:failed(:other))
