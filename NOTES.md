@@ -1,10 +1,9 @@
 # Notes
 
 ## Open question
-Should a held flag outlast rules 3, 5, 6 and 11 below? The ticket for `--hold` keeps a flag up for N
-windows, calls it a flag like any other, and doesn't mention those rules. But four of eight workers
-that stall in turn would all be flagged at once, and a flag would stay up on a worker that has lost
-its peers, joined a camp or been hidden. For now the rules win, and such a flag comes down early.
+Should rule 18 outrank rule 7? If /proc is mounted with `hidepid=2`, a worker that changes to another
+user vanishes from it, just as one that ends does. Telling them apart takes more than reading /proc.
+For now rule 7 wins, and that worker is said to have gone.
 
 ## Rules that always hold
 1. A change that all workers share equally, which means by the same amount, flags nobody.
@@ -33,7 +32,8 @@ its peers, joined a camp or been hidden. For now the rules win, and such a flag 
 
 A *measurement* is one of the eight counters, or the time spent waiting in one place. So each of
 these rules holds for every place too. A flag is *given* in a window if the latest `--persist`
-windows call for it, and *held* if it's only up because of `--hold`. The rules cover both kinds.
+windows call for it, and *held* if it's only up because of `--hold`. The rules cover both kinds,
+and win over a held flag, which then comes down early.
 
 ## Other rules
 - The median of an even number of workers is the lower of the middle two. The *spread* is the least

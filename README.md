@@ -123,6 +123,27 @@ The limits:
   5 × `--looks` ÷ `--window` in seconds, rounded down. It takes over 100/s by default, over 2,550/s
   with `--looks 1000`, and over 50/s with `--looks 0`. A real difference below that is missed too.
 
+## Other limits
+**An all-clear isn't proof that every worker is healthy.** REVIEWS.md has a run for each of these:
+- The noise floors, apart from memory's, grow in windows of under a second. At 100ms, a dead worker
+  passes among peers at 30% of a core, as it always does among peers at 4%. At 250ms or less, no
+  place can flag anybody.
+- A worker isn't flagged for ending, for never getting past `--warm-up`, or for swinging from one
+  side to the other within every `--persist` windows. An all-clear doesn't mention it.
+- Dead workers pass if most of the group is idle in each window, or if the rest pause together at
+  least once in every `--persist` windows.
+- Half of a group can fault heavily, each at its own rate, with no flag, split or word of unevenness.
+
+And in any run:
+- A worker is "no longer flagged" while it's in a camp of a reported split, even if it's still dead,
+  and whatever `--hold` is.
+- The summary has only a split's last camps, and not who was in them before.
+- The warning about hidden reads doesn't say that those workers' places are hidden too. Root also
+  gets it without CAP_SYS_PTRACE, as is usual in a container.
+- `--parent $$` takes in the rest of the watcher's own pipeline, such as `tee`.
+- `--name` doesn't find kernel threads whose names are over 15 bytes.
+- If /proc is mounted with `hidepid=2`, a worker that becomes invisible to you seems to have gone.
+
 ## What's proved, and what's tested
 The proofs start at each window's *readings*, which are the workers' ages, rates, sizes and shares
 of the looks. They end at the findings and the verdict. A *measurement* is one of the eight counters,
@@ -164,12 +185,6 @@ For the verdict, it's proved that:
   workers to compare, or a median within the noise floor.
 - A window is too uneven only if one of those three is spread so widely that zero isn't odd.
 
-**An all-clear isn't proof that every worker is healthy.** REVIEWS.md has a run for each of these:
-- The noise floors, apart from memory's, grow in windows of under a second. At 100ms, a dead worker
-  passes among peers at 30% of a core. At 250ms or less, no place can flag anybody.
-- A worker isn't flagged for ending, for never getting past `--warm-up`, or for swinging from one
-  side to the other within each stretch.
-
 For `--hold N`, it's proved that:
 - Every window's findings are held for the N that was asked for, both in what's announced and in the
   summary. With `--hold 0` they're unchanged.
@@ -196,12 +211,14 @@ Only tested:
   that neither a shared change nor, for a counter's, the places alter which are held.
 - That a widely spread window is too uneven even if its median is within the noise floor.
 - All that comes before the readings: parsing the options and their defaults, choosing the workers,
-  waiting out each window, the moments of the looks, reading /proc, telling an answer from none, and
-  working out rates, ages and shares.
-- All that comes after the findings and the verdict: what's printed, its counts and ranges, and the
-  exit code. It's proved that no error after a whole window skips making the summary, but writing it
-  out and catching signals are only tested.
+  waiting out each window, the moments of the looks, reading /proc, telling an answer from none,
+  telling a worker that has gone from one that has left, and working out rates, ages and shares.
+- All else that comes after the findings and the verdict: what's printed, its counts and ranges, and
+  the exit code. It's proved that no error after a whole window skips making the summary, but writing
+  it out and catching signals are only tested.
+- That the end of a split causes no stall with a long `--persist`.
 
 The tests run the whole program on a simulated /proc, and the scripts in test/ run it on real
-processes. Counters and places that Linux hides are only tested in simulation. Arithmetic and
-indexes that the compiler doesn't prove safe are checked at run time.
+processes. So does `PROGRAM=tmp/odd-worker slow/split.sh`, which takes four minutes. What Linux hides
+is only tested in simulation, and so are the forced switches that looks cause. Arithmetic and indexes
+that the compiler doesn't prove safe are checked at run time.
