@@ -103,6 +103,8 @@ pub proof fn odd_worker_is_never_passed_over(
   claim findings.flags(worker, measure, side) or findings.is_split_by(measure)
 
   only_a_calm_window_cuts_a_history_short(detector, measure)
+
+  // A window with an odd worker isn't calm, so the history has the whole stretch.
   prove detector.history(measure).recent.size == rules.persist
   history.whole_view_counts_unless_split(detector.history(measure), worker, side)
 }

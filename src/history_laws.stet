@@ -26,7 +26,6 @@ pub proof fn agreeing_histories_find_the_same(a: History, b: History) {
     camps_keep_alike(a, b, a.recent[at].workers_in(:high_camp), [:high_camp, :above])
   }
 
-  prove a.basis == b.basis
   prove every worker: WorkerId, position: Position, view: View {
     a.has_been(worker, position, view) == b.has_been(worker, position, view)
   }

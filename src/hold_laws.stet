@@ -85,7 +85,6 @@ proof fn what_is_kept(hold: Hold, measures: [Measure], found: Findings, readings
     what_is_kept(hold, others, found, readings)
     spec before = hold.kept_among(others, found, readings)
     spec added = hold.kept_by(last, found, readings)
-    prove not others.has(last)
     prove every flag in added {
       flag.outlier.measure == last and hold.flags.has(flag) and hold.may_stay(flag, found, readings)
     }

@@ -43,12 +43,7 @@ proof fn what_a_window_adds(
     == judged_among(min(windows, seen.size), seen, rules)
       + if ends_judged_stretch(next) { max(windows - first_new, 0) } else { 0 }
 
-  if windows > 0 {
-    what_a_window_adds(windows - 1, seen, next, last, rules)
-    prove was_judged(windows - 1, seen + [next], rules)
-      == (was_judged(windows - 1, seen, rules) or ends_judged_stretch(next) and windows > first_new)
-    prove if windows > last { not was_judged(windows - 1, seen, rules) }
-  }
+  if windows > 0 { what_a_window_adds(windows - 1, seen, next, last, rules) }
 }
 
 // Flags that stay up after the windows that gave them, as with --hold, don't alter the verdict.
