@@ -42,8 +42,8 @@ and win over a held flag, which then comes down early.
   or the noise floor if that's more.
 - The noise floors are 5% of a core, 64 KiB/s of reads, 256 KiB/s of disk reads, 500 minor and 5
   major faults a second, 16 MiB of memory, 20 voluntary and 50 forced switches a second, and 25% of
-  the looks for a place. In a window of under a second, all but memory's grow in proportion. The floor
-  for forced switches then gains 5 × `--looks` ÷ `--window` in seconds, rounded down.
+  the looks for a place. In a window of under a second, all but memory's grow in proportion. On top
+  of that, in any window, forced switches get 5 × `--looks` ÷ `--window` in seconds, rounded down.
 - A change by the same factor can carry a difference across a noise floor. So a worker at 13% of a
   core among peers at 10% is flagged once they all work three times as hard.
 - A camp has at least three workers and at least a quarter of the group. The camps' medians are more
