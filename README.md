@@ -124,7 +124,7 @@ The limits:
   with `--looks 1000`, and over 50/s with `--looks 0`. A real difference below that is missed too.
 
 ## Other limits
-**An all-clear isn't proof that every worker is healthy.** REVIEWS.md has a run for each of these:
+**An all-clear isn't proof that every worker is healthy.** It can miss these:
 - The noise floors, apart from memory's, grow in windows of under a second. At 100ms, a dead worker
   passes among peers at 30% of a core, as it always does among peers at 4%. At 250ms or less, no
   place can flag anybody.
