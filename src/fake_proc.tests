@@ -1,4 +1,5 @@
 // The files that Linux would have in /proc for a made-up process.
+import system { FakeDisk }
 
 pub data Process {
   pid: Int,
@@ -15,6 +16,12 @@ pub data Process {
   waits: Int = 0,
   preemptions: Int = 0,
   wait_channel: Text = "0",
+  denied: List<Text> = [],  // the files in its folder that this user may not read
+}
+
+// A process that has ended stays in /proc as a zombie.
+pub fn Process.ended_if(self, has_ended: Bool) -> Process {
+  if has_ended { Process { ..self, state: "Z" } } else { self }
 }
 
 pub fn Process.stat(self) -> Text {
@@ -34,6 +41,13 @@ pub fn Process.files(self) -> List<(Text, Text)> {
     ("/proc/{@pid}/task/{@pid}/status", @status()),
     ("/proc/{@pid}/wchan", @wait_channel),
   ]
+}
+
+pub fn Process.write_to(self, edit disk: FakeDisk) {
+  folder = "/proc/{@pid}/"
+  for (path, text) in @files() { disk.write_file(path, text) }
+  disk.denied.retain(path => not path.starts_with(folder))
+  for name in @denied { disk.denied.push(folder + name) }
 }
 
 pub fn uptime(since_boot: Duration) -> Text {

@@ -15,7 +15,7 @@ fn machine() -> FakeDisk {
     Process { pid: 104, state: "Z" },
     Process { pid: 201, parent: 200 },
   ] {
-    for (path, text) in process.files() { disk.write_file(path, text) }
+    process.write_to(edit disk)
   }
 
   disk

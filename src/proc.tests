@@ -4,7 +4,7 @@ import ./fake_proc { Process }
 fn machine() -> FakeDisk {
   var disk = FakeDisk.new()
   loader = Process { pid: 7, start_tick: 500, ticks: 42, read_bytes: 9000, waits: 3 }
-  for (path, text) in loader.files() { disk.write_file(path, text) }
+  loader.write_to(edit disk)
   disk.write_file("/proc/7/task/8/status", Process { ..loader, waits: 4 }.status())
   disk.write_file("/proc/uptime", "60.25 1.00\n")
   disk
