@@ -66,3 +66,8 @@ pub fn too_uneven(windows: Int, uneven: Int, levels: Str) -> Ending {
     """
   ending(3, windows, verdict)
 }
+
+pub fn too_few(windows: Int) -> Ending {
+  needs = "a warmed-up worker with 4 warmed-up peers for 5 windows in a row"
+  ending(3, windows, "no verdict, which takes {needs}.\n")
+}

@@ -139,29 +139,6 @@ test "seven bloated workers of 32 are flagged, though an eighth was bloated for 
   expect output.ending == not_alike(12, seven)
 }
 
-test "an all-clear doesn't vouch for windows with too few workers" {
-  output = Run { windows: 20 }.play((pid, window) => {
-    working(["......._____________"], pid, window).ended_if(pid > 104 and window >= 7)
-  })
-
-  expect output.ending == all_clear(20, workers: 6, judged: 6)
-}
-
-test "an all-clear doesn't vouch for the warm-up" {
-  (age, ending) =
-    each((24s, all_clear(10, workers: 8, judged: 7)), (30s, all_clear(10, workers: 8)))
-  output = Run { workers: 8, windows: 10 }.play((pid, window) => {
-    Process { ..working([], pid, window), start_tick: (60s - age) / 10ms }
-  })
-
-  expect output.ending == ending
-}
-
-test "an all-clear doesn't vouch for uneven windows, or for the short gaps between them" {
-  habits = List.filled(3, "......_..._....._...") + List.filled(3, "......h...h.....h...")
-  expect play_habits(9, habits).ending == all_clear(20, workers: 9, judged: 11)
-}
-
 test "a worker that renames itself hasn't gone, and the run goes on" {
   output = Run { workers: 8, chosen_by: "--name loader", windows: 10 }.play((pid, window) => {
     name = if pid == 101 and window >= 7 { "other" } else { "loader" }

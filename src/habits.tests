@@ -23,3 +23,15 @@ pub fn play_habits(workers: Int, habits: [Str], options: Str = "") -> Output {
   run = Run { workers, windows: habits[0].size, options }
   run.play((pid, window) => working(habits, pid, window))
 }
+
+// A loader that has used its own share of a core in each window of 2s.
+pub fn steady(percents: [Int], pid: Int, window: Int) -> Process {
+  Process { pid, ticks: 2 * percents[pid - 101] * window }
+}
+
+// These two are for windows of a second, in which a healthy loader uses 50%.
+pub fn healthy(pid: Int, second: Int) -> Process { Process { pid, ticks: 50 * second } }
+
+pub fn one_stuck(pid: Int, second: Int) -> Process {
+  if pid == 103 { Process { pid } } else { healthy(pid, second) }
+}

@@ -129,148 +129,13 @@ test "loaders in two camps are reported as a split, and none is blamed" with sce
   })
 }
 
-test "loaders that all stall together are alike" with scenarios {
-  with_loaders(() => {
-    tool = play("--parent 100 --windows 8", 8, (pid, second) => healthy(pid, min(second, 3)))
-    expect tool.wait_for_exit(1s) == 0
-    expect undated(tool)
-      == "watching 6 workers\n\nAfter 8 windows: nothing stood out among 6 workers.\n"
-  })
-}
-
-// Watches this many loaders by the default rules. Returns the exit code and the summary.
-fn outcome(
-  loaders: Int,
-  windows: Int,
-  at: fn(Int, Int) -> Process,
-  options: Str = "",
-) -> (Int?, Text) {
-  pids = List.filled_by(loaders, index => 101 + index)
-  for pid in pids { put(at(pid, 0)) }
-  listed = pids.map(pid => "{pid}").join(" ")
-  tool = play_steps("--windows {windows} {options} {listed}", 2s, windows, at, loaders)
-  (tool.wait_for_exit(1s), tool.stdout().cut_text("\n\n").1 else "")
-}
-
 // A loader that has used its own share of a core in each window of 2s.
 fn working(percents: [Int], pid: Int, window: Int) -> Process {
   Process { pid, ticks: 2 * percents[pid - 101] * window }
 }
 
-const three_camps = [0, 0, 0, 30, 30, 30, 60, 60, 60]
-
-fn too_uneven(windows: Int, uneven: Int, levels: Str) -> (Int?, Text) {
-  summary = """
-    After {windows} windows: no verdict, since the workers were too uneven in {uneven} windows:
-      {levels}
-    If they work in bursts, try a longer --window.
-
-    """
-  (3, summary)
-}
-
-test "three camps are too uneven for a verdict" with scenarios {
-  with_loaders(() => {
-    expect outcome(9, 8, (pid, window) => working(three_camps, pid, window))
-      == too_uneven(8, 8, "processor use from 0.0% to 60.0%, with a median of 30.0%")
-  })
-}
-
-test "an idle loader among very uneven peers isn't given the all-clear" with scenarios {
-  with_loaders(() => {
-    expect outcome(8, 8, (pid, window) => working([0, 20, 25, 30, 35, 40, 45, 50], pid, window))
-      == too_uneven(8, 8, "processor use from 0.0% to 50.0%, with a median of 30.0%")
-  })
-}
-
 fn all_clear(windows: Int, loaders: Int) -> (Int?, Text) {
   (0, "After {windows} windows: nothing stood out among {loaders} workers.\n")
-}
-
-fn too_few(windows: Int) -> (Int?, Text) {
-  needs = "a warmed-up worker with 4 warmed-up peers for 5 windows in a row"
-  (3, "After {windows} windows: no verdict, which takes {needs}.\n")
-}
-
-test "major faults may be as uneven as they like" with scenarios {
-  with_loaders(() => {
-    expect outcome(9, 8, (pid, window) => {
-      Process { pid, major_faults: 2 * three_camps[pid - 101] * window }
-    }) == all_clear(8, 9)
-  })
-}
-
-test "unevenness doesn't hide a finding" with scenarios {
-  with_loaders(() => {
-    (exit_code, summary) = outcome(9, 8, (pid, window) => {
-      Process {
-        ..working(three_camps, pid, window),
-        memory_kib: if pid == 105 { 900 << 10 } else { 100 << 10 },
-      }
-    })
-
-    expect exit_code == 1
-    expect summary == """
-      After 8 windows: the workers weren't all alike.
-      worker 105 (loader) was flagged in 4 windows:
-        memory 900.0 MiB, above the median of 100.0 MiB
-
-      """
-  })
-}
-
-const fanned = [30, 40, 50, 60, 70]
-const fanned_levels = "processor use from 30.0% to 70.0%, with a median of 50.0%"
-
-test "too uneven takes a tolerance that reaches the median, and is over the floor" with scenarios {
-  (percents, expected) = each(
-    (fanned, too_uneven(8, 8, fanned_levels)),
-    ([31, 41, 51, 61, 71], all_clear(8, 5)),
-    ([1, 2, 3, 4, 5], all_clear(8, 5)),
-  )
-  with_loaders(() => {
-    expect outcome(5, 8, (pid, window) => working(percents, pid, window)) == expected
-  })
-}
-
-test "uneven windows spoil a run if they last, or break into every stretch" with scenarios {
-  (windows, expected) = each(
-    ("eeeeeUUUU", (some(0), "{all_clear(9, 5).1}Only 5 of those windows could be judged.\n")),
-    ("eeeeeUUUUU", too_uneven(10, 5, fanned_levels)),
-    ("UUUUUeeeee", too_uneven(10, 5, fanned_levels)),
-    ("eeeeUeeeeU", too_uneven(10, 2, fanned_levels)),
-    ("UUUU", too_few(4)),
-  )
-  with_loaders(() => {
-    expect outcome(5, windows.size, (pid, window) => {
-      ticks =
-        windows.bytes[..window].sum(kind => if kind == 'U' { 2 * fanned[pid - 101] } else { 100 })
-      Process { pid, ticks }
-    }) == expected
-  })
-}
-
-test "two pairs are too uneven only if they're enough to compare" with scenarios {
-  (options, expected) = each(
-    ("--min-peers 3", too_uneven(8, 8, "processor use from 0.0% to 50.0%, with a median of 0.0%")),
-    ("", too_few(8)),
-  )
-  with_loaders(() => {
-    expect outcome(4, 8, (pid, window) => working([0, 0, 50, 50], pid, window), options) == expected
-  })
-}
-
-test "memory can be too uneven, and a young loader isn't in its range" with scenarios {
-  loaders = each(9, 10)
-  with_loaders(() => {
-    expect outcome(loaders, 8, (pid, _) => {
-      if pid == 110 {
-        return Process { pid, start_tick: 6000, memory_kib: 10 << 10 }
-      }
-
-      Process { pid, memory_kib: (1 + pid % 3) << 20 }
-    }) == too_uneven(8, 8, "memory from 1.0 GiB to 3.0 GiB, with a median of 2.0 GiB")
-  })
 }
 
 test "a young loader's windows only count once it has warmed up" with scenarios {
