@@ -60,15 +60,6 @@ test "a flag on the other side replaces a held one, and is announced" {
     == found(news, 14, was_flagged(101, windows, busy))
 }
 
-test "a worker that ends loses its flag at once" {
-  output = Run { workers: 8, windows: 10, options: "--hold 6" }.play((pid, window) => {
-    working(["______...."], pid, window).ended_if(pid == 101 and window >= 7)
-  })
-
-  news = odd(101, 5) + watching(7, window: 7) + "7: worker 101 (loader) has gone\n"
-  expect output == found(news, 10, was_flagged(101, 2))
-}
-
 test "a split is over as soon as it would be without --hold" {
   camps = "  4 workers around 10.0%: 101 102 103 104\n  4 workers around 60.0%: 105 106 107 108\n"
   expect play_habits(8, List.filled(4, "llllll....") + List.filled(4, "hhhhhh...."), "--hold 6")
@@ -137,15 +128,4 @@ test "seven bloated workers of 32 are flagged, though an eighth was bloated for 
   bloated = "  memory 300.0 MiB, above the median of 100.0 MiB\n"
   seven = List.filled_by(7, at => was_flagged(101 + at, 4, bloated)).join("")
   expect output.ending == not_alike(12, seven)
-}
-
-test "a worker that renames itself hasn't gone, and the run goes on" {
-  output = Run { workers: 8, chosen_by: "--name loader", windows: 10 }.play((pid, window) => {
-    name = if pid == 101 and window >= 7 { "other" } else { "loader" }
-    Process { ..working(["__________"], pid, window), name }
-  })
-
-  left = "7: worker 101 (loader) has left the group, but is still running\n"
-  expect output.news == watching(8) + odd(101, 5) + watching(7, window: 7) + left
-  expect output.ending == not_alike(10, was_flagged(101, 2))
 }

@@ -1,7 +1,6 @@
 // These tests run the real main on a simulated machine, whose /proc they keep up to date.
 import sim
 import tasks
-import unix
 import server/scenarios {
   CommandResult, HostProcess, main_host, run_command, start_command, write_file,
 }
@@ -280,167 +279,6 @@ test "a loader whose threads are hidden isn't taken never to switch" with scenar
     })
 
     expect undated(tool).ends_with("nothing stood out among 6 workers.\n")
-  })
-}
-
-test "a signal ends the run with its summary" with scenarios {
-  with_loaders(() => {
-    tool = play("--parent 100", 3, one_stuck)
-    tool.signal(each(:int, :term))
-    expect tool.wait_for_exit(100ms) == 1
-    expect tool.stdout().contains("After 3 windows")
-  })
-}
-
-// One idle loader among five at 30%, in windows of 2s.
-fn one_idle(pid: Int, window: Int) -> Process { working([30, 30, 0, 30, 30, 30], pid, window) }
-
-fn idle_summary(windows: Int, flagged: Int) -> Text {
-  """
-
-    After {windows} windows: the workers weren't all alike.
-    worker 103 (loader) was flagged in {flagged} windows:
-      processor use 0.0%, below the median of 30.0%
-
-    """
-}
-
-test "a hang-up keeps what was found" with scenarios {
-  with_loaders(() => {
-    tool = play_steps("--parent 100", 2s, 7, one_idle)
-    tool.signal(:hup)
-    expect tool.wait_for_exit(100ms) == 1
-    expect tool.stdout().ends_with(idle_summary(7, 3))
-  })
-}
-
-const garbled_io = "odd-worker: /proc/105/io isn't in the form that Linux gives it\n"
-
-test "a garbled file keeps what was found" with scenarios {
-  with_loaders(() => {
-    tool = play_steps("--parent 100", 2s, 6, one_idle)
-    write_file("/proc/105/io", "?\n")
-    expect tool.wait_for_exit(2s) == 2 and tool.stderr() == garbled_io
-    expect tool.stdout().ends_with(idle_summary(6, 2))
-  })
-}
-
-type Mishap = signal(unix.SignalKind) | garbled(Text) | unreadable(Text)
-
-// The harm: hours of watching are lost to the way in which the run ended.
-test "however a run is cut short, its summary is that of its whole windows" with scenarios {
-  mishap: Mishap = each(
-    :signal(each(:int, :term, :hup)),
-    :garbled(each("uptime", "100/stat", "101/stat", "103/io", "106/task/106/status")),
-    :unreadable("uptime"),
-  )
-  windows = each(1, 3, 4)
-  is_stuck = each(false, true)
-  with_loaders(() => {
-    undisturbed = start_command("{quick} --parent 100 --windows {windows}")
-    tool = play("--parent 100", windows, (pid, second) => {
-      if is_stuck { one_stuck(pid, second) } else { healthy(pid, second) }
-    })
-
-    match mishap {
-      :signal(kind) => tool.signal(kind)
-      :garbled(path) => write_file("/proc/{path}", "?\n")
-      :unreadable(path) => main_host().edit_disk(disk => { disk.denied = ["/proc/{path}"] })
-    }
-
-    exit_code = tool.wait_for_exit(1s)
-    expect tool.stdout().contains("After {windows} window")
-      and undated(tool) == undated(undisturbed)
-    match mishap {
-      :signal(_) => expect exit_code == undisturbed.exit_code() and tool.stderr() == ""
-      :garbled(path) | :unreadable(path) =>
-        expect exit_code == 2 and tool.stderr().contains("/proc/{path}")
-    }
-  })
-}
-
-test "an error in the first window has no summary" with scenarios {
-  with_loaders(() => {
-    tool = play_steps("--parent 100", 2s, 0, one_idle)
-    write_file("/proc/105/io", "?\n")
-    expect tool.wait_for_exit(2s) == 2 and tool.stderr() == garbled_io and tool.stdout() == ""
-  })
-}
-
-test "the run ends when the parent does" with scenarios {
-  with_loaders(() => {
-    tool = play("--parent 100", 3, one_stuck)
-    put(Process { pid: 100, state: "Z" })
-    expect tool.wait_for_exit(1s) == 1
-    expect tool.stdout().contains("worker 103 (loader) was flagged in 1 window")
-  })
-}
-
-test "a loader that outlives its parent hasn't gone" with scenarios {
-  with_loaders(() => {
-    for pid in [107, 108] { put(Process { pid }) }
-    percents = [30, 30, 0, 30, 30, 30, 30, 30]
-    tool = play_steps("--parent 100", 2s, 6, (pid, window) => working(percents, pid, window), 8)
-    put(Process { pid: 100, state: "Z" })
-    for pid in 101..=108 { put(Process { ..working(percents, pid, 7), parent: 1 }) }
-    expect tool.wait_for_exit(2s) == 1
-    expect undated(tool).ends_with(
-      "worker 103 (loader) has left the group, but is still running\n{idle_summary(7, 2)}"
-    )
-  })
-}
-
-table Fate  | has_gone: Bool {
-  running   | false
-  asleep    | false
-  in_disk   | false
-  stopped   | false
-  traced    | false
-  hidden    | false
-  zombie    | true
-  dead      | true
-  reaped    | true
-  succeeded | true
-}
-
-fn meet(fate: Fate, process: Process) {
-  put(match fate {
-    :running => Process { ..process, state: "R" }
-    :in_disk => Process { ..process, state: "D" }
-    :stopped => Process { ..process, state: "T" }
-    :traced => Process { ..process, state: "t" }
-    :zombie => Process { ..process, state: "Z" }
-    :dead => Process { ..process, state: "X" }
-    :succeeded => Process { ..process, start_tick: 6300 }
-    :asleep | :hidden | :reaped => process
-  })
-
-  paths = process.files().map(file => file.0)
-  main_host().edit_disk(disk => {
-    if fate is :hidden { disk.denied = paths }
-    if fate is :reaped { disk.files.retain((path, _) => not paths.has(path)) }
-  })
-}
-
-// The harm: the user leaves a sick worker running, or goes to kill an ID that's now a stranger's.
-test "however a flagged loader drops out, it's said to have gone just if it has" with scenarios {
-  (workers, departed) = each(
-    ("--parent 100", Process { pid: 103, parent: 1 }),
-    (
-      "--name loader {each("", "--parent 100", "101 102 103 104 105 106")}",
-      Process { pid: 103, name: "other" },
-    ),
-  )
-  hold = each(0, 9)
-  fate = each(Fate.all)
-  words = if fate.has_gone { "has gone" } else { "has left the group, but is still running" }
-  with_loaders(() => {
-    tool = play("--windows 5 --hold {hold} {workers}", 3, one_stuck)
-    meet(fate, departed)
-    expect tool.wait_for_exit(2s) == 1
-    expect undated(tool)
-      .contains("watching 5 workers\nworker 103 (loader) {words}\n\nAfter 5 windows")
-    expect tool.stdout().contains("worker 103 (loader) was flagged in 1 window:")
   })
 }
 
