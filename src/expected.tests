@@ -9,6 +9,8 @@ pub const hidden_reads_warning = "odd-worker: can't see the reads of some worker
 
 // Items of news.
 
+pub const too_few_to_compare = ": too few to compare, since each needs 4 peers"
+
 pub fn watching(workers: Int, window: Int = 1, remark: Str = "") -> Text {
   "{window}: watching {workers} workers{remark}\n"
 }

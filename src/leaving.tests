@@ -97,7 +97,7 @@ test "however a flagged loader drops out, it's said to have gone just if it has"
       Process { pid: 103, name: "other" },
     ),
   )
-  options = "{quick.options} --windows 5 --hold {each(0, 9)}"
+  options = "--persist 3 --windows 5 --hold {each(0, 9)}"
   fate = each(Fate.all)
   output = Run { ..quick, chosen_by, windows: 3, options }.play_then(one_stuck, tool => {
     meet(fate, departed)

@@ -1,4 +1,4 @@
-// These tests run the real main on a simulated machine, and move its workers between looks.
+// Scenes about where the loaders wait, in which they move between looks.
 import server/scenarios
 import ./expected {
   all_clear, hidden_reads_warning, not_alike, odd, split_begins, too_uneven, was_flagged, was_split,

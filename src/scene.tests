@@ -3,7 +3,9 @@
 import sim
 import tasks
 import time
-import server/scenarios { HostProcess, main_host, start_command, write_file }
+import server/scenarios {
+  CommandResult, HostProcess, main_host, run_command, start_command, write_file,
+}
 import ./fake_proc { Process, uptime }
 import ./main
 
@@ -55,11 +57,31 @@ pub fn Run.play_then(self, at: fn(Int, Int) -> Process, last_act: fn(HostProcess
   )
 }
 
+// For a command line that's answered at once, with no window.
+pub fn answer_to(arguments: Str) -> CommandResult {
+  var answer = CommandResult {}
+  on_machine(:each_window, () => {
+    Run {}.show(0, pid => Process { pid })
+    answer = run_command(arguments)
+  })
+
+  answer
+}
+
 // Adds a process to the running scene, or changes one.
 pub fn put(process: Process) { main_host().edit_disk(disk => process.write_to(edit disk)) }
 
 // How often the processes change.
 type Pace = each_window | each_look
+
+fn on_machine(pace: Pace, scene: fn()) {
+  // The counters move in jumps, so the rates are only round if reading them takes no time.
+  sim.set_max_delay(0ms)
+  scenarios.run(() => program(pace), autostart: false, () => {
+    put(Process { pid: 100, name: "train", parent: 1 })
+    scene()
+  })
+}
 
 fn Run.perform(
   self,
@@ -68,11 +90,8 @@ fn Run.perform(
   at: fn(Int, Int, Int) -> Process,
   last_act: fn(HostProcess),
 ) -> Output {
-  // The counters move in jumps, so the rates are only round if reading them takes no time.
-  sim.set_max_delay(0ms)
   var output: Output? = none
-  scenarios.run(() => program(pace), autostart: false, () => {
-    put(Process { pid: 100, name: "train", parent: 1 })
+  on_machine(pace, () => {
     @show(0, pid => at(pid, 0, 0))
 
     tool = start_command("{@arguments()} {limit}")
