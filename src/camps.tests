@@ -4,7 +4,7 @@ import ./expected {
   cleared, not_alike, odd, split_begins, split_ends, was_flagged, was_split, watching,
 }
 import ./fake_proc { Process }
-import ./habits { healthy, play_habits, working }
+import ./habits { healthy, play_habits, steady, working }
 import ./scene { Output, Run, quick }
 
 with scenarios
@@ -64,4 +64,25 @@ test "seven bloated workers of 32 are flagged, though an eighth was bloated for 
   bloated = "  memory 300.0 MiB, above the median of 100.0 MiB\n"
   seven = List.filled_by(7, at => was_flagged(101 + at, 4, bloated)).join("")
   expect output.ending == not_alike(12, seven)
+}
+
+test "a worker between the camps is flagged, and is listed in neither" {
+  percents = [10, 10, 10, 10, 50, 90, 90, 90, 90]
+  output = Run { workers: 9, windows: 6 }.play((pid, window) => steady(percents, pid, window))
+  between = "  processor use 50.0%, between the camps at 10.0% and 90.0%\n"
+  camps = "  4 workers around 10.0%: 101 102 103 104\n  4 workers around 90.0%: 106 107 108 109\n"
+  expect output.news == watching(9) + odd(105, 5, between) + split_begins(5, camps)
+  expect output.ending == not_alike(6, was_flagged(105, 2, between) + was_split(2, camps))
+}
+
+test "a split that comes back is announced again, and the summary has one, with its last camps" {
+  habits = List.filled(3, "____________........") + List.filled(3, "..............______")
+  output = play_habits(12, habits)
+  first = "  3 workers around 0.0%: 101 102 103\n"
+    + "  9 workers around 30.0%: 104 105 106 107 108 109 110 111 112\n"
+  second = "  3 workers around 0.0%: 104 105 106\n"
+    + "  9 workers around 30.0%: 101 102 103 107 108 109 110 111 112\n"
+  expect output.news
+    == watching(12) + split_begins(5, first) + split_ends(13) + split_begins(19, second)
+  expect output.ending == not_alike(20, was_split(10, second))
 }

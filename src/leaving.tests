@@ -1,6 +1,6 @@
-// Scenes in which workers or their parents end, or workers leave the group alive.
+// Scenes in which workers or their parents end, or workers leave or join the group alive.
 import server/scenarios { main_host }
-import ./expected { not_alike, odd, was_flagged, watching }
+import ./expected { all_clear, cleared, not_alike, odd, too_few_to_compare, was_flagged, watching }
 import ./fake_proc { Process }
 import ./habits { one_stuck, working }
 import ./scene { Run, put, quick }
@@ -32,6 +32,54 @@ test "a worker that renames itself hasn't gone, and the run goes on" {
 
   expect output.news == dropping_out(left)
   expect output.ending == not_alike(10, was_flagged(101, 2))
+}
+
+test "a child that renames itself stays in the group, and has its old name in the summary" {
+  output = Run { windows: 10 }.play((pid, window) => {
+    name = if pid == 101 and window >= 7 { "other" } else { "loader" }
+    Process { ..working(["________.."], pid, window), name }
+  })
+
+  expect output.news == watching(6) + odd(101, 5) + "9: worker 101 (other) is no longer flagged\n"
+  expect output.ending == not_alike(10, was_flagged(101, 4))
+}
+
+test "a name alone waits for workers, and old processes that take it count from the next window" {
+  output = Run { chosen_by: "--name loader", windows: 10 }.play((pid, window) => {
+    Process { ..working([], pid, window), name: if window >= 3 { "loader" } else { "other" } }
+  })
+
+  expect output.news
+    == watching(0, remark: too_few_to_compare)
+      + watching(6, window: 3, remark: ", 6 still warming up{too_few_to_compare}")
+      + watching(6, window: 4)
+  expect output.ending == all_clear(10, workers: 6, judged: 7)
+}
+
+test "the run ends with its listed workers, and none that wasn't flagged is said to have gone" {
+  run = Run { chosen_by: "101 102 103 104 105 106", windows: 20 }
+  output = run.play((pid, window) => working([], pid, window).ended_if(window >= 7))
+  expect output.news == watching(6) + watching(0, window: 7, remark: too_few_to_compare)
+  expect output.ending == all_clear(7, workers: 6, judged: 6)
+}
+
+test "with two parents, the run goes on until both have ended" {
+  run = Run { chosen_by: "--parent 100 --parent 200", windows: 20, others: [100, 200] }
+  output = run.play((pid, window) => match pid {
+    100 => Process { pid, parent: 1 }.ended_if(window >= 9)
+    101 => Process { pid }.ended_if(window >= 9)
+    102 | 103 => working([], pid, window).ended_if(window >= 9)
+    200 => Process { pid, parent: 1 }.ended_if(window >= 7)
+    else => Process { ..working([], pid, window), parent: 200 }.ended_if(window >= 7)
+  })
+
+  expect output.news
+    == watching(6)
+      + odd(101, 5)
+      + watching(3, window: 7, remark: too_few_to_compare)
+      + cleared(101, 7)
+      + watching(0, window: 9, remark: too_few_to_compare)
+  expect output.ending == not_alike(9, was_flagged(101, 2))
 }
 
 test "the run ends when the parent does" {

@@ -166,9 +166,21 @@ test "by default it takes five windows of 2s, and four peers that are 30s old" {
   expect output.ending == ending and output.news.contains(stuck) == (ending.exit_code == 1)
 }
 
+test "--help gives the usage" {
+  help = answer_to("--help")
+  expect help.exit_code == 0 and help.stdout.starts_with("usage: odd-worker [options] [PID...]\n")
+}
+
+test "a refusal says what's wrong" {
+  (arguments, message) = each(
+    ("", "say which workers to watch, by their process IDs, --parent or --name (see --help)"),
+    ("101 --looks 5", "--looks: has to be 0, or from 10 to 1000 (see --help)"),
+    ("101 999", "no process 999 is running"),
+  )
+  expect answer_to(arguments) == CommandResult { exit_code: 2, stderr: "odd-worker: {message}\n" }
+}
+
 test "a wrong command line is refused" {
-  expect answer_to("101 999")
-    == CommandResult { exit_code: 2, stderr: "odd-worker: no process 999 is running\n" }
   for arguments in [
     "",
     "0",

@@ -1,6 +1,6 @@
 // Scenes about the verdict: whole and partial all-clears, and groups that are too uneven for one.
 import server/scenarios
-import ./expected { all_clear, not_alike, too_few, too_uneven, was_flagged, watching }
+import ./expected { all_clear, cleared, not_alike, odd, too_few, too_uneven, was_flagged, watching }
 import ./fake_proc { Process }
 import ./habits { healthy, play_habits, steady, working }
 import ./scene { Ending, Output, Run, quick }
@@ -44,6 +44,16 @@ test "an all-clear doesn't vouch for the warm-up" {
 test "an all-clear doesn't vouch for uneven windows, or for the short gaps between them" {
   habits = List.filled(3, "......_..._....._...") + List.filled(3, "......h...h.....h...")
   expect play_habits(9, habits).ending == all_clear(20, workers: 9, judged: 11)
+}
+
+// This is one of the limits in README.md.
+test "a dead worker passes if the rest pause together once in every --persist windows" {
+  habits = List.filled(1, "____________________") + List.filled(7, "...._...._...._...._")
+  expect play_habits(8, habits) == Output { news: watching(8), ending: all_clear(20, workers: 8) }
+
+  flags = [4, 9, 14, 19].map(window => odd(101, window) + cleared(101, window + 1)).join("")
+  expect play_habits(8, habits, "--persist 4")
+    == Output { news: watching(8) + flags, ending: not_alike(20, was_flagged(101, 4)) }
 }
 
 test "three camps are too uneven for a verdict" {
