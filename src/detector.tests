@@ -2,7 +2,7 @@ import random
 import ./made_up { group, measures, rules, waiting_in, worker }
 import ./norm { Level, Position }
 import ./slow_model { noise_floor }
-import ./stories { any_rules, places, story, story_of_counters }
+import ./stories { any_rules, places, shuffled, story, story_of_counters }
 
 fn findings_of(windows: [Readings], asked: Rules = rules) -> List<Findings> {
   var detector = Detector.new(asked)
@@ -32,14 +32,7 @@ test "the stories have every kind of finding" {
 }
 
 test "listing the workers in another order, in each window, gives the same findings" (seed: u64) {
-  var rng = random.new(~seed)
-  shuffled = story(seed).map(readings => {
-    var entries = readings.map((id, reading) => (id, reading))
-    rng.shuffle(edit entries)
-    Map.of_pairs(entries)
-  })
-
-  expect findings_of(shuffled) == findings_of(story(seed))
+  expect findings_of(shuffled(story(seed), seed)) == findings_of(story(seed))
 }
 
 test "changes that all share, up or down in each window, alter no finding" (seed: u64) {

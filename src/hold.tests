@@ -3,7 +3,7 @@ import ./detector { Detector }
 import ./made_up { bloated, faulting, group, idle, rules, waiting_in, worker }
 import ./norm
 import ./slow_model
-import ./stories { any_rules, places, story, story_of_counters }
+import ./stories { any_rules, places, shuffled, story, story_of_counters }
 
 const eight = group(List.filled(8, 500))
 
@@ -167,14 +167,7 @@ test "the stories hold flags, and some fill all the room that there is" {
 }
 
 test "the order of the workers alters no held flag" (seed: u64, windows: Short) {
-  var rng = random.new(~seed)
-  shuffled = story(seed).map(readings => {
-    var entries = readings.map((id, reading) => (id, reading))
-    rng.shuffle(edit entries)
-    Map.of_pairs(entries)
-  })
-
-  expect reported(shuffled, windows) == reported(story(seed), windows)
+  expect reported(shuffled(story(seed), seed), windows) == reported(story(seed), windows)
 }
 
 test "changes that all share alter no held flag" (seed: u64, windows: Short) {

@@ -66,6 +66,16 @@ pub fn story(seed: u64) -> List<Readings> {
   windows
 }
 
+// The same windows, each with its workers in another order.
+pub fn shuffled(windows: [Readings], seed: u64) -> List<Readings> {
+  var rng = random.new(~seed)
+  windows.map(readings => {
+    var entries = readings.map((id, reading) => (id, reading))
+    rng.shuffle(edit entries)
+    Map.of_pairs(entries)
+  })
+}
+
 pub fn any_rules(seed: u64) -> Rules {
   var rng = random.new(~seed)
   Rules {

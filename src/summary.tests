@@ -5,6 +5,7 @@ import ./made_up { bloated, faulting, idle, names, rules, worker }
 import ./norm { Level }
 import ./measure { Counter }
 import ./slow_model
+import ./stories { shuffled }
 
 const calm = Findings { workers: 6, judged: 6 }
 
@@ -238,14 +239,8 @@ test "the verdict is a slow model's, whatever the rules" (seed: u64) {
 }
 
 test "listing the workers in another order, in each window, gives the same summary" (seed: u64) {
-  var rng = random.new(~seed)
-  shuffled = fanning_run(seed).map(readings => {
-    var entries = readings.map((id, reading) => (id, reading))
-    rng.shuffle(edit entries)
-    Map.of_pairs(entries)
-  })
-
-  expect summary_after(shuffled).text() == summary_after(fanning_run(seed)).text()
+  expect summary_after(shuffled(fanning_run(seed), seed)).text()
+    == summary_after(fanning_run(seed)).text()
 }
 
 test "the fanning runs have every verdict" {
