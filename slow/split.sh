@@ -3,11 +3,13 @@
 # This takes over a minute, so the gate doesn't run it.
 set -eu
 
+# The gate gives each of its scripts an empty folder, but this one has to make its own.
+PROGRAM=$(realpath "$PROGRAM")
+helpers=$(realpath "$(dirname "$0")/../test/helpers.sh")
 folder=$(mktemp -d)
-started=""
-trap 'kill -KILL $started 2> /dev/null || true; rm -r "$folder"' EXIT
-
-fail() { echo "$1"; cat "$out"; exit 1; }
+cd "$folder"
+. "$helpers"
+trap 'stop_all; rm -r "$folder"' EXIT
 
 # Holds this many MiB until SIGUSR1.
 sleeper='
@@ -18,40 +20,28 @@ time.sleep(900)
 '
 
 try() {
-  signal=$1 delay=$2 out=$folder/$1-$2
-  workers=""
-  for nth in $(seq 64); do
-    python3 -c "$sleeper" $((nth % 2 * 40)) &
-    workers="$workers $!"
-  done
-  started=$workers
+  signal=$1 delay=$2
+  for nth in $(seq 64); do python3 -c "$sleeper" $((nth % 2 * 40)) & track; done
+  workers=$started
   sleep 3
 
-  : > "$out"
-  env --default-signal=HUP,INT "$PROGRAM" --looks 0 --window 10ms --persist 3000 --warm-up 0s \
-    --windows 9000 $workers > "$out" 2>&1 &
-  tool=$!
-  started="$workers $tool"
-  until grep -q 'has split by memory' "$out"; do
-    kill -0 $tool 2> /dev/null || fail "no split was announced"
-    sleep 0.2
-  done
+  start_tool env --default-signal=HUP,INT "$PROGRAM" --looks 0 --window 10ms --persist 3000 \
+    --warm-up 0s --windows 9000 $workers
+  await 1 'has split by memory'
 
   kill -USR1 $workers
   sleep "$delay"
   sent=$(date +%s%3N)
   kill -"$signal" $tool
-  code=0
-  wait $tool || code=$?
+  await_exit 1
   took=$(($(date +%s%3N) - sent))
-  kill $workers
+  stop_all
   wait
-  started=""
 
-  echo "SIG$signal after $delay s: exit code $code in $took ms"
-  [ "$code" = 1 ] && [ "$took" -le 2000 ] || fail "expected exit code 1 within 2 s"
-  grep -q 'the split by memory is over$' "$out" || fail "the split should have ended"
-  grep -q '^the group was split by memory in' "$out" || fail "the summary should have the split"
+  echo "SIG$signal after $delay s: ended in $took ms"
+  [ "$took" -le 2000 ] || fail "it should have ended within 2 s"
+  expect_text out 'the split by memory is over$'
+  expect_text out '^the group was split by memory in'
 }
 
 for signal in HUP INT; do

@@ -1,36 +1,15 @@
 #!/bin/sh
 # Runs the built program, $PROGRAM, with --hold on real processes that stall in turn and recover.
-set -eu
-
-started=""
-trap 'kill -KILL $started 2> /dev/null || true' EXIT
-
-fail() { echo "$1"; head -50 out; exit 1; }
-
-count() { grep -c -- "$1" out || true; }
-
-# Waits until this many lines of the output match.
-await() {
-  while [ "$(count "$2")" -lt "$1" ]; do
-    kill -0 $tool 2> /dev/null || fail "never saw $1 of '$2'"
-    sleep 0.05
-  done
-}
+. "$(dirname "$0")/helpers.sh"
 
 # Unlike a sleeper, a reader goes back to the same place once it's continued.
 mkfifo batches
 exec 3<> batches
-for _ in $(seq 300); do
-  cat batches 3>&- &
-  started="$started $!"
-done
+for _ in $(seq 300); do cat batches 3>&- & track; done
 readers=$started
 sleep 1
 
-: > out
-"$PROGRAM" --window 500ms --warm-up 0s --persist 2 --windows 100 --hold 1000 $readers > out 3>&- &
-tool=$!
-started="$started $tool"
+start_tool "$PROGRAM" --window 500ms --warm-up 0s --persist 2 --windows 100 --hold 1000 $readers
 
 # Four lots of 50 are stopped in turn, each until it's flagged. There's room for 149 flags.
 for stopped in 50 100 150 200; do
@@ -46,8 +25,6 @@ kill $last
 await 1 "worker $last (cat) has gone$"
 
 kill -TERM $tool
-code=0
-wait $tool || code=$?
-[ "$code" = 1 ] || fail "exit code $code"
+await_exit 1
 [ "$(count 'was flagged in')" = 200 ] || fail "the summary should name 200 workers"
 [ "$(count 'no longer flagged$')" = 51 ] || fail "just 51 workers should have given way"

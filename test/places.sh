@@ -1,23 +1,14 @@
 #!/bin/sh
 # Runs the built program, $PROGRAM, on real processes that wait in different places.
-set -eu
-
-started=""
-trap 'kill $started 2> /dev/null || true' EXIT
-
-fail() { echo "$1"; cat out; exit 1; }
+. "$(dirname "$0")/helpers.sh"
 
 # Eleven loaders read from a pipe that stays empty, and one sleeps.
 mkfifo batches
 exec 3<> batches
-for _ in $(seq 11); do
-  cat batches 3>&- &
-  reader=$!
-  started="$started $reader"
-done
-sleep 120 3>&- &
+for _ in $(seq 11); do cat batches 3>&- & track; done
+reader=$!
+sleep 120 3>&- & track
 sleeper=$!
-started="$started $sleeper"
 sleep 1
 
 pipe=$(cat /proc/$reader/wchan)
@@ -31,12 +22,11 @@ timer=$(cat /proc/$sleeper/wchan)
 END
 } > expected
 
-code=0
-"$PROGRAM" --warm-up 0s --window 500ms --windows 8 $started > out || code=$?
-[ "$code" = 1 ] && sed '1,/^$/d' out | cmp -s - expected || fail "a stalled loader: exit code $code"
+expect_exit 1 "$PROGRAM" --warm-up 0s --window 500ms --windows 8 $started
+sed '1,/^$/d' out | cmp -s - expected || fail "expected the summary: $(cat expected)"
 
-"$PROGRAM" --warm-up 0s --window 100ms --windows 8 --looks 0 $started > out || fail "--looks 0"
-grep -q 'nothing stood out among 12 workers' out || fail "--looks 0"
+expect_exit 0 "$PROGRAM" --warm-up 0s --window 100ms --windows 8 --looks 0 $started
+expect_text out 'nothing stood out among 12 workers'
 
 # Eight healthy workers each work for 20 ms in every 100, and each begins 12.5 ms after the last.
 # Looks that were 100 ms apart would always find the same ones at work.
@@ -51,13 +41,13 @@ while time.monotonic() < end:
 '
 workers=""
 for nth in 0 1 2 3 4 5 6 7; do
-  python3 -c "$rhythm" $nth 3>&- &
+  python3 -c "$rhythm" $nth 3>&- & track
   workers="$workers $!"
 done
-started="$started $workers"
 sleep 2
 
 # On a busy machine their counters may differ, so this doesn't ask for an all-clear.
 "$PROGRAM" --warm-up 0s --windows 8 $workers > out || true
-grep -q 'watching 8 workers$' out && grep -q '^After 8 windows' out || fail "a rhythm: no summary"
-if grep -q 'time waiting in' out; then fail "a rhythm was blamed"; fi
+expect_text out 'watching 8 workers$'
+expect_text out '^After 8 windows'
+[ "$(count 'time waiting in')" = 0 ] || fail "a rhythm was blamed"
