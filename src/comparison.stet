@@ -1,9 +1,9 @@
 // Compares the workers of one window by one measurement.
 part comparison_laws
 
-import ./looks { LookCount }
-import ./measure { Counter, Measure, Window }
+import ./measure { Counter, Measure }
 import ./norm { Level, Margin, Norm, Position, Span, View }
+import ./rules { Rules }
 
 // Linux reuses process IDs, so it takes the start time as well to name one process.
 pub data WorkerId { pid: Int, start_tick: Int }
@@ -45,18 +45,6 @@ pub spec fn is_in_play(measure: Measure, readings: Readings) -> Bool {
     :place(name) => any _, reading in readings { reading.was_found_in(name) }
   }
 }
-
-pub data Rules {
-  window: Window,
-  looks: LookCount,
-  warm_up: Duration,
-  min_peers: Several,
-  persist: Several,
-}
-
-pub fn Rules.margin(self, measure: Measure) -> Margin { measure.margin(@window, @looks) }
-
-pub type Several = Int where it >= 2, "has to be at least 2"
 
 // A worker that is still loading its code and filling its caches says nothing about the others.
 pub fn Reading.is_warm(self, rules: Rules) -> Bool { @age >= rules.warm_up }

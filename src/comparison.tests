@@ -1,7 +1,7 @@
-import ./made_up { group, rules, waiting_in, worker }
+import ./made_up { group, usual_rules, waiting_in, worker }
 
 fn position_of(pid: Int, readings: Readings, measure: Measure = :counter(:processor)) -> Position? {
-  Comparison.of(readings, measure, rules).position(worker(pid))
+  Comparison.of(readings, measure, usual_rules).position(worker(pid))
 }
 
 test "a worker is compared once it has enough peers" {

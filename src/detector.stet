@@ -2,12 +2,13 @@
 part detector_laws
 
 import ./comparison {
-  Comparison, Readings, Rules, WorkerId, are_same_by, differs_from_a_peer, is_far_from_peers,
-  is_in_play, is_shared_change, peer_group_size,
+  Comparison, Readings, WorkerId, are_same_by, differs_from_a_peer, is_far_from_peers, is_in_play,
+  is_shared_change, peer_group_size,
 }
 import ./history { History, Outlier, Split, Unevenness }
 import ./measure { Counter, Measure, counters }
 import ./norm { Position, Span, View }
+import ./rules { Rules }
 
 pub data Findings {
   workers: Size = 0,

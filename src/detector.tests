@@ -1,10 +1,10 @@
 import random
-import ./made_up { group, measures, rules, waiting_in, worker }
+import ./made_up { group, measures, usual_rules, waiting_in, worker }
 import ./norm { Level, Position }
 import ./slow_model { noise_floor }
 import ./stories { any_rules, places, shuffled, story, story_of_counters }
 
-fn findings_of(windows: [Readings], asked: Rules = rules) -> List<Findings> {
+fn findings_of(windows: [Readings], asked: Rules = usual_rules) -> List<Findings> {
   var detector = Detector.new(asked)
   windows.map(readings => detector.observe(readings))
 }
@@ -97,7 +97,7 @@ test "to the places, a hidden worker might as well not be there" (seed: u64) {
 }
 
 test "a place that empties starts its count again, and isn't remembered meanwhile" {
-  var detector = Detector.new(rules), marks = ""
+  var detector = Detector.new(usual_rules), marks = ""
   for place in ["a", "a", "a", "0", "a", "a", "b", "a", "a", "a"] {
     found = detector.observe(waiting_in([place, "0", "0", "0", "0"]))
     marks.add(if found.outliers.is_empty() { "." } else { "X" })
@@ -115,7 +115,12 @@ fn is_first_flagged(levels: [Int], measure: Measure, asked: Rules) -> Bool {
 
 test "in an even group, each measurement's noise floor is the most that goes unflagged" {
   measure = each(measures)
-  asked = Rules { ..rules, window: each(10ms, 250ms, 999ms, 1s, 1m), looks: each(0, 20, 1000) }
+  asked = Rules {
+    ..usual_rules,
+    window: each(10ms, 250ms, 999ms, 1s, 1m),
+    looks: each(0, 20, 1000),
+  }
+
   side = each(-1, 1)
   median = 1 << 40
   edge = median + side * slow_model.floor_in(asked, measure)
@@ -129,19 +134,20 @@ test "in an uneven group, five spreads are the most that goes unflagged, or twel
   (median, spread) = (1 << 40, 1 << 30)
   others = [median - spread, median, median, median + spread]
   edge = median + side * slow_model.spreads(measure) * spread
-  expect not is_first_flagged([edge] + others, measure, rules)
-  expect is_first_flagged([edge + side] + others, measure, rules)
+  expect not is_first_flagged([edge] + others, measure, usual_rules)
+  expect is_first_flagged([edge + side] + others, measure, usual_rules)
 }
 
 fn is_too_uneven(levels: [Int], measure: Measure, window: Duration) -> Bool {
   readings = group(levels.map(level => Level(level)), measure)
-  not findings_of([readings], Rules { ..rules, window })[0].uneven.is_empty()
+  not findings_of([readings], Rules { ..usual_rules, window })[0].uneven.is_empty()
 }
 
 test "a steady measurement is too uneven once its tolerance is past the floor and at the median" {
   measure = each(measures)
   window = each(250ms, 1s)
-  spread = slow_model.floor_in(Rules { ..rules, window }, measure) / slow_model.spreads(measure) + 1
+  spread =
+    slow_model.floor_in(Rules { ..usual_rules, window }, measure) / slow_model.spreads(measure) + 1
   tolerance = spread * slow_model.spreads(measure)
   for (median, by, is_wide) in [
     (tolerance, spread, true),
@@ -170,7 +176,7 @@ test "the findings are the model's when levels tie, or lie exactly at a limit" (
     steps = List.filled_by(2 + rng.below(5), _ => rng.below(1 + rng.below(16)))
     levels = List.filled_by(5 + rng.below(12), _ => Level(unit * steps[rng.below(steps.size)]))
     windows = List.filled(3, group(levels, measure))
-    expect findings_of(windows) == slow_model.findings_of(windows, rules)
+    expect findings_of(windows) == slow_model.findings_of(windows, usual_rules)
   }
 }
 

@@ -1,9 +1,10 @@
 // Looks over the latest windows of one measurement for differences that have lasted.
 part history_laws
 
-import ./comparison { Comparison, Readings, Rules, WorkerId }
+import ./comparison { Comparison, Readings, WorkerId }
 import ./measure { Measure }
 import ./norm { Center, Level, Position, View }
+import ./rules { Rules }
 
 // A worker that has been odd in the same way for long enough, as it stands in the latest window.
 pub data Outlier {

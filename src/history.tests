@@ -1,4 +1,4 @@
-import ./made_up { group, rules, worker }
+import ./made_up { group, usual_rules, worker }
 
 const even: List<Level> = [500, 500, 510, 490, 500]
 const slow: List<Level> = [20, 500, 510, 490, 500]
@@ -6,7 +6,7 @@ const fast: List<Level> = [990, 500, 510, 490, 500]
 
 // Has an X for each window after which worker 1 is flagged.
 fn flags(windows: [List<Level>]) -> Text {
-  var history = History.new(:counter(:processor), rules), marks = ""
+  var history = History.new(:counter(:processor), usual_rules), marks = ""
   for levels in windows {
     history.add(group(levels))
     marks.add(if history.outlier(worker(1)) is none { "." } else { "X" })
@@ -32,7 +32,7 @@ test "a window with too few peers starts the count again" {
 }
 
 test "a new process with an old process ID starts its own count" {
-  var history = History.new(:counter(:processor), rules), readings = group(slow)
+  var history = History.new(:counter(:processor), usual_rules), readings = group(slow)
   history.add(readings)
   history.add(readings)
 
@@ -43,7 +43,7 @@ test "a new process with an old process ID starts its own count" {
 }
 
 test "an outlier has its latest level, and the group's" {
-  var history = History.new(:counter(:processor), rules)
+  var history = History.new(:counter(:processor), usual_rules)
   for levels in [slow, slow, [30, 600, 610, 590, 600]] { history.add(group(levels)) }
   expect history.outlier(worker(1)) == Outlier {
     worker: worker(1),
@@ -55,7 +55,7 @@ test "an outlier has its latest level, and the group's" {
 }
 
 test "a worker has only been judged after three windows in a row with enough peers" {
-  var history = History.new(:counter(:processor), rules), marks = ""
+  var history = History.new(:counter(:processor), usual_rules), marks = ""
   for levels in [even, even, even, [500, 500, 500, 500], even, slow, fast] {
     history.add(group(levels))
     marks.add(if history.has_judged(worker(1)) { "X" } else { "." })
@@ -68,7 +68,7 @@ const halves: List<Level> = [100, 110, 100, 110, 900, 910, 900, 910]
 
 // Has an X for each window after which a split is reported.
 fn splits(windows: [List<Level>]) -> Text {
-  var history = History.new(:counter(:processor), rules), marks = ""
+  var history = History.new(:counter(:processor), usual_rules), marks = ""
   for levels in windows {
     history.add(group(levels))
     marks.add(if history.split() is none { "." } else { "X" })
@@ -129,7 +129,7 @@ test "if the camps and the whole group's median would blame half, only the media
   // Workers 1 to 5 are far from the median, 6 to 10 only from their camp, and the rest take turns.
   steady: List<Level> = [4000, 4000, 4000, 5000, 5000, 9100, 9200, 9300, 9400, 9500]
   turns = List.filled(3, Level(5000)) + List.filled(7, Level(9000))
-  var history = History.new(:counter(:processor), rules)
+  var history = History.new(:counter(:processor), usual_rules)
   for rest in [turns, turns.reversed(), turns] { history.add(group(steady + rest)) }
   for pid in 1..=20 {
     expect (history.outlier(worker(pid)) is not none) == (pid <= 5)
@@ -137,7 +137,7 @@ test "if the camps and the whole group's median would blame half, only the media
 }
 
 test "a split lists each camp, without a worker that fits neither" {
-  var history = History.new(:counter(:processor), rules)
+  var history = History.new(:counter(:processor), usual_rules)
   for _ in 0..3 { history.add(group([900, 100, 910, 110, 500, 920, 120])) }
   expect history.split() == Split {
     measure: :counter(:processor),
@@ -161,7 +161,7 @@ table levels_of(habit: Habit, is_first_turn: Bool) -> List<Level> {
 // `persist`, this runs past the limit on a test's steps. So don't lift that with set_time_limit.
 test "with a long --persist, no change in the group's habits causes a stall" {
   persist = 1000
-  var history = History.new(:counter(:processor), Rules { ..rules, persist })
+  var history = History.new(:counter(:processor), Rules { ..usual_rules, persist })
   for habit in [each(Habit.all), each(Habit.all)] {
     var found = (false, false)
     for window in 0..persist {

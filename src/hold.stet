@@ -1,10 +1,11 @@
 // Keeps each flag up for a few windows after the detector last gave it.
 part hold_laws
 
-import ./comparison { Comparison, Readings, Rules, WorkerId, level_that_counts, peer_group_size }
+import ./comparison { Comparison, Readings, WorkerId, level_that_counts, peer_group_size }
 import ./detector { Findings }
 import ./history { Outlier }
 import ./measure { Measure }
+import ./rules { Rules }
 
 pub type HoldCount = Int where it >= 0, "can't be negative"
 

@@ -1,6 +1,6 @@
 import random
 import ./detector { Detector }
-import ./made_up { bloated, faulting, group, idle, rules, waiting_in, worker }
+import ./made_up { bloated, faulting, group, idle, usual_rules, waiting_in, worker }
 import ./norm
 import ./slow_model
 import ./stories { any_rules, places, shuffled, story, story_of_counters }
@@ -11,7 +11,7 @@ fn giving(outliers: [Outlier]) -> Findings { Findings { outliers } }
 
 // Has an X for each window in which a flag is up, if it's given in those that `given` marks so.
 fn marks(windows: HoldCount, given: Str) -> Text {
-  var hold = Hold.new(windows, rules)
+  var hold = Hold.new(windows, usual_rules)
   given.bytes
     .map(mark => {
       found = giving(if mark == 'X' { [idle(1)] } else { [] })
@@ -28,7 +28,7 @@ expect marks(Int.max_value(), ".X.......") == ".XXXXXXXX"
 
 test "a held flag has the last reading that was given, on either side" {
   later = each(idle(1, level: 30), Outlier { ..idle(1, level: 990), position: :above })
-  var hold = Hold.new(5, rules)
+  var hold = Hold.new(5, usual_rules)
   _ = hold.apply(giving([idle(1)]), eight)
   expect hold.apply(giving([]), eight) == giving([idle(1)])
   expect hold.apply(giving([later]), eight) == giving([later])
@@ -38,7 +38,7 @@ test "a held flag has the last reading that was given, on either side" {
 test "held flags are listed among the rest, by worker and then by measurement" {
   in_pipe = Outlier { ..idle(2), measure: :place("pipe") }
   in_lock = Outlier { ..idle(2), measure: :place("__lock") }
-  var hold = Hold.new(5, rules), readings = eight
+  var hold = Hold.new(5, usual_rules), readings = eight
   for _, edit reading in readings {
     reading.levels[:memory] = 1 << 20
     reading.places = Map<Text, norm.Level>()
@@ -50,7 +50,7 @@ test "held flags are listed among the rest, by worker and then by measurement" {
 }
 
 test "a worker that ends loses its flags, and doesn't pass them on with its process ID" {
-  var hold = Hold.new(5, rules), later = eight
+  var hold = Hold.new(5, usual_rules), later = eight
   _ = hold.apply(giving([idle(1), idle(2)]), eight)
   _ = later.swap_remove(worker(1))
   later[comparison.WorkerId { pid: 1, start_tick: 7 }] = eight[worker(1)]
@@ -58,14 +58,14 @@ test "a worker that ends loses its flags, and doesn't pass them on with its proc
 }
 
 test "a split isn't held" {
-  var hold = Hold.new(5, rules)
+  var hold = Hold.new(5, usual_rules)
   _ = hold.apply(Findings { outliers: [idle(1)], splits: [faulting()] }, eight)
   expect hold.apply(giving([]), eight) == giving([idle(1)])
 }
 
 // The workers that are flagged after each window, if the detector gives these in turn.
 fn flagged_in_turn(windows: [(List<Int>, Size)]) -> List<List<Int>> {
-  var hold = Hold.new(9, rules)
+  var hold = Hold.new(9, usual_rules)
   windows.map(((given, size)) => {
     found = hold.apply(giving(given.map(pid => idle(pid))), group(List.filled(size, 500)))
     found.outliers.map(one => one.worker.pid)
@@ -87,7 +87,7 @@ test "a group that shrinks has room for fewer flags, and for none once the peers
 }
 
 test "a flag comes down if its worker is in a camp of a split by the same measurement" {
-  var hold = Hold.new(5, rules)
+  var hold = Hold.new(5, usual_rules)
   _ = hold.apply(giving([idle(1), idle(2), idle(7)]), eight)
   expect hold.apply(Findings { splits: [faulting()] }, eight).outliers
     == [idle(1), idle(2), idle(7)]
@@ -99,7 +99,7 @@ test "a flag comes down if its worker is in a camp of a split by the same measur
 test "a flag by a place outlasts the place, but comes down once its worker is hidden" {
   asleep = Outlier { ..idle(1), measure: :place("sleep") }
   running = waiting_in(["0", "0", "0", "0", "0", "0"])
-  var hold = Hold.new(5, rules)
+  var hold = Hold.new(5, usual_rules)
   _ = hold.apply(giving([idle(1), asleep]), running)
   expect hold.apply(giving([]), running) == giving([idle(1), asleep])
   expect hold.apply(giving([]), waiting_in(["?", "0", "0", "0", "0", "0"])) == giving([idle(1)])
@@ -107,7 +107,7 @@ test "a flag by a place outlasts the place, but comes down once its worker is hi
 }
 
 test "a flag stays up while its counter can't be read, but not on a worker that's young" {
-  var hold = Hold.new(5, rules), readings = group(List.filled(5, 500))
+  var hold = Hold.new(5, usual_rules), readings = group(List.filled(5, 500))
   _ = hold.apply(giving([idle(1)]), readings)
   readings[worker(1)].levels.clear()
   expect hold.apply(giving([]), readings) == giving([idle(1)])
@@ -119,7 +119,11 @@ test "a flag stays up while its counter can't be read, but not on a worker that'
 // Up to the length of a story.
 type Short = Int where 0 <= it <= 12
 
-fn reported(windows: [Readings], held_for: HoldCount, asked: Rules = rules) -> List<Findings> {
+fn reported(
+  windows: [Readings],
+  held_for: HoldCount,
+  asked: Rules = usual_rules,
+) -> List<Findings> {
   var detector = Detector.new(asked), hold = Hold.new(held_for, asked)
   windows.map(readings => hold.apply(detector.observe(readings), readings))
 }
@@ -131,7 +135,7 @@ test "the flags are a slow model's, whatever the rules and the hold" (seed: u64,
 }
 
 test "a hold of 0 changes nothing" (seed: u64) {
-  expect reported(story(seed), 0) == slow_model.findings_of(story(seed), rules)
+  expect reported(story(seed), 0) == slow_model.findings_of(story(seed), usual_rules)
 }
 
 test "holding loses no flag, and adds only those that were lately given" (
@@ -156,7 +160,7 @@ test "the stories hold flags, and some fill all the room that there is" {
       for one in found.outliers.filter(one => not given[at].outliers.has(one)) {
         held += 1
         flags = found.outliers.count(other => other.measure == one.measure)
-        if 2 * (flags + 1) >= Comparison.of(windows[at], one.measure, rules).levels.size {
+        if 2 * (flags + 1) >= Comparison.of(windows[at], one.measure, usual_rules).levels.size {
           full += 1
         }
       }

@@ -1,10 +1,8 @@
 // Waits out a window, and meanwhile looks at where the workers are waiting.
 import ./comparison { WorkerId }
-import ./measure { Window }
 import ./proc
+import ./rules { LookCount, Window }
 import ./tally { Tallies, Tally }
-
-pub type LookCount = Int where it == 0 or 10 <= it <= 1000, "has to be 0, or from 10 to 1000"
 
 // Any sleep may end this late, which is no reason to lengthen a window.
 const timer_slack = 1ms

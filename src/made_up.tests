@@ -1,10 +1,11 @@
 // Made-up workers for the tests.
-import ./comparison { Reading, Readings, Rules, WorkerId }
+import ./comparison { Reading, Readings, WorkerId }
 import ./history { Camp, Outlier, Split }
 import ./measure { Measure, counters }
 import ./norm { Level }
+import ./rules { Rules }
 
-pub const rules = Rules { window: 1s, looks: 0, warm_up: 30s, min_peers: 4, persist: 3 }
+pub const usual_rules = Rules { window: 1s, looks: 0, warm_up: 30s, min_peers: 4, persist: 3 }
 
 pub fn worker(pid: Int) -> WorkerId { WorkerId { pid, start_tick: 0 } }
 

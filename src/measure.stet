@@ -1,6 +1,5 @@
 // The measurements that workers are compared by.
 import printf
-import ./looks { LookCount }
 import ./norm { Level, Margin, Spreads }
 
 // A place is where in the kernel a worker's main thread waits, by the name of its wait channel.
@@ -92,37 +91,7 @@ pub fn Measure.usual_margin(self) -> Margin {
   }
 }
 
-// A look can push a worker off its core. Up to about four forced switches a look have been
-// measured.
-const switches_per_look = 5
-
-// The kernel counts in whole ticks and events. In a window of under a second, one more or less
-// moves a rate further, so the noise grows to match.
-pub fn Measure.margin(self, window: Window, look_count: LookCount) -> Margin {
-  var margin = @usual_margin()
-  if self is not :counter(:memory) and window < 1s {
-    margin.noise = margin.noise * 1000 / window.ms()
-  }
-
-  if self is :counter(:preemptions) {
-    margin.noise += 1s * (switches_per_look * look_count) / window
-  }
-
-  margin
-}
-
-// The kernel counts processor time in ticks of 10 ms, so a shorter window would measure nothing.
-pub type Window = Duration where it >= 10ms, "has to be at least 10ms, the kernel's clock tick"
-
-expect Measure.counter(:processor).margin(2s, 20).noise == 50
-expect Measure.counter(:processor).margin(250ms, 20).noise == 200
-expect Measure.counter(:memory).margin(250ms, 20) == Measure.counter(:memory).margin(2s, 20)
-expect Measure.counter(:preemptions).margin(500ms, 20).noise == 300
-expect Measure.counter(:preemptions).margin(1.5s, 20).noise == 116
-expect Measure.counter(:preemptions).margin(10ms, 1000).noise == 505_000
 expect Measure.counter(:processor).show(1875) == "187.5%"
 expect Measure.counter(:memory).show(3 << 29) == "1.5 GiB"
 expect Measure.counter(:reads).show(0) == "0 B/s"
 expect Measure.counter(:waits).show(12_000) == "12,000/s"
-expect Measure.place("do_wait").margin(2s, 20) == Margin { spreads: 5, noise: 250 }
-expect Measure.place("do_wait").margin(500ms, 20) == Margin { spreads: 5, noise: 500 }

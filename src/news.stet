@@ -1,7 +1,8 @@
 // Says what has changed from one window's findings to the next. A quiet window prints nothing.
-import ./comparison { Rules, WorkerId }
+import ./comparison { WorkerId }
 import ./detector { Findings }
 import ./history { Outlier }
+import ./rules { Rules }
 import ./wording
 
 pub type Names = Map<WorkerId, Text>

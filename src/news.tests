@@ -1,16 +1,16 @@
-import ./made_up { bloated, faulting, idle, names, rules, worker }
+import ./made_up { bloated, faulting, idle, names, usual_rules, worker }
 
 const calm = Findings { workers: 6 }
 
 // What's said of the second window.
 fn change(before: Findings, now: Findings, running: Names = names()) -> Text {
-  var news = News.new(rules)
+  var news = News.new(usual_rules)
   _ = news.next(before, names(), [])
   news.next(now, running, []).join("")
 }
 
 test "the workers are counted at first, and whenever the count changes" {
-  var news = News.new(rules)
+  var news = News.new(usual_rules)
   expect news.next(Findings {}, Map(), []).join("")
     == "watching 0 workers: too few to compare, since each needs 4 peers\n"
   expect change(calm, calm) == ""

@@ -1,9 +1,10 @@
 // Runs that are drawn at random, for the tests.
 import random
-import ./comparison { Reading, Readings, Rules, WorkerId }
+import ./comparison { Reading, Readings, WorkerId }
 import ./made_up { worker }
 import ./measure { Counter }
 import ./norm { Level }
+import ./rules { Rules }
 import ./slow_model { noise_floor }
 
 // Twelve windows of a group in which some workers are sick, young, missing or in another camp.

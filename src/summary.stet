@@ -1,11 +1,12 @@
 // Remembers all that was found during a run, including workers that have since recovered or gone.
 part summary_laws
 
-import ./comparison { Rules, WorkerId }
+import ./comparison { WorkerId }
 import ./detector { Findings }
 import ./history { Outlier, Split, Unevenness }
 import ./measure { Measure, in_order }
 import ./news { Names }
+import ./rules { Rules }
 import ./wording
 
 // A run that never had enough workers for long enough says nothing about their health, and nor does

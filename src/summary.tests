@@ -1,7 +1,7 @@
 import random
 import ./comparison { Comparison, Reading, Readings }
 import ./detector { Detector }
-import ./made_up { bloated, faulting, idle, names, rules, worker }
+import ./made_up { bloated, faulting, idle, names, usual_rules, worker }
 import ./norm { Level }
 import ./measure { Counter }
 import ./slow_model
@@ -10,7 +10,7 @@ import ./stories { shuffled }
 const calm = Findings { workers: 6, judged: 6 }
 
 fn summary_of(windows: [Findings]) -> Summary {
-  var summary = Summary.new(rules)
+  var summary = Summary.new(usual_rules)
   for findings in windows { summary.add(findings, names()) }
   summary
 }
@@ -175,7 +175,7 @@ fn fanning_run(seed: u64) -> List<Readings> {
   })
 }
 
-fn summary_after(run: [Readings], asked: Rules = rules) -> Summary {
+fn summary_after(run: [Readings], asked: Rules = usual_rules) -> Summary {
   var detector = Detector.new(asked), summary = Summary.new(asked)
   for readings in run {
     summary.add(detector.observe(readings), Map.of(readings.keys(), id => (id, "loader")))
@@ -188,7 +188,7 @@ fn summary_after(run: [Readings], asked: Rules = rules) -> Summary {
 fn would_miss_a_dead_worker(readings: Readings) -> Bool {
   [Counter.processor, :reads, :memory].any(counter => {
     measure = Measure.counter(counter)
-    Comparison.of(readings, measure, rules).whole_norm is some(whole)
+    Comparison.of(readings, measure, usual_rules).whole_norm is some(whole)
       and whole.center is :one(median)
       and median > slow_model.noise_floor(measure)
       and not whole.position(0).is_odd
@@ -206,14 +206,14 @@ test "an all-clear takes a stretch in which a dead worker would have stood out" 
     longest = max(longest, streak)
   }
 
-  expect longest >= rules.persist
+  expect longest >= usual_rules.persist
 }
 
 // The harm: the user takes an all-clear to cover windows in which anything could have happened.
 test "an all-clear says how many windows it covers, unless that's all of them" (seed: u64) {
   var rng = random.new(seed), all_clears = 0
   while all_clears < 5 {
-    asked = Rules { ..rules, persist: 2 + rng.below(3) }
+    asked = Rules { ..usual_rules, persist: 2 + rng.below(3) }
     run = fanning_run(u64(rng.below(1 << 32)))
     summary = summary_after(run, asked)
     if summary.verdict() != :alike { continue }
@@ -228,7 +228,7 @@ test "an all-clear says how many windows it covers, unless that's all of them" (
 test "the verdict is a slow model's, whatever the rules" (seed: u64) {
   var rng = random.new(~seed)
   asked = Rules {
-    ..rules,
+    ..usual_rules,
     window: [500ms, 1s, 5s][rng.below(3)],
     min_peers: 3 + rng.below(3),
     persist: 2 + rng.below(3),
