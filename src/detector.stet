@@ -2,13 +2,15 @@
 part detector_laws
 
 import ./comparison {
-  Comparison, Readings, WorkerId, are_same_by, differs_from_a_peer, is_far_from_peers, is_in_play,
-  is_shared_change, peer_group_size,
+  Comparison, are_same_by, differs_from_a_peer, is_far_from_peers, is_shared_change,
+  peer_group_size,
 }
 import ./history { History, Outlier, Split, Unevenness }
 import ./measure { Counter, Measure, counters }
 import ./norm { Position, Span, View }
+import ./reading { Readings, is_in_play }
 import ./rules { Rules }
+import ./worker_id { WorkerId }
 
 pub data Findings {
   workers: Size = 0,

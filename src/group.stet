@@ -1,7 +1,7 @@
 // Finds the processes that are to be compared. Loaders come and go, so it's asked in every window.
-import ./comparison { WorkerId }
 import ./proc
 import ./sample { Sample, Samples }
+import ./worker_id { WorkerId }
 
 // The listed workers and the children of the listed parents, or every process if neither is listed.
 // A name narrows that down.

@@ -1,10 +1,12 @@
 // Looks over the latest windows of one measurement for differences that have lasted.
 part history_laws
 
-import ./comparison { Comparison, Readings, WorkerId }
+import ./comparison { Comparison }
 import ./measure { Measure }
 import ./norm { Center, Level, Position, View }
+import ./reading { Readings }
 import ./rules { Rules }
+import ./worker_id { WorkerId }
 
 // A worker that has been odd in the same way for long enough, as it stands in the latest window.
 pub data Outlier {

@@ -1,11 +1,13 @@
 // Keeps each flag up for a few windows after the detector last gave it.
 part hold_laws
 
-import ./comparison { Comparison, Readings, WorkerId, level_that_counts, peer_group_size }
+import ./comparison { Comparison, level_that_counts, peer_group_size }
 import ./detector { Findings }
 import ./history { Outlier }
 import ./measure { Measure }
+import ./reading { Readings }
 import ./rules { Rules }
+import ./worker_id { WorkerId }
 
 pub type HoldCount = Int where it >= 0, "can't be negative"
 

@@ -53,7 +53,7 @@ test "a worker that ends loses its flags, and doesn't pass them on with its proc
   var hold = Hold.new(5, usual_rules), later = eight
   _ = hold.apply(giving([idle(1), idle(2)]), eight)
   _ = later.swap_remove(worker(1))
-  later[comparison.WorkerId { pid: 1, start_tick: 7 }] = eight[worker(1)]
+  later[WorkerId { pid: 1, start_tick: 7 }] = eight[worker(1)]
   expect hold.apply(giving([]), later) == giving([idle(2)])
 }
 

@@ -1,8 +1,8 @@
 // Waits out a window, and meanwhile looks at where the workers are waiting.
-import ./comparison { WorkerId }
 import ./proc
 import ./rules { LookCount, Window }
 import ./tally { Tallies, Tally }
+import ./worker_id { WorkerId }
 
 // Any sleep may end this late, which is no reason to lengthen a window.
 const timer_slack = 1ms

@@ -1,9 +1,10 @@
 // Made-up workers for the tests.
-import ./comparison { Reading, Readings, WorkerId }
 import ./history { Camp, Outlier, Split }
 import ./measure { Measure, counters }
 import ./norm { Level }
+import ./reading { Reading, Readings }
 import ./rules { Rules }
+import ./worker_id { Names, WorkerId }
 
 pub const usual_rules = Rules { window: 1s, looks: 0, warm_up: 30s, min_peers: 4, persist: 3 }
 
@@ -39,7 +40,7 @@ pub fn waiting_in(places: [Str]) -> Readings {
   readings
 }
 
-pub fn names() -> Map<WorkerId, Text> { Map.of([1, 2, 3], pid => (worker(pid), "loader")) }
+pub fn names() -> Names { Map.of([1, 2, 3], pid => (worker(pid), "loader")) }
 
 pub fn idle(pid: Int, level: Level = 20) -> Outlier {
   Outlier {

@@ -1,11 +1,9 @@
 // Says what has changed from one window's findings to the next. A quiet window prints nothing.
-import ./comparison { WorkerId }
 import ./detector { Findings }
 import ./history { Outlier }
 import ./rules { Rules }
 import ./wording
-
-pub type Names = Map<WorkerId, Text>
+import ./worker_id { Names, WorkerId }
 
 pub type News { rules: Rules, last: Findings? = none, last_names: Names = Map() }
 

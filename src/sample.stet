@@ -1,9 +1,10 @@
 // Turns a worker's counters at the start and the end of a window into its levels for that window.
-import ./comparison { Reading, Readings, WorkerId }
 import ./measure { Counter }
 import ./norm { Level }
 import ./proc_text { Count, Io, Stat, Status, tick }
+import ./reading { Reading, Readings }
 import ./tally { Tallies, Tally }
+import ./worker_id { WorkerId }
 
 // A worker's counters at one moment.
 pub data Sample {

@@ -1,12 +1,13 @@
 // A slow version of the rules in NOTES.md. It has its own margins and calls none of the program's
 // functions, so that a slip there isn't repeated here.
-import ./comparison { Readings, WorkerId }
 import ./detector { Findings, Stretch }
 import ./history { Camp, Outlier, Split, Unevenness }
 import ./measure { Counter, Measure }
 import ./norm { Center, Level, Position }
+import ./reading { Readings }
 import ./rules { Rules }
 import ./summary { Verdict }
+import ./worker_id { WorkerId }
 
 // For a window of a second or more, with no looks.
 pub table noise_floor(measure: Measure) -> Int {

@@ -1,11 +1,12 @@
 // Runs that are drawn at random, for the tests.
 import random
-import ./comparison { Reading, Readings, WorkerId }
 import ./made_up { worker }
 import ./measure { Counter }
 import ./norm { Level }
+import ./reading { Reading, Readings }
 import ./rules { Rules }
 import ./slow_model { noise_floor }
+import ./worker_id { WorkerId }
 
 // Twelve windows of a group in which some workers are sick, young, missing or in another camp.
 // Habits last for a few windows, since pure noise would never flag anybody.

@@ -1,13 +1,12 @@
 // Remembers all that was found during a run, including workers that have since recovered or gone.
 part summary_laws
 
-import ./comparison { WorkerId }
 import ./detector { Findings }
 import ./history { Outlier, Split, Unevenness }
 import ./measure { Measure, in_order }
-import ./news { Names }
 import ./rules { Rules }
 import ./wording
+import ./worker_id { Names, WorkerId }
 
 // A run that never had enough workers for long enough says nothing about their health, and nor does
 // one in which they were too uneven.

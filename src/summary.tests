@@ -1,9 +1,10 @@
 import random
-import ./comparison { Comparison, Reading, Readings }
+import ./comparison { Comparison }
 import ./detector { Detector }
 import ./made_up { bloated, faulting, idle, names, usual_rules, worker }
-import ./norm { Level }
 import ./measure { Counter }
+import ./norm { Level }
+import ./reading { Reading, Readings }
 import ./slow_model
 import ./stories { shuffled }
 

@@ -1,6 +1,6 @@
 // Adds up one window's looks at a worker.
-import ./comparison { WorkerId }
 import ./norm { Level }
+import ./worker_id { WorkerId }
 
 pub type Look = running | waiting(place: Text) | unanswered
 

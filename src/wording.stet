@@ -1,11 +1,11 @@
 // Puts single findings into words.
 import printf
-import ./comparison { WorkerId }
 import ./detector { Findings }
 import ./history { Camp, Outlier, Split, Unevenness }
 import ./measure { Measure }
 import ./norm { Level }
 import ./rules { Rules }
+import ./worker_id { WorkerId }
 
 // A process chooses its own name, which mustn't reach the terminal as an escape or a new line.
 pub fn worker(id: WorkerId, name: Str) -> Text {
