@@ -5,43 +5,13 @@ import ./comparison {
   Comparison, are_same_by, differs_from_a_peer, is_far_from_peers, is_shared_change,
   peer_group_size,
 }
-import ./history { History, Outlier, Split, Unevenness }
+import ./findings { Findings, Outlier, Split, Stretch, Unevenness }
+import ./history { History }
 import ./measure { Counter, Measure, counters }
 import ./norm { Position, Span, View }
 import ./reading { Readings, is_in_play }
 import ./rules { Rules }
 import ./worker_id { WorkerId }
-
-pub data Findings {
-  workers: Size = 0,
-  warming_up: Size = 0,
-  judged: Size = 0,              // how many could have been flagged by a counter
-  outliers: List<Outlier> = [],  // by worker, and then by measurement
-  splits: List<Split> = [],
-  uneven: List<Unevenness> = [],
-  stretch: Stretch = :even,
-}
-
-// Whether none, some or all of the last `persist` windows were too uneven, by any measurement.
-pub type Stretch = even | mixed | uneven
-
-pub fn Findings.flagged(self) -> List<WorkerId> {
-  Set.of(@outliers.map(outlier => outlier.worker)).keys()
-}
-
-pub fn Findings.outliers_of(self, worker: WorkerId) -> List<Outlier> {
-  @outliers.filter(outlier => outlier.worker == worker)
-}
-
-pub fn Findings.is_split_by(self, measure: Measure) -> Bool {
-  @splits.any(split => split.measure == measure)
-}
-
-pub spec fn Findings.flags(self, worker: WorkerId, measure: Measure, position: Position) -> Bool {
-  any outlier in @outliers {
-    outlier.worker == worker and outlier.measure == measure and outlier.position == position
-  }
-}
 
 pub type Detector {
   rules: Rules,

@@ -2,28 +2,12 @@
 part history_laws
 
 import ./comparison { Comparison }
+import ./findings { Camp, Outlier, Split, Unevenness }
 import ./measure { Measure }
-import ./norm { Center, Level, Position, View }
+import ./norm { Position, View }
 import ./reading { Readings }
 import ./rules { Rules }
 import ./worker_id { WorkerId }
-
-// A worker that has been odd in the same way for long enough, as it stands in the latest window.
-pub data Outlier {
-  worker: WorkerId,
-  measure: Measure,
-  position: Position,
-  level: Level,
-  center: Center,
-}
-
-// A group that has been in two camps for long enough, as it stands in the latest window.
-pub data Split { measure: Measure, low: Camp, high: Camp }
-
-pub data Camp { median: Level, workers: List<WorkerId> }
-
-// The levels of a group that's too uneven to judge, in the latest window.
-pub data Unevenness { measure: Measure, lowest: Level, highest: Level, median: Level }
 
 // The views of the group in which a worker can be flagged.
 pub type Basis = only(View) | both

@@ -1,4 +1,5 @@
 import ./made_up { group, usual_rules, worker }
+import ./norm { Level }
 
 const even: List<Level> = [500, 500, 510, 490, 500]
 const slow: List<Level> = [20, 500, 510, 490, 500]

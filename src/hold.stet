@@ -2,8 +2,7 @@
 part hold_laws
 
 import ./comparison { Comparison, level_that_counts, peer_group_size }
-import ./detector { Findings }
-import ./history { Outlier }
+import ./findings { Findings, Outlier }
 import ./measure { Measure }
 import ./reading { Readings }
 import ./rules { Rules }

@@ -1,5 +1,6 @@
 import random
 import ./detector { Detector }
+import ./findings { Split }
 import ./made_up { bloated, faulting, group, idle, usual_rules, waiting_in, worker }
 import ./norm
 import ./slow_model
@@ -92,7 +93,7 @@ test "a flag comes down if its worker is in a camp of a split by the same measur
   expect hold.apply(Findings { splits: [faulting()] }, eight).outliers
     == [idle(1), idle(2), idle(7)]
 
-  split = history.Split { ..faulting(), measure: :counter(:processor) }
+  split = Split { ..faulting(), measure: :counter(:processor) }
   expect hold.apply(Findings { splits: [split] }, eight).outliers == [idle(7)]
 }
 

@@ -1,5 +1,5 @@
 // Made-up workers for the tests.
-import ./history { Camp, Outlier, Split }
+import ./findings { Camp, Outlier, Split }
 import ./measure { Measure, counters }
 import ./norm { Level }
 import ./reading { Reading, Readings }

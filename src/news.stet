@@ -1,6 +1,5 @@
 // Says what has changed from one window's findings to the next. A quiet window prints nothing.
-import ./detector { Findings }
-import ./history { Outlier }
+import ./findings { Findings, Outlier }
 import ./rules { Rules }
 import ./wording
 import ./worker_id { Names, WorkerId }

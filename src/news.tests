@@ -1,3 +1,4 @@
+import ./findings { Split }
 import ./made_up { bloated, faulting, idle, names, usual_rules, worker }
 
 const calm = Findings { workers: 6 }
@@ -59,10 +60,7 @@ test "a split is announced when it begins and when it ends" {
 
 test "one measurement's split doesn't hide another's" {
   by_faults = Findings { ..calm, splits: [faulting()] }
-  by_waits = Findings {
-    ..calm,
-    splits: [history.Split { ..faulting(), measure: :counter(:waits) }],
-  }
+  by_waits = Findings { ..calm, splits: [Split { ..faulting(), measure: :counter(:waits) }] }
 
   expect change(by_faults, by_waits)
     .starts_with("the split by major faults is over\nthe group has split by voluntary switches:\n")

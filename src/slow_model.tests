@@ -1,7 +1,6 @@
 // A slow version of the rules in NOTES.md. It has its own margins and calls none of the program's
 // functions, so that a slip there isn't repeated here.
-import ./detector { Findings, Stretch }
-import ./history { Camp, Outlier, Split, Unevenness }
+import ./findings { Camp, Findings, Outlier, Split, Stretch, Unevenness }
 import ./measure { Counter, Measure }
 import ./norm { Center, Level, Position }
 import ./reading { Readings }

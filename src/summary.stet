@@ -1,8 +1,7 @@
 // Remembers all that was found during a run, including workers that have since recovered or gone.
 part summary_laws
 
-import ./detector { Findings }
-import ./history { Outlier, Split, Unevenness }
+import ./findings { Findings, Outlier, Split, Unevenness }
 import ./measure { Measure, in_order }
 import ./rules { Rules }
 import ./wording

@@ -1,7 +1,6 @@
 // Puts single findings into words.
 import printf
-import ./detector { Findings }
-import ./history { Camp, Outlier, Split, Unevenness }
+import ./findings { Camp, Findings, Outlier, Split, Unevenness }
 import ./measure { Measure }
 import ./norm { Level }
 import ./rules { Rules }
