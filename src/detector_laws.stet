@@ -199,19 +199,17 @@ pub proof fn most_are_never_flagged(
   spec window = Comparison.of(latest, measure, detector.rules)
   prove every id in flagged { window.is_odd(id, history.view_of(id)) }
   prove latest.keys().all_distinct(id => id)
-  match history.basis {
-    :only(view) => {
-      spec odd = window.levels.keys().filter(id => window.is_odd(id, view))
-      prove every id in flagged { odd.has(id) }
-      pigeonhole(flagged, id => id, odd)
-      comparison.most_peers_are_normal(latest, measure, detector.rules, view)
-    }
-    :both => {
-      spec odd =
-        window.levels.keys().filter(id => window.is_odd(id, :camps) or window.is_odd(id, :whole))
-      prove every id in flagged { odd.has(id) }
-      pigeonhole(flagged, id => id, odd)
-    }
+  if history.basis is :both_views {
+    spec odd =
+      window.levels.keys().filter(id => window.is_odd(id, :camps) or window.is_odd(id, :whole))
+    prove every id in flagged { odd.has(id) }
+    pigeonhole(flagged, id => id, odd)
+  } else {
+    spec view = if history.basis is :lasting_split { View.camps } else { View.whole }
+    spec odd = window.levels.keys().filter(id => window.is_odd(id, view))
+    prove every id in flagged { odd.has(id) }
+    pigeonhole(flagged, id => id, odd)
+    comparison.most_peers_are_normal(latest, measure, detector.rules, view)
   }
 }
 

@@ -9,16 +9,22 @@ import ./reading { Readings }
 import ./rules { Rules }
 import ./worker_id { WorkerId }
 
-// The views of the group in which a worker can be flagged.
-pub type Basis = only(View) | both
+// Which views of the group can flag a worker now. While camps are reported as a split, their
+// members aren't blamed. At any other time, camps mustn't hide a worker that stays far from the
+// whole group's median.
+pub type Basis =
+  | too_few_windows  // neither, until there have been `persist` windows
+  | lasting_split    // only the camps' view, and the split is reported
+  | both_views
+  | whole_view  // only this one, since the two together find half of the group odd
 
 pub type History {
   pub readonly measure: Measure,
   pub readonly rules: Rules,
   pub readonly recent: List<Comparison> = [],  // the last `rules.persist` windows, oldest first
-  pub readonly basis: Basis = :only(:camps),
+  pub readonly basis: Basis = :too_few_windows,
 }
-  claim @basis == basis_of(@recent)
+  claim @basis == basis_of(@recent, @rules)
   claim @recent.size <= @rules.persist
   claim every window in @recent {
     (window.norm is not none) == (window.levels.size - 1 >= @rules.min_peers)
@@ -35,15 +41,13 @@ pub fn History.add(edit self, readings: Readings) {
 
   if @recent.size == @rules.persist { _ = @recent.remove(0) }
   @recent.push(Comparison.of(readings, @measure, @rules))
-  @basis = basis_of(@recent)
+  @basis = basis_of(@recent, @rules)
 }
 
-// While camps are reported as a split, their members aren't blamed. At any other time, camps
-// mustn't hide a worker that stays far from the whole group's median.
-fn basis_of(windows: [Comparison]) -> Basis {
-  latest = windows.last() else return :only(:camps)
-  if has_lasted(latest, windows) { return :only(:camps) }
-  if latest.are_most_normal_in_both() { :both } else { :only(:whole) }
+fn basis_of(windows: [Comparison], rules: Rules) -> Basis {
+  if windows.size < rules.persist { return :too_few_windows }
+  if has_split_lasted(windows) { return :lasting_split }
+  if windows[windows.size - 1].are_most_normal_in_both() { :both_views } else { :whole_view }
 }
 
 pub spec fn History.has_been(self, worker: WorkerId, position: Position, view: View) -> Bool {
@@ -60,8 +64,9 @@ pub spec fn History.has_been_odd(self, worker: WorkerId, view: View) -> Bool {
 // The view that a worker is judged in. Where both count, the whole group's comes first.
 pub spec fn History.view_of(self, worker: WorkerId) -> View {
   match @basis {
-    :only(view) => view
-    :both => if @has_been_odd(worker, :whole) { :whole } else { :camps }
+    :lasting_split => :camps
+    :both_views => if @has_been_odd(worker, :whole) { :whole } else { :camps }
+    :whole_view | :too_few_windows => :whole
   }
 }
 
@@ -89,8 +94,10 @@ pub fn History.outlier(self, worker: WorkerId) -> Outlier? {
   }
 
   match @basis {
-    :only(view) => @outlier_in(view, worker)
-    :both => @outlier_in(:whole, worker) else @outlier_in(:camps, worker)
+    :too_few_windows => none
+    :lasting_split => @outlier_in(:camps, worker)
+    :both_views => @outlier_in(:whole, worker) else @outlier_in(:camps, worker)
+    :whole_view => @outlier_in(:whole, worker)
   }
 }
 
@@ -132,11 +139,13 @@ spec fn have_kept_to(workers: [WorkerId], side: [Position], windows: [Comparison
   workers.size < 2 * workers.count(worker => has_kept_to(worker, side, windows))
 }
 
-// True if the window has two camps, and most of the smaller has kept to its side all through.
-pub spec fn has_lasting_camp(window: Comparison, windows: [Comparison]) -> Bool {
-  lower = window.workers_in(:low_camp)
-  upper = window.workers_in(:high_camp)
-  window.norm?.center is some(:two(_, _))
+// True if the latest window has two camps, and most of the smaller has kept to its side all
+// through.
+spec fn has_lasting_camp(windows: [Comparison]) -> Bool {
+  latest = windows.last() else return false
+  lower = latest.workers_in(:low_camp)
+  upper = latest.workers_in(:high_camp)
+  latest.norm?.center is some(:two(_, _))
     and if upper.size < lower.size {
       have_kept_to(upper, [:high_camp, :above], windows)
     } else {
@@ -145,12 +154,10 @@ pub spec fn has_lasting_camp(window: Comparison, windows: [Comparison]) -> Bool 
 }
 
 pub spec fn History.has_lasting_split(self) -> Bool {
-  @recent.size >= @rules.persist and has_lasting_camp(@recent[@recent.size - 1], @recent)
+  @recent.size >= @rules.persist and has_lasting_camp(@recent)
 }
 
-// Returns none unless the group is split now, and most of the smaller camp has been on that side
-// all along. Workers that only take turns at being busy form two camps in every window, but not
-// the same two.
+// Returns none unless a split is to be reported.
 pub fn History.split(self) -> Split? {
   claim (result is not none) == @has_lasting_split()
   claim if result is some(found) {
@@ -161,22 +168,28 @@ pub fn History.split(self) -> Split? {
       and found.high.workers == now.workers_in(:high_camp)
   }
 
-  if @recent.size < @rules.persist { return none }
+  if @basis is not :lasting_split { return none }
 
   latest = @recent[@recent.size - 1]
-  :two(low_median, high_median) = (try latest.norm).center else return none
-  low = Camp { median: low_median, workers: latest.workers_in(:low_camp) }
-  high = Camp { median: high_median, workers: latest.workers_in(:high_camp) }
-  if has_lasted(latest, @recent) { Split { measure: @measure, low, high } } else { none }
+  some(:two(low, high)) = latest.norm?.center else panic("a split has two camps")
+  Split {
+    measure: @measure,
+    low: Camp { median: low, workers: latest.workers_in(:low_camp) },
+    high: Camp { median: high, workers: latest.workers_in(:high_camp) },
+  }
 }
 
-fn has_lasted(window: Comparison, windows: [Comparison]) -> Bool {
-  claim result == has_lasting_camp(window, windows)
+// True if the group is split in the latest window, and most of the smaller camp has been on that
+// side all along. Workers that only take turns at being busy form two camps in every window, but
+// not the same two.
+fn has_split_lasted(windows: [Comparison]) -> Bool {
+  claim result == has_lasting_camp(windows)
 
-  if window.norm?.center is not some(:two(_, _)) { return false }
+  latest = windows.last() else return false
+  if latest.norm?.center is not some(:two(_, _)) { return false }
 
-  low = window.workers_in(:low_camp)
-  high = window.workers_in(:high_camp)
+  low = latest.workers_in(:low_camp)
+  high = latest.workers_in(:high_camp)
   if low.size <= high.size {
     have_stayed(low, [:low_camp, :below], windows)
   } else {

@@ -17,13 +17,12 @@ pub proof fn agreeing_histories_find_the_same(a: History, b: History) {
 
   claim a.has_lasting_split() == b.has_lasting_split() and a.basis == b.basis
 
-  prove every at in 0..a.recent.size {
-    has_lasting_camp(a.recent[at], a.recent) == has_lasting_camp(b.recent[at], b.recent)
-  } by {
-    camps_keep_alike(a, b, a.recent[at].workers_in(:low_camp), [:low_camp, :below])
-
+  prove has_lasting_camp(a.recent) == has_lasting_camp(b.recent) by {
     // Either camp may be the smaller.
-    camps_keep_alike(a, b, a.recent[at].workers_in(:high_camp), [:high_camp, :above])
+    if a.recent.last() is some(latest) {
+      camps_keep_alike(a, b, latest.workers_in(:low_camp), [:low_camp, :below])
+      camps_keep_alike(a, b, latest.workers_in(:high_camp), [:high_camp, :above])
+    }
   }
 
   prove every worker: WorkerId, position: Position, view: View {
