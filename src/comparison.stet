@@ -2,16 +2,17 @@
 part comparison_laws
 
 import ./measure { Measure }
-import ./norm { Level, Margin, Norm, Position, Span, View }
+import ./norm { Level, Margin, Norm, Position, Span, View, WholeNorm }
 import ./reading { Readings, is_in_play }
 import ./rules { Rules }
 import ./worker_id { WorkerId }
 
-// `levels` has the workers that take part. There's no norm if they're too few to compare.
+// `levels` has the workers that take part. There's a norm for each view, unless they're too few to
+// compare.
 pub type Comparison {
   pub readonly levels: Map<WorkerId, Level>,
-  pub readonly norm: Norm?,
-  pub readonly whole_norm: Norm?,  // as if there were no camps
+  pub readonly camps_norm: Norm?,  // the same as the whole's, if there are no camps
+  pub readonly whole_norm: WholeNorm?,
 }
 
 // The level that a worker brings to a comparison, which is none while it's young.
@@ -46,10 +47,10 @@ pub fn Comparison.of(readings: Readings, measure: Measure, rules: Rules) -> Comp
 
   // Nobody is compared with too few peers, and nobody else has a say in the norm.
   claim if result.levels.size - 1 < rules.min_peers {
-    result.norm is none and result.whole_norm is none
+    result.camps_norm is none and result.whole_norm is none
   } else {
-    result.norm == Norm.of(result.levels.values(), rules.margin(measure))
-      and result.whole_norm == Norm.of(result.levels.values(), rules.margin(measure), :whole)
+    result.camps_norm == Norm.of(result.levels.values(), rules.margin(measure))
+      and result.whole_norm == WholeNorm.of(result.levels.values(), rules.margin(measure))
   }
 
   var levels = Map<WorkerId, Level>()
@@ -63,14 +64,17 @@ pub fn Comparison.of(readings: Readings, measure: Measure, rules: Rules) -> Comp
     if reading.is_warm(rules) and reading.level(measure) is some(level) { levels[id] = level }
   }
 
-  if levels.size <= rules.min_peers { return Comparison { levels, norm: none, whole_norm: none } }
-  norm = Norm.of(levels.values(), rules.margin(measure))
-  whole_norm = Norm.of(levels.values(), rules.margin(measure), :whole)
-  Comparison { levels, norm, whole_norm }
+  if levels.size <= rules.min_peers {
+    return Comparison { levels, camps_norm: none, whole_norm: none }
+  }
+
+  camps_norm = Norm.of(levels.values(), rules.margin(measure))
+  whole_norm = WholeNorm.of(levels.values(), rules.margin(measure))
+  Comparison { levels, camps_norm, whole_norm }
 }
 
 pub fn Comparison.norm_in(self, view: View) -> Norm? {
-  if view is :whole { @whole_norm } else { @norm }
+  if view is :whole { (try @whole_norm).as_norm() } else { @camps_norm }
 }
 
 // Returns none if the worker wasn't compared.
@@ -85,7 +89,7 @@ pub fn Comparison.is_odd(self, id: WorkerId, view: View) -> Bool {
 // True if the group is spread so widely that even a worker at zero wouldn't be odd in it.
 pub fn Comparison.is_too_uneven(self, measure: Measure, rules: Rules) -> Bool {
   measure.is_steady()
-    and @whole_norm is some(Norm { center: :one(median), tolerance })
+    and @whole_norm is some(WholeNorm { median, tolerance })
     and tolerance > rules.margin(measure).noise
     and tolerance >= median
 }

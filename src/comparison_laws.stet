@@ -4,7 +4,7 @@ part of comparison
 // More than half of the workers that take part are normal.
 pub proof fn most_peers_are_normal(readings: Readings, measure: Measure, rules: Rules, view: View) {
   spec window = Comparison.of(readings, measure, rules)
-  claim if window.norm is not none {
+  claim if window.camps_norm is not none {
     2 * window.levels.keys().count(id => window.is_odd(id, view)) < window.levels.size
   }
 
@@ -153,7 +153,7 @@ pub proof fn empty_place_is_calm(readings: Readings, measure: Measure, rules: Ru
 
   // Everybody who takes part is at zero.
   prove every _, level in window.levels { level == 0 }
-  if window.norm is not none {
+  if window.camps_norm is not none {
     norm.equal_levels_are_usual(window.levels.values(), 0, rules.margin(measure), :camps)
   }
 }
@@ -177,7 +177,7 @@ pub spec fn is_shared_change(
 
 // True if every worker stands in the other comparison as it does in this one.
 pub spec fn Comparison.agrees_with(self, other: Comparison) -> Bool {
-  (@norm?.center is some(:two(_, _))) == (other.norm?.center is some(:two(_, _)))
+  (@camps_norm?.center is some(:two(_, _))) == (other.camps_norm?.center is some(:two(_, _)))
     and @are_most_normal_in_both() == other.are_most_normal_in_both()
     and every id: WorkerId, view: View { @position(id, view) == other.position(id, view) }
     and every position: Position { @workers_in(position) == other.workers_in(position) }
@@ -196,11 +196,13 @@ pub proof fn shared_change_moves_nobody(
   require is_shared_change(before, after, change, measure, rules)
 
   claim a.agrees_with(b)
-  claim if change == 0 { a.norm == b.norm and a.whole_norm == b.whole_norm }
+  claim if change == 0 {
+    a.camps_norm == b.camps_norm and a.whole_norm == b.whole_norm
+  }
 
   prove every id, level in a.levels { b.levels.get(id) is some(to) and to == level + change }
   same_ids_sort_alike(a.levels.keys(), b.levels.keys())
-  if a.norm is not none {
+  if a.camps_norm is not none {
     norm_shifts(a.levels, b.levels, change, rules.margin(measure), :camps)
     norm_shifts(a.levels, b.levels, change, rules.margin(measure), :whole)
   }
@@ -291,8 +293,8 @@ proof fn norm_shifts(
   require every id, level in before { after.get(id) is some(to) and to == level + change }
 
   claim norm.is_shifted_norm(
-    Norm.of(before.values(), margin, view),
-    Norm.of(after.values(), margin, view),
+    Norm.in_view(before.values(), margin, view),
+    Norm.in_view(after.values(), margin, view),
     change,
   )
 

@@ -157,8 +157,7 @@ pub proof fn even_stretch_would_show_a_dead_worker(
     window = Comparison.of(detector.seen[detector.seen.size - 1 - ago], measure, rules)
     not window.is_too_uneven(measure, rules)
       and if window.whole_norm is some(whole) {
-        whole.center is :one(median)
-          and (median <= rules.margin(measure).noise or whole.position(0) == :below)
+        whole.median <= rules.margin(measure).noise or whole.as_norm().position(0) == :below
       }
   }
 
@@ -178,7 +177,7 @@ pub proof fn uneven_window_would_hide_a_dead_worker(detector: Detector, ago: Int
       and peer_group_size(readings, measure, rules) - 1 >= rules.min_peers
       and Comparison.of(readings, measure, rules).whole_norm is some(whole)
       and whole.tolerance > rules.margin(measure).noise
-      and whole.position(0) == :usual
+      and whole.as_norm().position(0) == :usual
   }
 }
 

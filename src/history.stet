@@ -27,8 +27,8 @@ pub type History {
   claim @basis == basis_of(@recent, @rules)
   claim @recent.size <= @rules.persist
   claim every window in @recent {
-    (window.norm is not none) == (window.levels.size - 1 >= @rules.min_peers)
-      and (window.whole_norm is none) == (window.norm is none)
+    (window.camps_norm is not none) == (window.levels.size - 1 >= @rules.min_peers)
+      and (window.whole_norm is none) == (window.camps_norm is none)
   }
 
 pub fn History.new(measure: Measure, rules: Rules) -> History { History { measure, rules } }
@@ -145,7 +145,7 @@ spec fn has_lasting_camp(windows: [Comparison]) -> Bool {
   latest = windows.last() else return false
   lower = latest.workers_in(:low_camp)
   upper = latest.workers_in(:high_camp)
-  latest.norm?.center is some(:two(_, _))
+  latest.camps_norm?.center is some(:two(_, _))
     and if upper.size < lower.size {
       have_kept_to(upper, [:high_camp, :above], windows)
     } else {
@@ -163,7 +163,7 @@ pub fn History.split(self) -> Split? {
   claim if result is some(found) {
     found.measure == @measure
       and @recent.last() is some(now)
-      and now.norm?.center == :two(found.low.median, found.high.median)
+      and now.camps_norm?.center == :two(found.low.median, found.high.median)
       and found.low.workers == now.workers_in(:low_camp)
       and found.high.workers == now.workers_in(:high_camp)
   }
@@ -171,7 +171,7 @@ pub fn History.split(self) -> Split? {
   if @basis is not :lasting_split { return none }
 
   latest = @recent[@recent.size - 1]
-  some(:two(low, high)) = latest.norm?.center else panic("a split has two camps")
+  some(:two(low, high)) = latest.camps_norm?.center else panic("a split has two camps")
   Split {
     measure: @measure,
     low: Camp { median: low, workers: latest.workers_in(:low_camp) },
@@ -186,7 +186,7 @@ fn has_split_lasted(windows: [Comparison]) -> Bool {
   claim result == has_lasting_camp(windows)
 
   latest = windows.last() else return false
-  if latest.norm?.center is not some(:two(_, _)) { return false }
+  if latest.camps_norm?.center is not some(:two(_, _)) { return false }
 
   low = latest.workers_in(:low_camp)
   high = latest.workers_in(:high_camp)
@@ -222,7 +222,7 @@ pub fn History.unevenness(self) -> Unevenness? {
   claim if result is some(found) {
     now = @recent[@recent.size - 1]
     found.measure == @measure
-      and now.whole_norm?.center == :one(found.median)
+      and now.whole_norm?.median == found.median
       and (any _, level in now.levels { level == found.lowest })
       and (any _, level in now.levels { level == found.highest })
       and every _, level in now.levels { found.lowest <= level <= found.highest }
@@ -231,7 +231,7 @@ pub fn History.unevenness(self) -> Unevenness? {
   latest = try @recent.last()
   if not latest.is_too_uneven(@measure, @rules) { return none }
 
-  :one(median) = (try latest.whole_norm).center else return none
+  median = (try latest.whole_norm).median
   levels = latest.levels.values()
   Unevenness { measure: @measure, lowest: try levels.min(), highest: try levels.max(), median }
 }

@@ -32,6 +32,11 @@ pub type View = camps | whole
 // A level is normal if it's no further than `tolerance` from a median.
 pub data Norm { center: Center, tolerance: Int }
 
+// The norm of a group that's seen as one whole, and so has no camps.
+pub data WholeNorm { median: Level, tolerance: Int }
+
+pub fn WholeNorm.as_norm(self) -> Norm { Norm { center: :one(@median), tolerance: @tolerance } }
+
 // Of two middle levels this is the lower, so it's always a level that some worker has.
 fn median_of(sorted: [Level]) -> Level {
   require sorted.size > 0
@@ -118,12 +123,24 @@ fn split_norm(sorted: [Level], margin: Margin) -> Norm? {
   if is_split { norm } else { none }
 }
 
-pub fn Norm.of(levels: [Level], margin: Margin, view: View = :camps) -> Norm {
+fn whole_norm_of(sorted: [Level], margin: Margin) -> WholeNorm {
+  require sorted.size > 0
+
+  WholeNorm { median: median_of(sorted), tolerance: tolerance_of(sorted, margin) }
+}
+
+pub fn WholeNorm.of(levels: [Level], margin: Margin) -> WholeNorm {
+  require levels.size > 0
+
+  whole_norm_of(levels.sorted(), margin)
+}
+
+// The camps' view. If the group has no camps, that's the same as the whole view.
+pub fn Norm.of(levels: [Level], margin: Margin) -> Norm {
   require levels.size > 0
 
   sorted = levels.sorted()
-  if view is :camps and split_norm(sorted, margin) is some(camps) { return camps }
-  Norm { center: :one(median_of(sorted)), tolerance: tolerance_of(sorted, margin) }
+  split_norm(sorted, margin) else whole_norm_of(sorted, margin).as_norm()
 }
 
 pub fn Norm.position(self, level: Level) -> Position {

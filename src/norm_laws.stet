@@ -1,11 +1,18 @@
 // The rules that compare one group with another, and their proofs.
 part of norm
 
+// This lets one law cover both views.
+pub spec fn Norm.in_view(levels: [Level], margin: Margin, view: View) -> Norm {
+  require levels.size > 0
+
+  if view is :whole { WholeNorm.of(levels, margin).as_norm() } else { Norm.of(levels, margin) }
+}
+
 // Listing the workers in another order gives the same norm.
 pub proof fn order_is_ignored(levels: [Level], reordered: [Level], margin: Margin, view: View) {
   require levels.size > 0, is_permutation(levels, reordered)
 
-  claim Norm.of(levels, margin, view) == Norm.of(reordered, margin, view)
+  claim Norm.in_view(levels, margin, view) == Norm.in_view(reordered, margin, view)
 
   prove levels.sorted() == reordered.sorted()
 }
@@ -20,10 +27,14 @@ pub proof fn shared_change_is_ignored(
 ) {
   require before.size > 0, is_shifted(before, after, change)
 
-  claim is_shifted_norm(Norm.of(before, margin, view), Norm.of(after, margin, view), change)
+  claim is_shifted_norm(
+    Norm.in_view(before, margin, view),
+    Norm.in_view(after, margin, view),
+    change,
+  )
   claim every i in 0..before.size {
-    Norm.of(before, margin, view).position(before[i])
-      == Norm.of(after, margin, view).position(after[i])
+    Norm.in_view(before, margin, view).position(before[i])
+      == Norm.in_view(after, margin, view).position(after[i])
   }
 
   sorting_shifts(before, after, change)
@@ -105,11 +116,11 @@ proof fn split_shifts(before: [Level], after: [Level], change: Int, margin: Marg
 pub proof fn most_are_never_odd(levels: [Level], margin: Margin, view: View) {
   require levels.size > 0
 
-  claim 2 * levels.count(level => Norm.of(levels, margin, view).position(level).is_odd)
+  claim 2 * levels.count(level => Norm.in_view(levels, margin, view).position(level).is_odd)
     < levels.size
 
   spec sorted = levels.sorted()
-  spec norm = Norm.of(levels, margin, view)
+  spec norm = Norm.in_view(levels, margin, view)
   permutation_filter(sorted, levels, level => norm.position(level).is_odd)
   if view is :whole or split_norm(sorted, margin) is none {
     most_are_near(sorted, norm, margin)
@@ -148,11 +159,11 @@ proof fn few_are_greater(sorted: [Level], at: Int) {
 
 // An odd level differs from some other level by more than the noise.
 pub proof fn odd_is_never_within_noise(levels: [Level], margin: Margin, view: View, level: Level) {
-  require levels.size > 0, Norm.of(levels, margin, view).position(level).is_odd
+  require levels.size > 0, Norm.in_view(levels, margin, view).position(level).is_odd
 
   claim any other in levels { (level - other).abs() > margin.noise }
 
-  spec norm = Norm.of(levels, margin, view)
+  spec norm = Norm.in_view(levels, margin, view)
   prove norm.tolerance >= margin.noise
 }
 
@@ -178,7 +189,7 @@ pub proof fn far_level_is_odd(
   require levels.size >= 3, levels.count(other => not others.has(other)) <= 1
   require others.far_side(level, margin) is not none
 
-  claim Norm.of(levels, margin, view).position(level) == others.far_side(level, margin)
+  claim Norm.in_view(levels, margin, view).position(level) == others.far_side(level, margin)
 
   spec sorted = levels.sorted()
   permutation_filter(sorted, levels, other => not others.has(other))
@@ -199,7 +210,7 @@ pub proof fn far_from_most_is_odd(levels: [Level], most: Span, margin: Margin, l
   require 2 * levels.count(other => most.has(other)) > levels.size
   require most.far_side(level, margin) is not none
 
-  claim Norm.of(levels, margin, :whole).position(level) == most.far_side(level, margin)
+  claim Norm.in_view(levels, margin, :whole).position(level) == most.far_side(level, margin)
 
   spec sorted = levels.sorted()
   majority_holds_the_middle(sorted, most, (sorted.size - 1) / 2)
@@ -256,5 +267,5 @@ proof fn middle_is_inside(sorted: [Level], span: Span, at: Int) {
 pub proof fn equal_levels_are_usual(levels: [Level], level: Level, margin: Margin, view: View) {
   require levels.size > 0, every other in levels { other == level }
 
-  claim Norm.of(levels, margin, view).position(level) == :usual
+  claim Norm.in_view(levels, margin, view).position(level) == :usual
 }

@@ -190,9 +190,8 @@ fn would_miss_a_dead_worker(readings: Readings) -> Bool {
   [Counter.processor, :reads, :memory].any(counter => {
     measure = Measure.counter(counter)
     Comparison.of(readings, measure, usual_rules).whole_norm is some(whole)
-      and whole.center is :one(median)
-      and median > slow_model.noise_floor(measure)
-      and not whole.position(0).is_odd
+      and whole.median > slow_model.noise_floor(measure)
+      and not whole.as_norm().position(0).is_odd
   })
 }
 
