@@ -28,8 +28,6 @@ fn identify(pid: Int) -> WorkerId {
   WorkerId { pid, start_tick: stat.start_tick }
 }
 
-fn is_running(id: WorkerId) -> Bool { proc.stat(id.pid)?.start_tick == id.start_tick }
-
 // Pins each process ID to the process that has it now.
 pub fn Group.find(workers: [Int], parents: [Int], name: Str?) -> Group {
   Group {
@@ -41,17 +39,17 @@ pub fn Group.find(workers: [Int], parents: [Int], name: Str?) -> Group {
 
 fn Group.is_open(self) -> Bool { @workers.is_empty() and @parents.is_empty() }
 
-// True if there can never be a worker again.
-pub fn Group.has_ended(self) -> Bool {
+// True if each listed worker and parent has ended or is hidden, which leaves nobody to watch.
+pub fn Group.is_over(self) -> Bool {
   not @is_open()
-    and not @workers.any(id => is_running(id))
-    and not @parents.any(id => is_running(id))
+    and not @workers.any(id => proc.state(id) is :running)
+    and not @parents.any(id => proc.state(id) is :running)
 }
 
 // This program is never one of the workers, though it may be a child of their parent.
 pub fn Group.sample(self, own_pid: Int) -> Samples {
   since_boot = proc.uptime()
-  parents = @parents.keys().filter(id => is_running(id)).map(id => id.pid)
+  parents = @parents.keys().filter(id => proc.state(id) is :running).map(id => id.pid)
   needs_search = @is_open() or not parents.is_empty()
   candidates = if needs_search { proc.pids() } else { @workers.map(id => id.pid) }
 
@@ -69,7 +67,7 @@ pub fn Group.sample(self, own_pid: Int) -> Samples {
   samples
 }
 
-// The workers that left the group during a window, but are still running.
+// The workers that left the group during a window, and are still running or are hidden.
 pub fn leavers_between(starts: Samples, ends: Samples) -> List<WorkerId> {
-  starts.keys().filter(id => not ends.has(id) and not proc.has_gone(id.pid, id.start_tick))
+  starts.keys().filter(id => not ends.has(id) and proc.state(id) is not :ended)
 }

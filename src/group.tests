@@ -51,12 +51,20 @@ test "a parent's new children join, but this program never does" {
 test "a reused ID doesn't bring in a stranger, or a stranger's children" {
   group = Group.find([201], [100], none)
   add(Process { pid: 201, parent: 1, start_tick: 5000 })
-  expect not group.has_ended()
+  expect not group.is_over()
   add(Process { pid: 100, parent: 1, start_tick: 5000 })
-  expect group.pids() == [] and group.has_ended()
+  expect group.pids() == [] and group.is_over()
 }
 
-test "a group that's only a name never ends" { expect not Group.find([], [], "nobody").has_ended() }
+test "a hidden worker has left and not gone, but doesn't keep the run going" {
+  group = Group.find([101], [], none)
+  starts = group.sample(own_pid)
+  Fs.denied = ["/proc/101/stat"]
+  expect leavers_between(starts, group.sample(own_pid)).map(id => id.pid) == [101]
+  expect group.is_over()
+}
+
+test "a group that's only a name never ends" { expect not Group.find([], [], "nobody").is_over() }
 
 test "an ID has to be a running process's" {
   expect Group.find([999], [], none) fails BadPid.not_running(999)

@@ -102,7 +102,7 @@ fn watch(group: Group, options: Options, edit summary: Summary) {
   var starts = group.sample(unix.Process.pid()), windows = 0, has_warned = false
 
   // Each wait is a whole window. Catching up after a pause would make short, noisy ones.
-  while options.windows != windows and not group.has_ended() {
+  while options.windows != windows and not group.is_over() {
     tallies = looks.take_during(options.window, options.looks, starts.keys()) else break
     ends = group.sample(unix.Process.pid())
     leavers = leavers_between(starts, ends)

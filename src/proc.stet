@@ -3,6 +3,7 @@ import io
 import ./proc_text { Stat, Status, tick }
 import ./sample { Sample }
 import ./tally { Look }
+import ./worker_id { WorkerId }
 
 // A file in /proc that isn't in the form that Linux gives it.
 pub data Garbled { path: Text }
@@ -11,21 +12,32 @@ pub Garbled is Shown {
   fn text(self) -> LogLine { "/proc/{@path} isn't in the form that Linux gives it" }
 }
 
-// The look itself gives ESRCH if the process ends during it. That can only happen once.
-fn is_gone(folder: Path) -> Bool {
+// What /proc shows of a process or a thread.
+pub type State =
+  | running  // which includes being asleep or stopped
+  | ended    // it's a zombie, it has vanished from /proc, or another process has its ID
+  | hidden   // its files are denied to this user, so it may well be running
+
+// This check itself gives ESRCH if the process ends during it. That can only happen once.
+fn has_vanished(folder: Path) -> Bool {
   is_there = io.exists(folder) catch io.Error { reason: :other, .. } { io.exists(folder) }
   not is_there
 }
 
-// A process that ends while its file is open gives ESRCH, which has no case of its own.
-fn shows_gone(error: io.Error, folder: Path) -> Bool {
-  error.reason is :missing or (error.reason is :other and is_gone(folder))
+// What a failed read shows of the process or thread in `folder`. Returns none for a real error.
+fn state_shown_by(error: io.Error, folder: Path) -> State? {
+  match error.reason {
+    :denied => :hidden
+    :missing => :ended
+    // A process that ends while its file is open gives ESRCH, which has no case of its own.
+    :other if has_vanished(folder) => :ended
+    else => none
+  }
 }
 
-// Returns none if the process or thread in `folder` is gone, or is hidden from this user.
-fn unless_gone<T: Owned>(folder: Path, read: fn() -> T fails io.Error) -> T? {
+fn unless_ended_or_hidden<T: Owned>(folder: Path, read: fn() -> T fails io.Error) -> T? {
   read() catch e {
-    if e.reason is :denied or shows_gone(e, folder) { return none }
+    if state_shown_by(e, folder) is some(:ended | :hidden) { return none }
     fail e
   }
 }
@@ -38,9 +50,9 @@ pub fn uptime() -> Duration {
   proc_text.parse_uptime(io.read("/proc/uptime")) else fail Garbled { path: "uptime" }
 }
 
-// Returns none unless the process is running.
+// Returns none if the process has ended or is hidden.
 pub fn stat(pid: Int) -> Stat? {
-  running_stat(pid, try unless_gone("/proc/{pid}", () => io.read("/proc/{pid}/stat")))
+  running_stat(pid, try unless_ended_or_hidden("/proc/{pid}", () => io.read("/proc/{pid}/stat")))
 }
 
 fn running_stat(pid: Int, text: [u8]) -> Stat? {
@@ -48,21 +60,17 @@ fn running_stat(pid: Int, text: [u8]) -> Stat? {
   if found.has_exited { none } else { found }
 }
 
-// True if the process that started at `start_tick` is known to have ended. One that's hidden from
-// this user may well be running.
-pub fn has_gone(pid: Int, start_tick: Int) -> Bool {
-  text = io.read("/proc/{pid}/stat") catch e {
-    if e.reason is :denied { return false }
-    if shows_gone(e, "/proc/{pid}") { return true }
-    fail e
+pub fn state(id: WorkerId) -> State {
+  text = io.read("/proc/{id.pid}/stat") catch e {
+    return state_shown_by(e, "/proc/{id.pid}") else fail e
   }
 
-  running_stat(pid, text)?.start_tick != start_tick
+  if running_stat(id.pid, text)?.start_tick == id.start_tick { :running } else { :ended }
 }
 
 pub fn thread_status(pid: Int, thread: Int) -> Status? {
   folder: Path = "/proc/{pid}/task/{thread}"
-  text = try unless_gone(folder, () => io.read("{folder}/status"))
+  text = try unless_ended_or_hidden(folder, () => io.read("{folder}/status"))
   proc_text.parse_status(text) else fail Garbled { path: "{pid}/task/{thread}/status" }
 }
 
@@ -76,16 +84,16 @@ pub fn look(pid: Int) -> Look {
   proc_text.parse_wait_channel(text)
 }
 
-// Returns none unless the process that started at `start_tick` is still running.
+// Returns none if the process that started at `start_tick` has ended or is hidden.
 pub fn sample(pid: Int, start_tick: Int, since_boot: Duration) -> Sample? {
   folder: Path = "/proc/{pid}"
   var counts: proc_text.Io? = none
-  if unless_gone(folder, () => io.read("{folder}/io")) is some(text) {
+  if unless_ended_or_hidden(folder, () => io.read("{folder}/io")) is some(text) {
     counts = proc_text.parse_io(text) else fail Garbled { path: "{pid}/io" }
   }
 
   var threads = Map<Int, Status>()
-  for thread in numbers(try unless_gone(folder, () => io.list_names("{folder}/task"))) {
+  for thread in numbers(try unless_ended_or_hidden(folder, () => io.list_names("{folder}/task"))) {
     if thread_status(pid, thread) is some(status) { threads[thread] = status }
   }
 

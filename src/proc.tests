@@ -19,7 +19,7 @@ test "a sample has the process's age, its counters and each of its threads" {
   expect found.threads.map((id, thread) => (id, Int(thread.waits))) == [(7, 3), (8, 4)]
 }
 
-test "a process that is gone, a zombie or a successor has no sample" {
+test "a process that has vanished, a zombie or a successor has no sample" {
   expect sample(9, 500, 1m) is none
   expect sample(7, 499, 1m) is none
   Fs.write_file("/proc/7/stat", Process { pid: 7, start_tick: 500, state: "Z" }.stat())
@@ -32,6 +32,13 @@ test "another user's process has a sample without its reads" {
   expect found.io is none and found.memory() == 204_800 * 1024
 }
 
+test "a process whose files are denied is neither running nor ended, and has no sample" {
+  id = WorkerId { pid: 7, start_tick: 500 }
+  expect state(id) == :running and state(WorkerId { ..id, start_tick: 499 }) == :ended
+  Fs.denied = ["/proc/7/stat"]
+  expect state(id) == :hidden and sample(7, 500, 1m) is none
+}
+
 test "a read that breaks is an error only if the process is still there" {
   Fs.read.answer_next(:failed(:other))
   expect stat(9) is none
@@ -39,20 +46,20 @@ test "a read that breaks is an error only if the process is still there" {
   expect stat(7) fails io.Error { reason: :other, .. }
 }
 
-test "a read that breaks only shows that a process has gone if its folder has too" {
+test "a read that breaks only shows that a process has ended if its folder has vanished" {
   Fs.read.answer_next(:failed(:other))
-  expect has_gone(9, 500)
+  expect state(WorkerId { pid: 9, start_tick: 500 }) == :ended
   Fs.read.answer_next(each(:failed(:other), :canceled))
-  expect has_gone(7, 500) fails io.Error { .. }
+  expect state(WorkerId { pid: 7, start_tick: 500 }) fails io.Error { .. }
 }
 
-test "a process may end during the look at whether its thread has" {
+test "a process may end during the check of whether its thread has" {
   Fs.read.answer_next(:failed(:other))
   Fs.stat_path.answer_next(:failed(:other))
   expect thread_status(9, 10) is none
 }
 
-test "a look that breaks doesn't pass for a process that has gone" {
+test "a check of its folder that breaks doesn't pass for a process that has ended" {
   Fs.read.answer_next(:failed(:other))
   for _ in 0..each(1, 2) { Fs.stat_path.answer_next(:failed(:other)) }
   expect thread_status(7, 8) fails io.Error { reason: :other, .. }
@@ -63,7 +70,7 @@ test "a file that can't be understood is an error" {
   expect sample(7, 500, 1m) fails Garbled { path: "7/io" }
 }
 
-test "a garbled file doesn't pass for a process that has gone" {
+test "a garbled file doesn't pass for a process that has ended" {
   path = each("7/stat", "7/task/8/status")
   Fs.write_file("/proc/{path}", "?\n")
   expect sample(7, 500, 1m) fails Garbled { path }
