@@ -137,7 +137,7 @@ fn Detector.findings(self, latest: Readings) -> Findings {
       }
   }
 
-  claim (result.judged > 0)
+  claim (result.judged_workers > 0)
     == any worker: WorkerId, counter: Counter { @history(:counter(counter)).was_compared(worker) }
 
   claim result.stretch == @stretch()
@@ -183,7 +183,7 @@ fn Detector.findings(self, latest: Readings) -> Findings {
   Findings {
     workers: workers.size,
     warming_up: latest.count((_, reading) => not reading.is_warm(@rules)),
-    judged: @count_judged(workers),
+    judged_workers: @count_judged(workers),
     outliers,
     splits,
     uneven: @unevenness(),
@@ -249,7 +249,7 @@ fn Detector.splits_by(self, measures: [Measure]) -> List<Split> {
 fn Detector.outliers_among(self, workers: [WorkerId], measures: [Measure]) -> List<Outlier> {
   proved require every measure in measures { @histories.has(measure) }
 
-  claim result == workers.flat_map(id => @outliers_of(id, measures))
+  claim result == workers.flat_map(id => @outliers_by(id, measures))
   claim every found in result { @history(found.measure).outlier(found.worker) == found }
   claim every worker in workers {
     every measure in measures {
@@ -257,10 +257,10 @@ fn Detector.outliers_among(self, workers: [WorkerId], measures: [Measure]) -> Li
     }
   }
 
-  workers.flat_map(id => @outliers_of(id, measures))
+  workers.flat_map(id => @outliers_by(id, measures))
 }
 
-fn Detector.outliers_of(self, worker: WorkerId, measures: [Measure]) -> List<Outlier> {
+fn Detector.outliers_by(self, worker: WorkerId, measures: [Measure]) -> List<Outlier> {
   proved require every measure in measures { @histories.has(measure) }
 
   measures.filter_map(measure => @histories[measure].outlier(worker))

@@ -150,7 +150,7 @@ pub proof fn even_stretch_would_show_a_dead_worker(
   spec rules = detector.rules
 
   require detector.has_just_seen(latest), measure is :counter(:processor | :reads | :memory)
-  require detector.findings(latest).judged > 0, detector.findings(latest).stretch == :even
+  require detector.findings(latest).judged_workers > 0, detector.findings(latest).stretch == :even
   require 0 <= ago < rules.persist
 
   claim ago < detector.seen.size and {
@@ -335,7 +335,9 @@ pub proof fn places_change_no_other_finding(
     found.measure != :counter(counter) or other.splits.has(found)
   }
 
-  claim one.judged == other.judged and one.uneven == other.uneven and one.stretch == other.stretch
+  claim one.judged_workers == other.judged_workers
+    and one.uneven == other.uneven
+    and one.stretch == other.stretch
 
   prove every measure in counters {
     a.history(measure).says_the_same_as(b.history(measure))
@@ -431,15 +433,15 @@ proof fn gathering_matches(a: Detector, b: Detector, workers: [WorkerId], measur
   claim a.splits_by(measures) == b.splits_by(measures)
 
   lists_match(a, b, measures, history => history.split())
-  prove every id in workers { a.outliers_of(id, measures) == b.outliers_of(id, measures) } by {
+  prove every id in workers { a.outliers_by(id, measures) == b.outliers_by(id, measures) } by {
     lists_match(a, b, measures, history => history.outlier(id))
   }
 
   flat_map_same(
     workers,
-    id => a.outliers_of(id, measures),
+    id => a.outliers_by(id, measures),
     workers,
-    id => b.outliers_of(id, measures),
+    id => b.outliers_by(id, measures),
   )
 }
 

@@ -13,8 +13,8 @@ pub data Process {
   minor_faults: Int = 0,
   major_faults: Int = 0,
   memory_kib: Int = 204_800,
-  waits: Int = 0,
-  preemptions: Int = 0,
+  voluntary_switches: Int = 0,
+  forced_switches: Int = 0,
   wait_channel: Text = "0",
   denied: List<Text> = [],  // the files in its folder that this user may not read
 }
@@ -30,8 +30,8 @@ pub fn Process.stat(self) -> Text {
 }
 
 pub fn Process.status(self) -> Text {
-  "Tgid:\t{@pid}\nVmRSS:\t{@memory_kib} kB\nvoluntary_ctxt_switches:\t{@waits}\n"
-    + "nonvoluntary_ctxt_switches:\t{@preemptions}\n"
+  "Tgid:\t{@pid}\nVmRSS:\t{@memory_kib} kB\nvoluntary_ctxt_switches:\t{@voluntary_switches}\n"
+    + "nonvoluntary_ctxt_switches:\t{@forced_switches}\n"
 }
 
 pub fn Process.files(self) -> List<(Text, Text)> {

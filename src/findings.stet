@@ -7,7 +7,7 @@ import ./worker_id { WorkerId }
 pub data Findings {
   workers: Size = 0,
   warming_up: Size = 0,
-  judged: Size = 0,              // how many could have been flagged by a counter
+  judged_workers: Size = 0,      // how many could have been flagged by a counter
   outliers: List<Outlier> = [],  // by worker, and then by measurement
   splits: List<Split> = [],
   uneven: List<Unevenness> = [],

@@ -36,7 +36,7 @@ pub fn Hold.apply(edit self, found: Findings, readings: Readings) -> Findings {
 
   claim @length == old @length and @rules == old @rules and identical(@seen, old @seen + [found])
   claim @flags == given_in(old @next_window, found) + kept
-  claim result.outliers == if kept.is_empty() { found.outliers } else { outliers_of(@flags) }
+  claim result.outliers == if kept.is_empty() { found.outliers } else { sorted_outliers(@flags) }
 
   // No flag is taken away, and nothing but the flags is changed.
   claim every one in found.outliers { result.outliers.has(one) }
@@ -92,7 +92,7 @@ pub fn Hold.apply(edit self, found: Findings, readings: Readings) -> Findings {
   @seen = proof_only(@seen + [found])
   if held.is_empty() { return found }
 
-  outliers = outliers_of(@flags)
+  outliers = sorted_outliers(@flags)
   prove every flag in @flags {
     now - @length <= flag.window <= now and was_last_given(flag.outlier, flag.window, @seen)
   }
@@ -110,7 +110,7 @@ fn given_in(window: Size, found: Findings) -> List<Flag> {
 }
 
 // By worker, and then by measurement.
-fn outliers_of(flags: [Flag]) -> List<Outlier> {
+fn sorted_outliers(flags: [Flag]) -> List<Outlier> {
   claim every one in result {
     any flag in flags { flag.outlier == one }
   }
@@ -173,7 +173,8 @@ fn Hold.held_by(self, measure: Measure, found: Findings, readings: Readings) -> 
   staying.first_items(room)
 }
 
-// False if the worker has ended, is young, has too few peers, or is hidden and this is a place.
+// False if the worker has ended or left the group, is young, has too few peers, or is hidden and
+// this is a place.
 fn Hold.may_blame(
   self,
   worker: WorkerId,

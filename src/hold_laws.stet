@@ -16,8 +16,8 @@ spec fn was_last_given(one: Outlier, window: Int, seen: [Findings]) -> Bool {
     and every later in window + 1..seen.size { not gives(seen[later], one.worker, one.measure) }
 }
 
-// True if the worker is running and warmed up, has enough peers, isn't hidden from this place, and
-// isn't in a camp that's reported.
+// True if the worker is in the group and warmed up, has enough peers, isn't hidden from this place,
+// and isn't in a camp that's reported.
 spec fn may_be_flagged(
   worker: WorkerId,
   measure: Measure,

@@ -31,8 +31,9 @@ fn runaway(counter: Counter, pid: Int, second: Int) -> (Process, Text) {
     :minor_faults => (Process { pid, minor_faults: 501 * second }, "minor faults 501/s")
     :major_faults => (Process { pid, major_faults: 6 * second }, "major faults 6/s")
     :memory => (Process { pid, memory_kib: 217 * 1024 }, "memory 217.0 MiB")
-    :waits => (Process { pid, waits: 21 * second }, "voluntary switches 21/s")
-    :preemptions => (Process { pid, preemptions: 151 * second }, "forced switches 151/s")
+    :voluntary_switches =>
+      (Process { pid, voluntary_switches: 21 * second }, "voluntary switches 21/s")
+    :forced_switches => (Process { pid, forced_switches: 151 * second }, "forced switches 151/s")
   }
 }
 
@@ -61,7 +62,7 @@ test "a loader whose reads are hidden gets one warning, and isn't taken to read 
 
 test "a loader whose threads are hidden isn't taken never to switch" {
   output = quick.play((pid, second) => {
-    loader = Process { pid, waits: 1000 * second }
+    loader = Process { pid, voluntary_switches: 1000 * second }
     if pid == 103 and second > 0 {
       Process { ..loader, denied: ["task/103/status"] }
     } else {
@@ -131,7 +132,7 @@ test "the looks raise the noise floor for forced switches" {
   )
   rate = each(floor, over)
   output = Run { ..run, workers: 8 }.play((pid, window) => {
-    Process { pid, preemptions: if pid == 103 { run.window * rate * window / 1s } else { 0 } }
+    Process { pid, forced_switches: if pid == 103 { run.window * rate * window / 1s } else { 0 } }
   })
 
   flag = was_flagged(103, 4, "  forced switches {over.with_commas()}/s, above the median of 0/s\n")
@@ -146,7 +147,7 @@ test "four forced switches a look never get a loader flagged, whatever the optio
   // Without the looks, it's just at the floor.
   switches = 50 * max(window, 1s).seconds() + 4 * count
   output = Run { window, looks: count, windows: 2, options: "--persist 2" }.play((pid, nth) => {
-    Process { pid, preemptions: if pid == 103 { switches * nth } else { 0 } }
+    Process { pid, forced_switches: if pid == 103 { switches * nth } else { 0 } }
   })
 
   expect output.ending.exit_code == 0

@@ -7,15 +7,15 @@ pub type Measure = counter(Counter) | place(Text)
 
 // A rate that strays by chance seldom does so for several windows running. Memory stays where it
 // is, so it needs a wider margin.
-pub table Counter | label: Str           | unit: Unit  | spreads: Spreads | noise: Level {
-  processor       | "processor use"      | :share      | 5                | 50
-  reads           | "reads"              | :byte_rate  | 5                | 65_536
-  disk_reads      | "disk reads"         | :byte_rate  | 5                | 262_144
-  minor_faults    | "minor faults"       | :event_rate | 5                | 500
-  major_faults    | "major faults"       | :event_rate | 5                | 5
-  memory          | "memory"             | :bytes      | 12               | 16_777_216
-  waits           | "voluntary switches" | :event_rate | 5                | 20
-  preemptions     | "forced switches"    | :event_rate | 5                | 50
+pub table Counter    | label: Str           | unit: Unit  | spreads: Spreads | noise: Level {
+  processor          | "processor use"      | :share      | 5                | 50
+  reads              | "reads"              | :byte_rate  | 5                | 65_536
+  disk_reads         | "disk reads"         | :byte_rate  | 5                | 262_144
+  minor_faults       | "minor faults"       | :event_rate | 5                | 500
+  major_faults       | "major faults"       | :event_rate | 5                | 5
+  memory             | "memory"             | :bytes      | 12               | 16_777_216
+  voluntary_switches | "voluntary switches" | :event_rate | 5                | 20
+  forced_switches    | "forced switches"    | :event_rate | 5                | 50
 }
 
 pub const counters = Counter.all.map(counter => Measure.counter(counter))
@@ -94,4 +94,4 @@ pub fn Measure.usual_margin(self) -> Margin {
 expect Measure.counter(:processor).show(1875) == "187.5%"
 expect Measure.counter(:memory).show(3 << 29) == "1.5 GiB"
 expect Measure.counter(:reads).show(0) == "0 B/s"
-expect Measure.counter(:waits).show(12_000) == "12,000/s"
+expect Measure.counter(:voluntary_switches).show(12_000) == "12,000/s"

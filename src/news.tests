@@ -60,9 +60,12 @@ test "a split is announced when it begins and when it ends" {
 
 test "one measurement's split doesn't hide another's" {
   by_faults = Findings { ..calm, splits: [faulting()] }
-  by_waits = Findings { ..calm, splits: [Split { ..faulting(), measure: :counter(:waits) }] }
+  by_switches = Findings {
+    ..calm,
+    splits: [Split { ..faulting(), measure: :counter(:voluntary_switches) }],
+  }
 
-  expect change(by_faults, by_waits)
+  expect change(by_faults, by_switches)
     .starts_with("the split by major faults is over\nthe group has split by voluntary switches:\n")
 }
 

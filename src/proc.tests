@@ -3,9 +3,9 @@ import ./fake_proc { Process }
 
 fn machine() -> FakeDisk {
   var disk = FakeDisk.new()
-  loader = Process { pid: 7, start_tick: 500, ticks: 42, read_bytes: 9000, waits: 3 }
+  loader = Process { pid: 7, start_tick: 500, ticks: 42, read_bytes: 9000, voluntary_switches: 3 }
   loader.write_to(edit disk)
-  disk.write_file("/proc/7/task/8/status", Process { ..loader, waits: 4 }.status())
+  disk.write_file("/proc/7/task/8/status", Process { ..loader, voluntary_switches: 4 }.status())
   disk.write_file("/proc/uptime", "60.25 1.00\n")
   disk
 }
@@ -16,7 +16,7 @@ test "a sample has the process's age, its counters and each of its threads" {
   expect pids() == [7]
   found = sample(7, 500, uptime()) else panic("it's running")
   expect found.age == 55.25s and found.stat.processor_ticks == 42 and found.io?.read_bytes == 9000
-  expect found.threads.map((id, thread) => (id, Int(thread.waits))) == [(7, 3), (8, 4)]
+  expect found.threads.map((id, thread) => (id, Int(thread.voluntary_switches))) == [(7, 3), (8, 4)]
 }
 
 test "a process that has vanished, a zombie or a successor has no sample" {

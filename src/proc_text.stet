@@ -23,7 +23,12 @@ pub data Stat {
 pub data Io { read_bytes: Count, disk_bytes: Count }
 
 // From /proc/PID/task/TID/status. The switches are that thread's alone.
-pub data Status { process: Count, memory: Level?, waits: Count, preemptions: Count }
+pub data Status {
+  process: Count,
+  memory: Level?,
+  voluntary_switches: Count,
+  forced_switches: Count,
+}
 
 fn count(digits: [u8]) -> Count? { Count.of(try digits.parse_digits(10)) }
 
@@ -70,8 +75,8 @@ pub fn parse_status(text: [u8]) -> Status? {
   Status {
     process: try labeled(text, "Tgid:"),
     memory,
-    waits: try labeled(text, "voluntary_ctxt_switches:"),
-    preemptions: try labeled(text, "nonvoluntary_ctxt_switches:"),
+    voluntary_switches: try labeled(text, "voluntary_ctxt_switches:"),
+    forced_switches: try labeled(text, "nonvoluntary_ctxt_switches:"),
   }
 }
 

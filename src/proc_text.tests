@@ -40,7 +40,7 @@ test "io gives all that was read, and the part that came from a disk" {
 
 test "status gives both kinds of switch, and memory if there is any" {
   text = "Name:\tVmRSS: 9\nTgid:\t7\nvoluntary_ctxt_switches:\t5\nnonvoluntary_ctxt_switches:\t2\n"
-  status = Status { process: 7, memory: none, waits: 5, preemptions: 2 }
+  status = Status { process: 7, memory: none, voluntary_switches: 5, forced_switches: 2 }
   expect parse_status(text) == status
   expect parse_status(text + "VmRSS:\t    1672 kB\n") == Status { ..status, memory: 1672 * 1024 }
 }

@@ -29,7 +29,7 @@ pub fn Rules.margin(self, measure: Measure) -> Margin {
     margin.noise = margin.noise * 1000 / @window.ms()
   }
 
-  if measure is :counter(:preemptions) {
+  if measure is :counter(:forced_switches) {
     margin.noise += 1s * (switches_per_look * @looks) / @window
   }
 

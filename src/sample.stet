@@ -49,8 +49,8 @@ fn gain(counter: Counter, start: Sample, end: Sample) -> Int? {
     :disk_reads => (try end.io).disk_bytes - (try start.io).disk_bytes
     :minor_faults => end.stat.minor_faults - start.stat.minor_faults
     :major_faults => end.stat.major_faults - start.stat.major_faults
-    :waits => switches(start, end, thread => thread.waits)
-    :preemptions => switches(start, end, thread => thread.preemptions)
+    :voluntary_switches => switches(start, end, thread => thread.voluntary_switches)
+    :forced_switches => switches(start, end, thread => thread.forced_switches)
     :memory => none
   }
 }

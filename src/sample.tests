@@ -1,7 +1,7 @@
 import ./made_up { worker }
 
-fn thread(waits: Count, preemptions: Count = 0, memory: Level? = 4096) -> Status {
-  Status { process: 1, memory, waits, preemptions }
+fn thread(voluntary_switches: Count, forced_switches: Count = 0, memory: Level? = 4096) -> Status {
+  Status { process: 1, memory, voluntary_switches, forced_switches }
 }
 
 // A worker's counters after `seconds` of steady work.
@@ -34,8 +34,8 @@ test "counters become rates, whatever the window's length, and memory is its lat
     (:minor_faults, 300),
     (:major_faults, 4),
     (:memory, 4096 * (10 + seconds)),
-    (:waits, 20),
-    (:preemptions, 3),
+    (:voluntary_switches, 20),
+    (:forced_switches, 3),
   ])
   expect readings_between(start, end, Map())
     == Map.of_pairs([(worker(1), Reading { age: 10s, levels })])
@@ -69,8 +69,11 @@ test "a worker only has places if it was there, with its reads in sight, at both
 test "switches add up over threads that go on, end, begin or reuse an ID" {
   start = Map.of_pairs([(1, thread(100)), (2, thread(5000)), (4, thread(900))])
   end = Map.of_pairs([(1, thread(110)), (3, thread(7)), (4, thread(2))])
-  expect level(:waits, Sample { ..steady(1), threads: start }, Sample { ..steady(2), threads: end })
-    == 10 + 7 + 2
+  expect level(
+    :voluntary_switches,
+    Sample { ..steady(1), threads: start },
+    Sample { ..steady(2), threads: end },
+  ) == 10 + 7 + 2
 }
 
 test "a counter that's hidden or runs backward is missing, and not zero" {
@@ -79,14 +82,14 @@ test "a counter that's hidden or runs backward is missing, and not zero" {
 }
 
 test "switches are missing if no thread could be read, at either end of the window" {
-  counter = each(Counter.waits, Counter.preemptions)
+  counter = each(Counter.voluntary_switches, Counter.forced_switches)
   expect level(counter, Sample { ..steady(1), threads: Map() }, steady(2)) is none
   expect level(counter, steady(1), Sample { ..steady(2), threads: Map() }) is none
 }
 
 test "a thread that slept all through the window adds no switches, however many it once had" {
   asleep = Sample { ..steady(2), threads: steady(1).threads }
-  expect level(each(Counter.waits, Counter.preemptions), steady(1), asleep) == 0
+  expect level(each(Counter.voluntary_switches, Counter.forced_switches), steady(1), asleep) == 0
 }
 
 test "memory comes from a thread that's still running" {

@@ -10,15 +10,15 @@ import ./worker_id { WorkerId }
 
 // For a window of a second or more, with no looks.
 pub table noise_floor(measure: Measure) -> Int {
-  :counter(:processor)    => 5 * 10  // in thousandths of a core
-  :counter(:reads)        => 64 * 1024
-  :counter(:disk_reads)   => 256 * 1024
-  :counter(:minor_faults) => 500
-  :counter(:major_faults) => 5
-  :counter(:memory)       => 16 * 1024 * 1024
-  :counter(:waits)        => 20
-  :counter(:preemptions)  => 50
-  :place(_)               => 25 * 10  // in thousandths of the looks
+  :counter(:processor)          => 5 * 10  // in thousandths of a core
+  :counter(:reads)              => 64 * 1024
+  :counter(:disk_reads)         => 256 * 1024
+  :counter(:minor_faults)       => 500
+  :counter(:major_faults)       => 5
+  :counter(:memory)             => 16 * 1024 * 1024
+  :counter(:voluntary_switches) => 20
+  :counter(:forced_switches)    => 50
+  :place(_)                     => 25 * 10  // in thousandths of the looks
 }
 
 pub fn spreads(measure: Measure) -> Int {
@@ -27,7 +27,7 @@ pub fn spreads(measure: Measure) -> Int {
 
 pub fn floor_in(rules: Rules, measure: Measure) -> Int {
   if measure is :counter(:memory) { return noise_floor(measure) }
-  caused = if measure is :counter(:preemptions) { 5 * rules.looks } else { 0 }
+  caused = if measure is :counter(:forced_switches) { 5 * rules.looks } else { 0 }
   noise_floor(measure) * 1000 / min(rules.window.ms(), 1000)
     + caused * 1_000_000 / rules.window.micros()
 }
@@ -63,7 +63,7 @@ fn tolerance(levels: [Level], measure: Measure, rules: Rules) -> Int {
 
 data Shape { center: Center, tolerance: Int }
 
-fn Shape.place(self, level: Level) -> Position {
+fn Shape.position(self, level: Level) -> Position {
   (low, high) = match @center {
     :one(middle) => (middle, middle)
     :two(low, high) => (low, high)
@@ -99,14 +99,14 @@ fn two_camps(levels: [Level], measure: Measure, rules: Rules) -> Shape? {
 
   are_apart = median(high) - median(low) > shape.tolerance and 2 * (bottom - top) > shape.tolerance
   are_large = [Position.low_camp, :high_camp].all(camp => {
-    is_camp(levels.count(level => shape.place(level) == camp), levels.size)
+    is_camp(levels.count(level => shape.position(level) == camp), levels.size)
   })
 
   if are_apart and are_large { shape } else { none }
 }
 
 // One measurement in one window. It's empty if the workers were too few to compare.
-data View { center: Center? = none, places: Map<WorkerId, Position> = Map() }
+data View { center: Center? = none, positions: Map<WorkerId, Position> = Map() }
 
 fn view(readings: Readings, measure: Measure, rules: Rules, sees_camps: Bool) -> View {
   warm = warm_levels(readings, measure, rules)
@@ -116,13 +116,13 @@ fn view(readings: Readings, measure: Measure, rules: Rules, sees_camps: Bool) ->
   camps = if sees_camps { two_camps(levels, measure, rules) } else { none }
   shape = camps
     else Shape { center: :one(median(levels)), tolerance: tolerance(levels, measure, rules) }
-  places = warm.map((id, level) => (id, shape.place(level)))
-  View { center: shape.center, places: Map.of_pairs(places) }
+  positions = warm.map((id, level) => (id, shape.position(level)))
+  View { center: shape.center, positions: Map.of_pairs(positions) }
 }
 
 // How many windows in a row, up to the latest, the worker has had one of these positions.
 fn streak(views: [View], id: WorkerId, positions: [Position]) -> Int {
-  broken = views.find_last_where(seen => not positions.any(one => seen.places.get(id) == one))
+  broken = views.find_last_where(seen => not positions.any(one => seen.positions.get(id) == one))
   views.size - 1 - (broken else -1)
 }
 
@@ -137,8 +137,8 @@ fn outlier(views: [View], now: Readings, id: WorkerId, measure: Measure, rules: 
 // True if the latest window has two camps, and the smaller has mostly been on its side.
 fn has_lasted(views: [View], rules: Rules) -> Bool {
   seen = views[views.size - 1]
-  low = seen.places.keys().filter(id => seen.places[id] == :low_camp)
-  high = seen.places.keys().filter(id => seen.places[id] == :high_camp)
+  low = seen.positions.keys().filter(id => seen.positions[id] == :low_camp)
+  high = seen.positions.keys().filter(id => seen.positions[id] == :high_camp)
   streaks = if high.size < low.size {
     high.map(id => streak(views, id, [:high_camp, :above]))
   } else {
@@ -162,7 +162,7 @@ fn flag(
   if by_camps == by_whole { return by_camps }
   if has_lasted(views, rules) { return by_camps }
 
-  compared = views[views.size - 1].places.keys()
+  compared = views[views.size - 1].positions.keys()
   normal = compared.count(other => {
     streak(views, other, [:usual, :low_camp, :high_camp]) > 0
       and streak(wholes, other, [:usual]) > 0
@@ -176,8 +176,8 @@ fn split(views: [View], workers: [WorkerId], measure: Measure, rules: Rules) -> 
   :two(low_median, high_median) = try latest.center else return none
   if not has_lasted(views, rules) { return none }
 
-  low = workers.filter(id => latest.places.get(id) == :low_camp)
-  high = workers.filter(id => latest.places.get(id) == :high_camp)
+  low = workers.filter(id => latest.positions.get(id) == :low_camp)
+  high = workers.filter(id => latest.positions.get(id) == :high_camp)
   Split {
     measure,
     low: Camp { median: low_median, workers: low },
@@ -229,7 +229,7 @@ pub fn findings_of(windows: [Readings], rules: Rules) -> List<Findings> {
     Findings {
       workers: now.size,
       warming_up: now.count((_, reading) => reading.age < rules.warm_up),
-      judged: workers.count(id => {
+      judged_workers: workers.count(id => {
         counters.any(measure => streak(views[measure], id, Position.all) >= rules.persist)
       }),
       outliers: workers.flat_map(id => {
@@ -296,13 +296,13 @@ pub fn held_findings_of(windows: [Readings], rules: Rules, hold: Int) -> List<Fi
 pub fn verdict_of(windows: [Readings], rules: Rules) -> Verdict {
   found = findings_of(windows, rules)
   if found.any(one => one.outliers.size + one.splits.size > 0) { return :different }
-  if found.all(one => one.judged == 0) { return :unknown }
+  if found.all(one => one.judged_workers == 0) { return :unknown }
 
   stretches =
     List.filled_by(found.size - rules.persist + 1, at => copy found[at..at + rules.persist])
   has_lasted = stretches.any(each => each.all(one => one.uneven.size > 0))
   was_never_clear = stretches
-    .filter(each => each[rules.persist - 1].judged > 0)
+    .filter(each => each[rules.persist - 1].judged_workers > 0)
     .all(each => each.any(one => one.uneven.size > 0))
   if has_lasted or was_never_clear { :uneven } else { :alike }
 }
@@ -313,7 +313,7 @@ pub fn judged_windows(windows: [Readings], rules: Rules) -> Int {
   var covered = Set<Int>()
   for end in rules.persist..=found.size {
     start = end - rules.persist
-    if found[end - 1].judged > 0 and found[start..end].all(one => one.uneven.is_empty()) {
+    if found[end - 1].judged_workers > 0 and found[start..end].all(one => one.uneven.is_empty()) {
       for window in start..end { covered.add(window) }
     }
   }

@@ -19,9 +19,9 @@ data SplitSeen { windows: Int = 0, latest: Split }
 pub type Summary {
   rules: Rules,
   windows: Size = 0,
-  judged_windows: Size = 0,  // those in a stretch that an all-clear could rest on
-  last_judged: Size = 0,     // the latest of those, counting from 1
-  most_judged: Size = 0,
+  judged_window_count: Size = 0,  // those in a stretch that an all-clear could rest on
+  last_judged_window: Size = 0,   // the latest of those, counting from 1
+  most_judged_workers: Size = 0,
   workers: Map<WorkerId, OddWorker> = Map(),
   splits: Map<Measure, SplitSeen> = Map(),
   uneven_windows: Int = 0,
@@ -34,7 +34,7 @@ pub type Summary {
 
   // Failing that, there's no verdict until somebody has been judged.
   claim (@verdict() == :unknown)
-    == every found in @seen { not has_finding(found) and found.judged == 0 }
+    == every found in @seen { not has_finding(found) and found.judged_workers == 0 }
 
   // A run is healthy if that was in an even stretch, and no stretch was uneven throughout.
   claim (@verdict() == :alike)
@@ -43,10 +43,10 @@ pub type Summary {
 
   // Each window of such a stretch is counted once, however the stretches overlap.
   claim @windows == @seen.size
-  claim @judged_windows == judged_among(@windows, @seen, @rules)
+  claim @judged_window_count == judged_among(@windows, @seen, @rules)
 
-  claim (@judged_windows > 0) == any found in @seen { ends_judged_stretch(found) }
-  claim is_last_judged(@last_judged, @seen)
+  claim (@judged_window_count > 0) == any found in @seen { ends_judged_stretch(found) }
+  claim is_last_judged(@last_judged_window, @seen)
   claim @has_uneven_stretch == any found in @seen { found.stretch == :uneven }
 
 pub fn Summary.new(rules: Rules) -> Summary {
@@ -65,7 +65,7 @@ pub fn Summary.add(edit self, findings: Findings, names: Names) {
   }
 
   @windows += 1
-  @most_judged = max(@most_judged, findings.judged)
+  @most_judged_workers = max(@most_judged_workers, findings.judged_workers)
   flagged = findings.flagged()
   prove if findings.outliers.size > 0 { flagged.has(findings.outliers[0].worker) }
   prove flagged.is_empty() == findings.outliers.is_empty()
@@ -91,13 +91,13 @@ pub fn Summary.add(edit self, findings: Findings, names: Names) {
 
   if not findings.uneven.is_empty() { @uneven_windows += 1 }
   for found in findings.uneven { @uneven[found.measure] = found }
-  if findings.judged > 0 and findings.stretch is :even {
-    @judged_windows += min(@rules.persist, @windows - @last_judged)
-    @last_judged = @windows
+  if findings.judged_workers > 0 and findings.stretch is :even {
+    @judged_window_count += min(@rules.persist, @windows - @last_judged_window)
+    @last_judged_window = @windows
   }
 
   if findings.stretch is :uneven { @has_uneven_stretch = true }
-  proof what_a_window_adds(@windows, @seen, findings, old @last_judged, @rules)
+  proof what_a_window_adds(@windows, @seen, findings, old @last_judged_window, @rules)
   @seen = proof_only(@seen + [findings])
 }
 
@@ -105,16 +105,16 @@ pub fn Summary.is_empty(self) -> Bool { @windows == 0 }
 
 pub fn Summary.verdict(self) -> Verdict {
   if not @workers.is_empty() or not @splits.is_empty() { return :different }
-  if @most_judged == 0 { return :unknown }
-  if @judged_windows > 0 and not @has_uneven_stretch { :alike } else { :uneven }
+  if @most_judged_workers == 0 { return :unknown }
+  if @judged_window_count > 0 and not @has_uneven_stretch { :alike } else { :uneven }
 }
 
 fn count_of_windows(count: Int) -> Text { count.with_noun("window", "windows") }
 
 fn Summary.all_clear(self) -> Text {
-  var text = "nothing stood out among {@most_judged.with_noun("worker", "workers")}.\n"
-  if @judged_windows < @windows {
-    text += "Only {@judged_windows.with_commas()} of those windows could be judged.\n"
+  var text = "nothing stood out among {@most_judged_workers.with_noun("worker", "workers")}.\n"
+  if @judged_window_count < @windows {
+    text += "Only {@judged_window_count.with_commas()} of those windows could be judged.\n"
   }
 
   text

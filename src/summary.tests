@@ -8,7 +8,7 @@ import ./reading { Reading, Readings }
 import ./slow_model
 import ./stories { shuffled }
 
-const calm = Findings { workers: 6, judged: 6 }
+const calm = Findings { workers: 6, judged_workers: 6 }
 
 fn summary_of(windows: [Findings]) -> Summary {
   var summary = Summary.new(usual_rules)
@@ -29,7 +29,7 @@ test "a run is only called healthy if somebody could have been flagged" {
 }
 
 test "a healthy run only vouches for the workers that were judged" {
-  expect summary_of([Findings { workers: 9, warming_up: 3, judged: 6 }]).text()
+  expect summary_of([Findings { workers: 9, warming_up: 3, judged_workers: 6 }]).text()
     == "After 1 window: nothing stood out among 6 workers.\n"
 }
 

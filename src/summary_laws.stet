@@ -6,7 +6,7 @@ spec fn has_finding(findings: Findings) -> Bool {
 }
 
 spec fn ends_judged_stretch(findings: Findings) -> Bool {
-  findings.judged > 0 and findings.stretch == :even
+  findings.judged_workers > 0 and findings.stretch == :even
 }
 
 // True if the window at this index lies in a stretch that an all-clear could rest on.
