@@ -16,17 +16,27 @@ data OddWorker { name: Text, windows: Int = 0, latest: Map<Measure, Outlier> = M
 
 data SplitSeen { windows: Int = 0, latest: Split }
 
+// How many windows were too uneven, and the last that each measurement had to say.
+data UnevenSeen {
+  windows: Int = 0,
+  latest: Map<Measure, Unevenness> = Map(),
+  has_filled_a_stretch: Bool = false,
+}
+
+// The windows that an all-clear would cover, since they lie in a judged and even stretch.
+data Coverage {
+  window_count: Size = 0,
+  last_window_number: Size = 0,  // counting from 1
+}
+
 pub type Summary {
   rules: Rules,
   windows: Size = 0,
-  judged_window_count: Size = 0,  // those in a stretch that an all-clear could rest on
-  last_judged_window: Size = 0,   // the latest of those, counting from 1
   most_judged_workers: Size = 0,
   workers: Map<WorkerId, OddWorker> = Map(),
   splits: Map<Measure, SplitSeen> = Map(),
-  uneven_windows: Int = 0,
-  uneven: Map<Measure, Unevenness> = Map(),  // as last seen
-  has_uneven_stretch: Bool = false,
+  uneven: UnevenSeen = UnevenSeen {},
+  coverage: Coverage = Coverage {},
   seen: ProofOnly<List<Findings>> = proof_only([]),  // every window so far
 }
   // A finding is never forgotten, and unevenness neither makes one nor hides one.
@@ -43,11 +53,11 @@ pub type Summary {
 
   // Each window of such a stretch is counted once, however the stretches overlap.
   claim @windows == @seen.size
-  claim @judged_window_count == judged_among(@windows, @seen, @rules)
+  claim @coverage.window_count == judged_among(@windows, @seen, @rules)
 
-  claim (@judged_window_count > 0) == any found in @seen { ends_judged_stretch(found) }
-  claim is_last_judged(@last_judged_window, @seen)
-  claim @has_uneven_stretch == any found in @seen { found.stretch == :uneven }
+  claim (@coverage.window_count > 0) == any found in @seen { ends_judged_stretch(found) }
+  claim is_last_judged(@coverage.last_window_number, @seen)
+  claim @uneven.has_filled_a_stretch == any found in @seen { found.stretch == :uneven }
 
 pub fn Summary.new(rules: Rules) -> Summary {
   claim result.rules == rules and result.verdict() == :unknown and result.seen.size == 0
@@ -66,39 +76,63 @@ pub fn Summary.add(edit self, findings: Findings, names: Names) {
 
   @windows += 1
   @most_judged_workers = max(@most_judged_workers, findings.judged_workers)
+  add_odd_workers(edit @workers, findings, names)
+  add_splits(edit @splits, findings)
+  @uneven.add(findings)
+  @coverage.add(findings, @windows, @rules)
+
+  proof what_a_window_adds(@windows, @seen, findings, old @coverage.last_window_number, @rules)
+  @seen = proof_only(@seen + [findings])
+}
+
+fn add_odd_workers(edit workers: Map<WorkerId, OddWorker>, findings: Findings, names: Names) {
+  claim every id: WorkerId {
+    workers.has(id) == ((old workers).has(id) or findings.outliers.any(found => found.worker == id))
+  }
+
+  claim workers.is_empty() == ((old workers).is_empty() and findings.outliers.is_empty())
+
   flagged = findings.flagged()
-  prove if findings.outliers.size > 0 { flagged.has(findings.outliers[0].worker) }
-  prove flagged.is_empty() == findings.outliers.is_empty()
   for at, id in flagged {
     invariant every other: WorkerId {
-      @workers.has(other) == ((old @workers).has(other) or flagged[..at].has(other))
+      workers.has(other) == ((old workers).has(other) or flagged[..at].has(other))
     }
 
-    invariant @workers.is_empty() == ((old @workers).is_empty() and at == 0)
+    invariant workers.is_empty() == ((old workers).is_empty() and at == 0)
 
-    edit worker = @workers.get_or_insert(id, OddWorker { name: names[id] })
+    edit worker = workers.get_or_insert(id, OddWorker { name: names[id] })
     worker.windows += 1
     for outlier in findings.outliers_of(id) { worker.latest[outlier.measure] = outlier }
   }
 
-  for at, split in findings.splits {
-    invariant @splits.is_empty() == ((old @splits).is_empty() and at == 0)
+  prove if findings.outliers.size > 0 { flagged.has(findings.outliers[0].worker) }
+  prove flagged.is_empty() == findings.outliers.is_empty()
+}
 
-    edit seen = @splits.get_or_insert(split.measure, SplitSeen { latest: split })
+fn add_splits(edit splits: Map<Measure, SplitSeen>, findings: Findings) {
+  claim splits.is_empty() == ((old splits).is_empty() and findings.splits.is_empty())
+
+  for at, split in findings.splits {
+    invariant splits.is_empty() == ((old splits).is_empty() and at == 0)
+
+    edit seen = splits.get_or_insert(split.measure, SplitSeen { latest: split })
     seen.windows += 1
     seen.latest = split
   }
+}
 
-  if not findings.uneven.is_empty() { @uneven_windows += 1 }
-  for found in findings.uneven { @uneven[found.measure] = found }
+fn UnevenSeen.add(edit self, findings: Findings) {
+  if not findings.uneven.is_empty() { @windows += 1 }
+  for found in findings.uneven { @latest[found.measure] = found }
+  if findings.stretch is :uneven { @has_filled_a_stretch = true }
+}
+
+// Stretches overlap, so a new one only adds the windows that come after the last.
+fn Coverage.add(edit self, findings: Findings, window_number: Size, rules: Rules) {
   if findings.judged_workers > 0 and findings.stretch is :even {
-    @judged_window_count += min(@rules.persist, @windows - @last_judged_window)
-    @last_judged_window = @windows
+    @window_count += min(rules.persist, window_number - @last_window_number)
+    @last_window_number = window_number
   }
-
-  if findings.stretch is :uneven { @has_uneven_stretch = true }
-  proof what_a_window_adds(@windows, @seen, findings, old @last_judged_window, @rules)
-  @seen = proof_only(@seen + [findings])
 }
 
 pub fn Summary.is_empty(self) -> Bool { @windows == 0 }
@@ -106,23 +140,24 @@ pub fn Summary.is_empty(self) -> Bool { @windows == 0 }
 pub fn Summary.verdict(self) -> Verdict {
   if not @workers.is_empty() or not @splits.is_empty() { return :different }
   if @most_judged_workers == 0 { return :unknown }
-  if @judged_window_count > 0 and not @has_uneven_stretch { :alike } else { :uneven }
+  if @coverage.window_count > 0 and not @uneven.has_filled_a_stretch { :alike } else { :uneven }
 }
 
 fn count_of_windows(count: Int) -> Text { count.with_noun("window", "windows") }
 
 fn Summary.all_clear(self) -> Text {
   var text = "nothing stood out among {@most_judged_workers.with_noun("worker", "workers")}.\n"
-  if @judged_window_count < @windows {
-    text += "Only {@judged_window_count.with_commas()} of those windows could be judged.\n"
+  if @coverage.window_count < @windows {
+    text += "Only {@coverage.window_count.with_commas()} of those windows could be judged.\n"
   }
 
   text
 }
 
 fn Summary.why_uneven(self) -> Text {
-  levels = in_order(@uneven.keys()).map(measure => wording.unevenness(@uneven[measure])).join("")
-  "no verdict, since the workers were too uneven in {count_of_windows(@uneven_windows)}:\n"
+  latest = @uneven.latest
+  levels = in_order(latest.keys()).map(measure => wording.unevenness(latest[measure])).join("")
+  "no verdict, since the workers were too uneven in {count_of_windows(@uneven.windows)}:\n"
     + "{levels}If they work in bursts, try a longer --window.\n"
 }
 
