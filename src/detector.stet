@@ -142,50 +142,16 @@ fn Detector.findings(self, latest: Readings) -> Findings {
 
   claim result.stretch == @stretch()
 
+  proof nothing_is_overlooked(self, latest)
+
   workers = latest.keys().sorted()
   measures = measures_in(latest)
-  prove every worker: WorkerId, measure: Measure {
-    if @history(measure).was_compared(worker) { workers.has(worker) }
-  } by {
-    compared_are_present(@history(measure), @seen, worker)
-  }
-
-  // A worker that has been odd all along was compared all along, so it's among those looked at.
-  prove every worker: WorkerId, measure: Measure, position: Position {
-    if @history(measure).flags(worker, position) {
-      workers.has(worker)
-        and measures.has(measure)
-        and @history(measure).outlier(worker)?.position == position
-    }
-  }
-
-  outliers = @outliers_among(workers, measures)
-  prove every worker: WorkerId, measure: Measure, position: Position {
-    if @history(measure).flags(worker, position) {
-      @history(measure).outlier(worker) is some(found)
-        and outliers.has(found)
-        and found.worker == worker
-        and found.measure == measure
-        and found.position == position
-    }
-  }
-
-  splits = @splits_by(measures)
-  prove every measure: Measure {
-    if @history(measure).has_lasting_split() {
-      measures.has(measure)
-        and @history(measure).split() is some(found)
-        and splits.has(found)
-        and found.measure == measure
-    }
-  }
-
   Findings {
     workers: workers.size,
     warming_up: latest.count((_, reading) => not reading.is_warm(@rules)),
     judged_workers: @count_judged(workers),
-    outliers,
-    splits,
+    outliers: @outliers_among(workers, measures),
+    splits: @splits_by(measures),
     uneven: @unevenness(),
     stretch: @stretch(),
   }
@@ -209,8 +175,11 @@ fn Detector.stretch(self) -> Stretch {
 
   prove not @was_too_uneven(min(@seen.size, @rules.persist))
 
+  // Every counter's history holds the same windows, so any one can say how many there are. That may
+  // be far fewer than `persist`, which has no limit.
+  windows = @histories[counters[0]].recent.size
   var uneven = 0
-  for ago in 0..@histories[counters[0]].recent.size {
+  for ago in 0..windows {
     invariant 0 <= uneven <= ago
     invariant (uneven == 0) == every done in 0..ago { not @was_too_uneven(done) }
     invariant (uneven == ago) == every done in 0..ago { @was_too_uneven(done) }

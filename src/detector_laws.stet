@@ -503,6 +503,41 @@ proof fn young_are_counted_by_id(readings: Readings, rules: Rules) {
     == readings.keys().sorted().count(id => is_young(readings, id, rules))
 }
 
+// The findings only ask about the latest window's workers and measurements. No history has anything
+// to say about any others.
+proof fn nothing_is_overlooked(detector: Detector, latest: Readings) {
+  spec workers = latest.keys().sorted()
+  spec measures = measures_in(latest)
+
+  require detector.has_just_seen(latest)
+
+  claim every worker: WorkerId, measure: Measure {
+    if detector.history(measure).was_compared(worker) { workers.has(worker) }
+  } by {
+    compared_are_present(detector.history(measure), detector.seen, worker)
+  }
+
+  // A worker that has been odd all along was compared all along.
+  claim every worker: WorkerId, measure: Measure, position: Position {
+    if detector.history(measure).flags(worker, position) {
+      workers.has(worker)
+        and measures.has(measure)
+        and detector.history(measure).outlier(worker) is some(found)
+        and found.worker == worker
+        and found.measure == measure
+        and found.position == position
+    }
+  }
+
+  claim every measure: Measure {
+    if detector.history(measure).has_lasting_split() {
+      measures.has(measure)
+        and detector.history(measure).split() is some(found)
+        and found.measure == measure
+    }
+  }
+}
+
 proof fn compared_are_present(history: History, seen: [Readings], worker: WorkerId) {
   require is_up_to_date(history, seen), history.was_compared(worker)
 

@@ -71,38 +71,16 @@ pub fn Hold.apply(edit self, found: Findings, readings: Readings) -> Findings {
     }
   }
 
-  measures = @measures()
-  held = measures.flat_map(measure => @held_by(measure, found, readings))
-  prove held == @kept_among(measures, found, readings)
-  proof what_is_kept(self, measures, found, readings)
-  prove every flag in @flags {
-    if @may_stay(flag, found, readings) and not held.has(flag) {
-      held.count(other => other.outlier.measure == flag.outlier.measure)
-        == room_for(flag.outlier.measure, found, readings, @rules)
-    }
-  } by {
-    if @may_stay(flag, found, readings) {
-      prove measures.has(flag.outlier.measure)
-      prove @staying_by(flag.outlier.measure, found, readings).has(flag)
-    }
-  }
+  proof what_is_kept(self, @measures(), found, readings)
+  proof only_lack_of_room_drops_a_flag(self, found, readings)
+  proof what_is_up_next(self, found, readings)
 
+  held = @held(found, readings)
   @flags = given_in(@next_window, found) + held
   @next_window += 1
   @seen = proof_only(@seen + [found])
   if held.is_empty() { return found }
-
-  outliers = sorted_outliers(@flags)
-  prove every flag in @flags {
-    now - @length <= flag.window <= now and was_last_given(flag.outlier, flag.window, @seen)
-  }
-
-  prove every measure: Measure {
-    count_by(measure, outliers)
-      == count_by(measure, found.outliers) + held.count(flag => flag.outlier.measure == measure)
-  }
-
-  Findings { ..found, outliers }
+  Findings { ..found, outliers: sorted_outliers(@flags) }
 }
 
 fn given_in(window: Size, found: Findings) -> List<Flag> {
@@ -136,31 +114,20 @@ fn Hold.measures(self) -> List<Measure> {
 }
 
 // The flags that stay up in the next window, though the detector doesn't give them.
+fn Hold.held(self, found: Findings, readings: Readings) -> List<Flag> {
+  claim result == @kept_among(@measures(), found, readings)
+
+  @measures().flat_map(measure => @held_by(measure, found, readings))
+}
+
 fn Hold.held_by(self, measure: Measure, found: Findings, readings: Readings) -> List<Flag> {
   claim result == @kept_by(measure, found, readings)
 
-  given = found.outliers.filter(one => one.measure == measure).map(one => one.worker)
-  camps = found.splits
-    .filter(split => split.measure == measure)
-    .flat_map(split => split.low.workers + split.high.workers)
+  proof what_may_stay(self, measure, found, readings)
+
+  given = workers_flagged_by(measure, found)
+  settled = Set.of(given + workers_in_camps_by(measure, found))
   window = Comparison.of(readings, measure, @rules)
-  prove every worker: WorkerId { given.has(worker) == gives(found, worker, measure) }
-  prove every worker: WorkerId {
-    camps.has(worker) == any split in found.splits {
-      split.measure == measure and (split.low.workers.has(worker) or split.high.workers.has(worker))
-    }
-  }
-
-  settled = Set.of(given + camps)
-  prove every flag in @flags {
-    if flag.outlier.measure == measure {
-      @may_stay(flag, found, readings)
-        == (@has_time_left(flag)
-          and not settled.has(flag.outlier.worker)
-          and @may_blame(flag.outlier.worker, measure, readings, window))
-    }
-  }
-
   staying = @flags.filter(flag => {
     flag.outlier.measure == measure
       and @has_time_left(flag)
@@ -171,6 +138,25 @@ fn Hold.held_by(self, measure: Measure, found: Findings, readings: Readings) -> 
   // Workers that are odd in turn mustn't add up to half of the group. The oldest flags give way.
   room = max((window.levels.size - 1) / 2 - given.size, 0)
   staying.first_items(room)
+}
+
+fn workers_flagged_by(measure: Measure, found: Findings) -> List<WorkerId> {
+  claim result.size == count_by(measure, found.outliers)
+  claim every worker: WorkerId { result.has(worker) == gives(found, worker, measure) }
+
+  found.outliers.filter(one => one.measure == measure).map(one => one.worker)
+}
+
+fn workers_in_camps_by(measure: Measure, found: Findings) -> List<WorkerId> {
+  claim every worker: WorkerId {
+    result.has(worker) == any split in found.splits {
+      split.measure == measure and (split.low.workers.has(worker) or split.high.workers.has(worker))
+    }
+  }
+
+  found.splits
+    .filter(split => split.measure == measure)
+    .flat_map(split => split.low.workers + split.high.workers)
 }
 
 // False if the worker has ended or left the group, is young, has too few peers, or is hidden and

@@ -1,4 +1,4 @@
-// The terms that the claims about holding use, and the law that the workers' order is ignored.
+// The terms that the claims about holding use, and the laws about them.
 part of hold
 
 spec fn gives(found: Findings, worker: WorkerId, measure: Measure) -> Bool {
@@ -61,6 +61,21 @@ spec fn Hold.kept_among(self, measures: [Measure], found: Findings, readings: Re
   measures.flat_map(measure => @kept_by(measure, found, readings))
 }
 
+// The tests that `held_by` makes of a flag add up to `may_stay`.
+proof fn what_may_stay(hold: Hold, measure: Measure, found: Findings, readings: Readings) {
+  spec settled = workers_flagged_by(measure, found) + workers_in_camps_by(measure, found)
+  spec window = Comparison.of(readings, measure, hold.rules)
+
+  claim every flag in hold.flags {
+    if flag.outlier.measure == measure {
+      hold.may_stay(flag, found, readings)
+        == (hold.has_time_left(flag)
+          and not settled.has(flag.outlier.worker)
+          and hold.may_blame(flag.outlier.worker, measure, readings, window))
+    }
+  }
+}
+
 // Joining the measurements' flags loses none, and counts none twice.
 proof fn what_is_kept(hold: Hold, measures: [Measure], found: Findings, readings: Readings) {
   spec kept = hold.kept_among(measures, found, readings)
@@ -93,8 +108,48 @@ proof fn what_is_kept(hold: Hold, measures: [Measure], found: Findings, readings
   }
 }
 
+proof fn only_lack_of_room_drops_a_flag(hold: Hold, found: Findings, readings: Readings) {
+  spec kept = hold.kept_among(hold.measures(), found, readings)
+
+  claim every flag in hold.flags {
+    if hold.may_stay(flag, found, readings) and not kept.has(flag) {
+      kept.count(other => other.outlier.measure == flag.outlier.measure)
+        == room_for(flag.outlier.measure, found, readings, hold.rules)
+    }
+  } by {
+    if hold.may_stay(flag, found, readings) {
+      prove hold.measures().has(flag.outlier.measure)
+      prove hold.staying_by(flag.outlier.measure, found, readings).has(flag)
+    }
+  }
+
+  what_is_kept(hold, hold.measures(), found, readings)
+}
+
+// Each flag that's up after the next window was lately given, and counts toward its measurement.
+proof fn what_is_up_next(hold: Hold, found: Findings, readings: Readings) {
+  spec now = hold.seen.size
+  spec kept = hold.kept_among(hold.measures(), found, readings)
+  spec flags = given_in(hold.next_window, found) + kept
+
+  claim every flag in flags {
+    now - hold.length <= flag.window <= now
+      and was_last_given(flag.outlier, flag.window, hold.seen + [found])
+  }
+
+  claim every measure: Measure {
+    flags.count(flag => flag.outlier.measure == measure)
+      == count_by(measure, found.outliers) + kept.count(flag => flag.outlier.measure == measure)
+  }
+
+  what_is_kept(hold, hold.measures(), found, readings)
+}
+
 // Listing the workers in another order gives the same findings, and leaves the same flags up for
 // the next window. Two Maps are `==` whatever their order.
+//
+// A claim can't call `apply`, which edits its Hold. So unlike the other laws, this is an ordinary
+// function that makes the calls, and is proved always to return true. Nothing has to call it.
 pub fn order_is_ignored(hold: Hold, found: Findings, a: Readings, b: Readings) -> Bool {
   require a == b
 
