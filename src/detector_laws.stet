@@ -279,11 +279,7 @@ pub proof fn shared_change_is_ignored(
   spec was = a.history(measure)
   spec now = b.history(measure)
   shifted_histories_agree(was, now, a.seen, b.seen, changes)
-  if was.recent.size == now.recent.size {
-    history.agreeing_histories_find_the_same(was, now)
-  } else {
-    prove was.finds_nothing() and now.finds_nothing()
-  }
+  if was.recent.size == now.recent.size { history.agreeing_histories_find_the_same(was, now) }
 }
 
 // The harm: a worker that the user may not see passes for one that's always running, and is blamed

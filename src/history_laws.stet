@@ -53,6 +53,12 @@ pub proof fn equal_histories_say_the_same(a: History, b: History) {
 
   agreeing_histories_find_the_same(a, b)
   prove a.split() == b.split()
+
+  // The bases are the same, so it's enough that each view is.
+  prove every worker: WorkerId, view: View {
+    a.outlier_in(view, worker) == b.outlier_in(view, worker)
+  }
+
   prove every worker: WorkerId { a.outlier(worker) == b.outlier(worker) }
   prove every worker: WorkerId { a.has_judged(worker) == b.has_judged(worker) }
 }

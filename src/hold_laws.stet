@@ -117,10 +117,7 @@ proof fn only_lack_of_room_drops_a_flag(hold: Hold, found: Findings, readings: R
         == room_for(flag.outlier.measure, found, readings, hold.rules)
     }
   } by {
-    if hold.may_stay(flag, found, readings) {
-      prove hold.measures().has(flag.outlier.measure)
-      prove hold.staying_by(flag.outlier.measure, found, readings).has(flag)
-    }
+    if hold.may_stay(flag, found, readings) { prove hold.measures().has(flag.outlier.measure) }
   }
 
   what_is_kept(hold, hold.measures(), found, readings)

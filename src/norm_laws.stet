@@ -121,14 +121,14 @@ pub proof fn most_are_never_odd(levels: [Level], margin: Margin, view: View) {
 
   spec sorted = levels.sorted()
   spec norm = Norm.in_view(levels, margin, view)
-  permutation_filter(sorted, levels, level => norm.position(level).is_odd)
   if view is :whole or split_norm(sorted, margin) is none {
     most_are_near(sorted, norm, margin)
   } else {
     spec at = widest_gap(sorted, smallest_camp(sorted.size))
-    prove norm == camps_at(sorted, at, margin)
     most_are_near(sorted[..at], norm, margin)
     most_are_near(sorted[at..], norm, margin)
+
+    // Under half of each camp makes under half of the group.
     count_join(sorted[..at], sorted[at..], level => norm.position(level).is_odd)
   }
 }
@@ -217,7 +217,6 @@ pub proof fn far_from_most_is_odd(levels: [Level], most: Span, margin: Margin, l
   spec width = Span { low: 0, high: most.high - most.low }
   spec distances = sorted.map(other => distance(other, median_of(sorted)))
   prove distances.count(d => width.has(d)) >= sorted.count(other => most.has(other))
-  permutation_filter(distances.sorted(), distances, d => width.has(d))
   majority_holds_the_middle(distances.sorted(), width, sorted.size / 2)
 
   // The median is in the span, so the spread is no wider than the span is.

@@ -112,9 +112,7 @@ fn add_odd_workers(edit workers: Map<WorkerId, OddWorker>, findings: Findings, n
 fn add_splits(edit splits: Map<Measure, SplitSeen>, findings: Findings) {
   claim splits.is_empty() == ((old splits).is_empty() and findings.splits.is_empty())
 
-  for at, split in findings.splits {
-    invariant splits.is_empty() == ((old splits).is_empty() and at == 0)
-
+  for split in findings.splits {
     edit seen = splits.get_or_insert(split.measure, SplitSeen { latest: split })
     seen.windows += 1
     seen.latest = split
