@@ -7,11 +7,11 @@ import unix
 import ./detector { Detector }
 import ./group { Group, leavers_between }
 import ./hold { Hold, HoldCount }
+import ./looks
 import ./news { News }
 import ./rules { LookCount, Rules, Several, Window }
 import ./sample { Samples, readings_between }
 import ./summary { Summary }
-import ./looks
 
 // Compares workers that should be identical, and picks out those that behave differently.
 // Exits with 0 if none did, 1 if some did, 2 for an error, and 3 if they're too few or too uneven.
