@@ -1,62 +1,61 @@
 # The Odd Worker Out
 
-`odd-worker` watches Linux processes that should be identical, such as a trainer's data loaders, and
-names those that behave differently. In each window it compares eight counters with the group's
-median: processor use, reads, disk reads, minor and major faults, memory, and voluntary and forced
-context switches. It compares what the workers are waiting for in the same way. The group's own
-spread decides what counts as far, so there are no thresholds to set.
+A training job often runs dozens of identical processes that load its data, and one sick loader can
+slow the whole job. `odd-worker` watches such a group of Linux processes, and names the workers that
+behave differently from the rest. It only reads /proc, so the job needs no changes.
 
-A worker's children aren't part of it, so a loader whose helper process burns a core isn't flagged.
+It works in *windows* of two seconds. In each, it compares every worker with the group's median by
+eight *counters*: processor use, reads, disk reads, minor and major faults, memory, and voluntary
+and forced context switches. It also compares what the workers are waiting for. A worker that's far
+from the median by one of these *measurements* for five windows in a row is *flagged*. The group's
+own spread decides what counts as far, so there are no thresholds to set. Differences up to a *noise
+floor*, such as 5% of a core, are ignored.
 
-## Running it
-Build it with `stet build -o tmp/odd-worker`. Run it as the workers' user or as root, since Linux
-hides a process's reads, and where it waits, from anyone else. To try it on six idle workers and a
-busy one:
+## Trying it
+Build it with `stet build -o tmp/odd-worker`. Then start six idle workers and a busy one, and watch
+them for eight seconds:
 
-    for i in 1 2 3 4 5 6; do sleep 15 & done
-    cat /dev/zero > /dev/null & busy=$!
-    tmp/odd-worker --parent $$ --warm-up 0s --window 1s --windows 8
+    workers=""
+    for i in 1 2 3 4 5 6; do sleep 15 & workers="$workers $!"; done
+    sh -c 'while :; do :; done' & busy=$!
+    tmp/odd-worker --warm-up 0s --window 1s --windows 8 $workers $busy
     kill $busy
 
-Choose the workers by process ID, with `--parent PID` or with `--name NAME`. It prints each change
-as it happens, and a summary at Ctrl-C or when the workers have ended:
+It prints each change as it happens, and then a summary. This is that run's output, though your
+times, process IDs and exact figures will differ:
 
-    After 23 windows: the workers weren't all alike.
-    worker 3740 (python3) was flagged in 16 windows:
-      processor use 2.4%, below the median of 15.9%
-      reads 1.2 MiB/s, below the median of 6.4 MiB/s
-    worker 3741 (python3) was flagged in 15 windows:
-      memory 109.4 MiB, above the median of 12.3 MiB
+    2027-01-08T02:01:29Z watching 7 workers
+    2027-01-08T02:01:33Z worker 18572 (sh) is odd:
+      processor use 99.9%, above the median of 0.0%
+      time waiting in hrtimer_nanosleep 0.0%, below the median of 100.0%
 
-A flagged worker "has gone" once its process has ended, even if a zombie remains. If its parent
-exits under `--parent`, or it renames itself under `--name`, it "has left the group, but is still
-running", which includes being stopped. Either way, its flags come down.
+    After 8 windows: the workers weren't all alike.
+    worker 18572 (sh) was flagged in 4 windows:
+      processor use 99.9%, above the median of 0.0%
+      time waiting in hrtimer_nanosleep 0.0%, below the median of 100.0%
 
-If the group splits into two camps, it lists both camps. For as long as it reports that split, that
-measurement only flags workers that fit neither.
+## Watching a trainer's loaders
+Loaders are usually the trainer's children, so pass the trainer's process ID to `--parent`. If you
+started it as `python3 train.py`, it's the oldest process with that command line:
 
-A group can be spread so widely in processor use, reads or memory that even a worker at zero
-wouldn't be odd. If nothing was found, and that lasted for `--persist` windows or broke into every
-stretch that could have been judged, there's no all-clear:
+    tmp/odd-worker --parent "$(pgrep --oldest --full 'python3 train.py')"
 
-    After 8 windows: no verdict, since the workers were too uneven in 8 windows:
-      processor use from 0.0% to 60.0%, with a median of 30.0%
-    If they work in bursts, try a longer --window.
+This follows the loaders as they come and go, and prints the summary at Ctrl-C or when the trainer
+ends. It takes at least five loaders that are 30 seconds old. Run it as the workers' user or as
+root, since Linux hides a process's reads, and where it waits, from anyone else.
 
-This blames no worker, and it can't tell a sick group from a healthy one that works in bursts. A
-longer window evens bursts out, so if the verdict stays, look at the workers yourself.
+Only direct children count, and `ps --ppid PID` lists them. If a launcher starts several trainers,
+give `--parent` once for each. If some children aren't loaders, add `--name` with the name that `ps`
+shows for the loaders. You can also use `--name` alone, or list the workers' IDs.
 
-An all-clear only covers the windows that lie in a stretch of `--persist` in a row, in which some
-worker had enough peers by a counter and no window was too uneven. If that leaves any out, as a
-warm-up does, it says so. The exit code is still 0.
-
-    After 20 windows: nothing stood out among 6 workers.
-    Only 6 of those windows could be judged.
-
-| Option | Default | |
+## Options and exit codes
+| Option | Default | Meaning |
 |-|-|-|
-| `--window TIME` | 2s | Make it long enough for every worker to handle a few batches. |
-| `--windows N` | | Stop after this many. |
+| `PID...` | | The workers to watch, by process ID. |
+| `--parent PID` | | A process whose children are workers. It can be repeated. |
+| `--name NAME` | | Only processes with this name are workers. |
+| `--window TIME` | 2s | The length of a window. Let every worker handle a few batches in it. |
+| `--windows N` | | How many windows to stop after. |
 | `--persist N` | 5 | How many windows in a row a worker has to differ. |
 | `--hold N` | 0 | How many more windows a flag stays up, after the last that called for it. |
 | `--min-peers N` | 4 | How many other workers it has to be compared with. |
@@ -65,25 +64,51 @@ warm-up does, it says so. The exit code is still 0.
 
 It exits with 0 if nothing stood out, 1 if a worker or a split was found, 2 for an error, and 3 if
 there's no verdict, because the workers were too uneven or none had enough peers for long enough.
-NOTES.md has the exact rules.
+NOTES.md has the finer rules.
 
 A hang-up ends a run as Ctrl-C does, unless it's under `nohup`. Send the output to a file if the
 terminal may go away. If reading /proc fails after at least one whole window, it prints the summary
 so far and then the error, and exits with 2.
 
+## Reading the results
+A flagged worker "has gone" once its process has ended, even if a zombie remains. If its parent
+exits under `--parent`, or it renames itself under `--name`, it "has left the group, but is still
+running", which includes being stopped. Either way, its flags come down.
+
+If the group splits into two camps by some measurement, both camps are listed when the split begins.
+For as long as it's reported, that measurement only flags workers that fit neither.
+
+A group can be spread so widely in processor use, reads or memory that even a worker at zero
+wouldn't be odd. If nothing was found, and that lasted for `--persist` windows in a row or broke
+into every such stretch that could have been judged, the summary gives no verdict:
+
+    After 8 windows: no verdict, since the workers were too uneven in 8 windows:
+      processor use from 0.0% to 60.0%, with a median of 30.0%
+    If they work in bursts, try a longer --window.
+
+This blames no worker, and it can't tell a sick group from a healthy one that works in bursts. A
+longer window evens bursts out, so if the verdict stays, look at the workers yourself.
+
+An *all-clear*, which says that nothing stood out, only covers the windows that lie in a stretch of
+`--persist` in a row, in which some worker had enough peers by a counter and no window was too
+uneven. If that leaves any out, as a warm-up does, it says so. The exit code is still 0.
+
+    After 20 windows: nothing stood out among 6 workers.
+    Only 6 of those windows could be judged.
+
 ## A worker that keeps stalling
 A loader that stalls, gets a batch through and stalls again is announced as odd each time, and as
 "no longer flagged" in between. `--hold N` keeps each flag up for N more windows. Since a new flag
-takes `--persist` windows, N has to be at least the gap between stalls plus `--persist`, less one. So
-by default, `--hold 6` spans a gap of two windows.
+takes `--persist` windows, N has to be at least the gap between stalls plus `--persist`, less one.
+So by default, `--hold 6` spans a gap of two windows.
 
 A held flag counts in "was flagged in", and its line has the last reading that was odd. Splits
 aren't held, and the verdict and the exit code are the same as without the option.
 
-A held flag comes down early if its worker ends, has too few peers, is listed in a camp by that
-measurement, or can't be seen and the flag is by a place. Nor does holding ever let a measurement
-flag half of the group: the oldest flags give way. So in those cases, "no longer flagged" doesn't
-mean that the worker has recovered.
+A held flag comes down early if its worker ends, leaves the group, has too few peers, is listed in a
+camp by that measurement, or can't be seen and the flag is by a place (see below). Nor does holding
+ever let a measurement flag half of the group: the oldest flags give way. So in those cases, "no
+longer flagged" doesn't mean that the worker has recovered.
 
 ## Where the workers are waiting
 A trainer takes batches from its loaders in turn. When one stalls, the rest go idle too, and their
@@ -132,9 +157,12 @@ The limits:
   side to the other within every `--persist` windows. An all-clear doesn't mention it.
 - Dead workers pass if most of the group is idle in each window, or if the rest pause together at
   least once in every `--persist` windows.
-- Half of a group can fault heavily, each at its own rate, with no flag, split or word of unevenness.
+- Half of a group can fault heavily, each at its own rate, with no flag, split or word of
+  unevenness.
 
-And in any run:
+These limits apply to any run:
+- A worker's children aren't part of it, so a loader whose helper process burns a core isn't
+  flagged.
 - A worker is "no longer flagged" while it's in a camp of a reported split, even if it's still dead,
   and whatever `--hold` is.
 - The summary has only a split's last camps, and not who was in them before.
@@ -142,83 +170,44 @@ And in any run:
   gets it without CAP_SYS_PTRACE, as is usual in a container.
 - `--parent $$` takes in the rest of the watcher's own pipeline, such as `tee`.
 - `--name` doesn't find kernel threads whose names are over 15 bytes.
-- If /proc is mounted with `hidepid=2`, a worker that becomes invisible to you seems to have gone.
+- It only reads /proc, so a worker that vanishes from there is said to have gone. If /proc is
+  mounted with `hidepid=2`, that includes one that's still running but has become invisible to you.
 
-## What's proved, and what's tested
-The proofs start at each window's *readings*, which are the workers' ages, rates, sizes and shares
-of the looks. They end at the findings and the verdict. A *measurement* is one of the eight counters,
-or the time spent in one place. Its *noise floor* is a difference so small that it's ignored, such as
-5% of a core. A *stretch* is `--persist` windows in a row.
+## What's proved, and what's only tested
+The proofs cover the step from each window's measured values to the flags, the splits and the
+verdict. They hold for any values and any options:
+- **Flags are fair.** A worker is flagged only after it has been odd on the same side for
+  `--persist` windows in a row. In each it had warmed up, had at least `--min-peers` warmed-up
+  peers, and differed from one of them by more than the noise floor. One that couldn't be seen isn't
+  compared by its place.
+- **A clear outlier is found.** A warmed-up worker with enough peers is flagged if it stays far
+  above all of them, or far below, for that long. Far means by more than the noise floor, and more
+  than 5 times their range (12 for memory). So is one that stays odd on one side of the whole
+  group's median, unless a split by that measurement is reported.
+- **A group isn't blamed.** No measurement flags half of the workers that it compares, or a member
+  of a camp that it reports.
+- **Order and shared changes don't matter.** Listing the workers in another order gives the same
+  findings. Adding the same amount to every worker's value raises the same flags and splits.
+- **The verdict follows the findings.** It's that the workers weren't all alike just when some
+  window had a flag or a split. An all-clear takes a stretch that could be judged, and says so if it
+  doesn't cover every window.
+- **Places don't sway the counters.** What the looks see alters no flag or split that a counter
+  raises.
+- **`--hold N` only prolongs flags.** It keeps each up for N more windows, unless it's replaced or
+  comes down early as described above, and never changes the verdict.
 
-For every measurement, and before any flag is held, it's proved that:
-- Listing the workers in another order, in any window, gives the same findings and verdict.
-- Adding the same amount to every worker's value, even another amount in each window, flags the
-  same workers on the same sides, and reports the same camps.
-- A worker is flagged only if it was odd on the same side for the whole of the latest stretch,
-  against the camps or against the whole group's median.
-- In each of those windows it had warmed up, had at least `--min-peers` warmed-up peers, and
-  differed from one of them by more than the noise floor. Younger workers aren't compared at all.
-- A worker with enough peers is always flagged if it stays far above all of them for a stretch, or
-  far below. *Far* is by more than the noise floor, and more than 5 times their range (12 for memory).
-- So is one that stays odd on one side of the whole group's median, or that far from over half of
-  the group, unless a split by that measurement is reported in the stretch's last window.
-- A split is reported just when the group is in two camps now, and most of the smaller camp has kept
-  to its side for the latest stretch.
-- No measurement flags half of the workers that it compares, or a member of a camp that it reports.
-- A worker is left out of every place in a window if its reads were hidden at either end, if it came
-  during the window, or if a look at it was counted as unanswered. It's then nobody's peer in any
-  place, and no place flags it until `--persist` windows later.
-- For any given options, what the looks see doesn't alter which outliers and splits the counters
-  find, how many workers were judged, or which windows are too uneven.
-- The workers are judged by the `--warm-up`, `--min-peers` and `--persist` that were asked for, and
-  by the noise floors for `--window` and `--looks`. Every window's findings reach the summary.
+The compiler also checks that the program changes no file, and starts or signals no process.
 
-For the verdict, it's proved that:
-- It's that the workers weren't all alike just when some window had a flag or a split.
-- Failing that, it's an all-clear just when some worker had enough peers by a counter for a stretch
-  with no window too uneven, and no stretch was too uneven throughout.
-- Failing both, it's that they were too uneven, as long as some worker had enough peers for a stretch.
-- An all-clear counts just the windows that lie in such a judged and even stretch, each once. If
-  they're fewer than all, it ends with the line that says so.
-- In a stretch that an all-clear rests on, a worker at zero would have been odd against the whole
-  group by processor use, reads and memory. That leaves out any of the three that had too few
-  workers to compare, or a median within the noise floor.
-- A window is too uneven only if one of those three is spread so widely that zero isn't odd.
+The rest is only tested:
+- Tests check exactly where odd begins, when a group counts as two camps, and the noise floors. They
+  compare the findings with a slow model that has its own copy of the rules and numbers. They also
+  check which held flags give way, and that the rules on shared changes and on the counters hold for
+  held flags too.
+- Tests cover all that comes before the values: reading the options, choosing the workers, timing
+  the windows and looks, reading /proc, and working out rates and ages.
+- Tests cover what's printed, whether a worker has gone or left, the exit codes, signals and speed.
 
-For `--hold N`, it's proved that:
-- Every window's findings are held for the N that was asked for, both in what's announced and in the
-  summary. With `--hold 0` they're unchanged.
-- Holding takes no flag away, changes nothing but the flags, and leaves the verdict as it was.
-- Each flag has the last reading that the rules above flagged for that worker and measurement, in
-  the same window or one of the N before.
-- A worker with a held flag is still in the group, is warmed up, has at least `--min-peers` peers,
-  and isn't in a camp that's reported by that measurement. If the flag is by a place, the worker
-  isn't left out of places in that window.
-- Holding never makes a measurement flag half of the workers that it compares.
-- A flag stays up for all N windows, unless it's replaced or one of the last two rules forbids it.
-  So while a split is reported, a flag by that measurement comes down as soon as its worker is back
-  in a camp, whatever N is.
-- Listing the workers in another order holds the same flags.
-
-The compiler also checks that the program changes no file and starts or signals no process.
-
-Only tested:
-- Exactly where odd begins, whether a window has one camp or two, and, beyond the cases above,
-  whether the camps or the median count. The proofs take the noise floors and the numbers of spreads
-  from the code. Tests try each at its edge, and compare whole findings with a slow model that has
-  its own copy of the rules and numbers in NOTES.md.
-- That the oldest held flags are the ones to give way, the order in which held flags are listed, and
-  that neither a shared change nor, for a counter's, the places alter which are held.
-- That a widely spread window is too uneven even if its median is within the noise floor.
-- All that comes before the readings: parsing the options and their defaults, choosing the workers,
-  waiting out each window, the moments of the looks, reading /proc, telling an answer from none,
-  telling a worker that has gone from one that has left, and working out rates, ages and shares.
-- All else that comes after the findings and the verdict: what's printed, its counts and ranges, and
-  the exit code. It's proved that no error after a whole window skips making the summary, but writing
-  it out and catching signals are only tested.
-- That the end of a split causes no stall with a long `--persist`.
-
-The tests run the whole program on a simulated /proc, and the scripts in test/ run it on real
-processes. So does `PROGRAM=tmp/odd-worker slow/split.sh`, which takes four minutes. What Linux hides
-is only tested in simulation, and so are the forced switches that looks cause. Arithmetic and indexes
-that the compiler doesn't prove safe are checked at run time.
+`stet prove --thorough` checks the proofs. `stet test --thorough --scripts` runs the program on a
+simulated /proc and on real processes. What Linux hides, and the forced switches that looks cause,
+are only simulated. `PROGRAM=tmp/odd-worker slow/split.sh` is one more test, which takes four
+minutes. Arithmetic and indexes that the compiler doesn't prove safe are checked at run time.
