@@ -199,10 +199,10 @@ verdict. They hold for any values and any options:
 The compiler also checks that the program changes no file, and starts or signals no process.
 
 The rest is only tested:
-- Tests check exactly where odd begins, when a group counts as two camps, and the noise floors. They
-  compare the findings with a slow model that has its own copy of the rules and numbers. They also
-  check which held flags give way, and that the rules on shared changes and on the counters hold for
-  held flags too.
+- Tests check the noise floors, exactly where odd begins, and when a group counts as two camps or as
+  too uneven. They compare the findings with a slow model that has its own copy of the rules and
+  numbers. They also check which held flags give way, and that the rules above on shared changes and
+  on places hold for held flags too.
 - Tests cover all that comes before the values: reading the options, choosing the workers, timing
   the windows and looks, reading /proc, and working out rates and ages.
 - Tests cover what's printed, whether a worker has gone or left, the exit codes, signals and speed.
